@@ -1,0 +1,135 @@
+// A charity's costs and its funders' terms, and the rules for what each funder can be charged.
+import time { YearMonth }
+import unicode
+
+pub type Money = Decimal(2)
+
+// This is far above any charity's budget. It keeps sums of cents well inside an Int.
+pub const max_amount: Money = 999_999_999_999.99
+
+pub type Amount = Money where 0 <= it <= max_amount
+
+// A percentage in hundredths, so that 12.5% is 1,250.
+pub type BasisPoints = Int where 0 <= it <= 10_000
+
+// A name as it was typed. Names are compared by key, so that "Rent" and "rent" are the same.
+pub data Name { text: Text, key: Text }
+
+pub fn Name.new(typed: Str) -> Name {
+  Name { text: typed, key: unicode.name_key(typed.words().list().join(" ")) }
+}
+
+// A run of months, which includes both ends.
+pub data Period { first: YearMonth, last: YearMonth } where first <= last
+
+pub fn Period.has(self, month: YearMonth) -> Bool { @first <= month and month <= @last }
+
+// Something that the charity pays for.
+pub data Item { name: Name, project: Name, category: Name, note: Text = "" }
+
+// What an item costs in one month. This is the unit that's shared out among the funders.
+pub data Cost { item: Frozen<Item>, month: YearMonth, amount: Amount }
+
+// A line of a funder's form. `covers` has the keys of items, categories and projects.
+pub data Heading { title: Text, is_overhead: Bool, covers: List<Text> }
+
+pub type OverheadLimit =
+  | unlimited
+  | fixed(Amount)
+  | of_direct(BasisPoints)   // a share of the direct costs that are requested
+  | of_request(BasisPoints)  // a share of the whole request, including the overhead
+
+pub data Funder {
+  name: Name,
+  period: Period,
+  year_start: time.Month,
+  ceiling: Amount,
+  overhead_limit: OverheadLimit = :unlimited,
+  headings: List<Heading>,
+  projects: List<Text> = [],    // the keys of the only projects that it funds, if it's restricted
+  exclusions: List<Text> = [],  // the keys of items, categories and projects
+}
+
+pub data Budget { charity: Text, currency: Text? = none, costs: List<Cost>, funders: List<Funder> }
+
+pub type Refusal = excluded | other_project | no_heading | outside_grant
+
+// Where a cost goes on a funder's form, by the heading's position, or why it can't go there.
+pub type Placement = under(Size) | refused(Refusal)
+
+pub spec fn is_excluded(funder: Funder, item: Item) -> Bool {
+  any key in funder.exclusions {
+    key == item.name.key or key == item.category.key or key == item.project.key
+  }
+}
+
+pub spec fn is_in_funded_project(funder: Funder, item: Item) -> Bool {
+  funder.projects.size == 0 or any key in funder.projects { key == item.project.key }
+}
+
+spec fn month_number(month: YearMonth) -> Int { month.year * 12 + month.month }
+
+pub spec fn is_in_grant(funder: Funder, month: YearMonth) -> Bool {
+  month_number(funder.period.first) <= month_number(month) <= month_number(funder.period.last)
+}
+
+spec fn is_covered(heading: Heading, item: Item) -> Bool {
+  heading.covers.has(item.name.key)
+    or heading.covers.has(item.category.key)
+    or heading.covers.has(item.project.key)
+}
+
+// The most specific name wins, so that one item can be lifted out of its category.
+fn Funder.heading_for(self, item: Item) -> Size? {
+  claim (result is none) == every heading in @headings { not is_covered(heading, item) }
+  claim if result is some(at) { at < @headings.size and is_covered(@headings[at], item) }
+
+  @headings.find_where(heading => heading.covers.has(item.name.key))
+    else @headings.find_where(heading => heading.covers.has(item.category.key))
+    else @headings.find_where(heading => heading.covers.has(item.project.key))
+}
+
+pub fn Funder.place(self, cost: Cost) -> Placement {
+  claim (result is :under(_))
+    == (not is_excluded(self, cost.item)
+      and is_in_funded_project(self, cost.item)
+      and is_in_grant(self, cost.month)
+      and any heading in @headings { is_covered(heading, cost.item) })
+  claim if result is :under(at) { at < @headings.size and is_covered(@headings[at], cost.item) }
+
+  item = cost.item
+  if @exclusions.has(item.name.key)
+      or @exclusions.has(item.category.key)
+      or @exclusions.has(item.project.key) {
+    return :refused(:excluded)
+  }
+
+  if @projects.size > 0 and not @projects.has(item.project.key) { return :refused(:other_project) }
+  at = @heading_for(item) else return :refused(:no_heading)
+  if not @period.has(cost.month) { return :refused(:outside_grant) }
+  :under(at)
+}
+
+pub fn Funder.can_pay(self, cost: Cost) -> Bool { @place(cost) is :under(_) }
+
+pub fn Funder.counts_as_overhead(self, cost: Cost) -> Bool {
+  @place(cost) is :under(at) and @headings[at].is_overhead
+}
+
+// Returns the calendar year in which the funder's financial year that has this month begins.
+pub fn Funder.financial_year(self, month: YearMonth) -> Int {
+  claim 0 <= month_number(month) - (result * 12 + @year_start) < 12
+
+  if month.month >= @year_start { month.year } else { month.year - 1 }
+}
+
+// Percentages are compared exactly, so a limit is never passed by a fraction of a cent.
+pub fn OverheadLimit.allows(self, overhead: Money, direct: Money) -> Bool {
+  scaled = i128(overhead.units) * 10_000
+  match self {
+    :unlimited => true
+    :fixed(most) => overhead <= most
+    :of_direct(rate) => scaled <= i128(direct.units) * rate
+    :of_request(rate) => scaled <= (i128(direct.units) + overhead.units) * rate
+  }
+}
