@@ -1,0 +1,270 @@
+// Reads the file in which the charity describes its costs and its funders. README.md has the
+// format.
+import time { YearMonth }
+import ./budget { Amount, Budget, Cost, Funder, Heading, Item, Money, Name, OverheadLimit }
+import ./values
+
+// `line` is none for something that's missing from the whole file.
+pub data Mistake { line: Int?, message: Text }
+
+// A line such as "ceiling: 5,000". The label is in lower case.
+type Entry { line: Int, label: Text, value: Text }
+
+// A "cost:" or "funder:" line, and the lines that follow it.
+type Section { head: Entry, entries: List<Entry> }
+
+fn Entry.mistake(self, take message: Text) -> Mistake { Mistake { line: @line, message } }
+
+fn Entry.read<T: Owned>(self, parse: fn(Str) -> T fails values.BadValue) -> T {
+  parse(@value) catch e { fail @mistake(e.message) }
+}
+
+fn Entry.is_for_months(self) -> Bool { @label.get(0) is some(byte) and byte.is_digit() }
+
+fn read_entries(text: Str) -> List<Entry> {
+  var entries = List<Entry>()
+  for index, raw in text.trim_prefix("\u{feff}").lines() {
+    line = index + 1
+    content = raw.replace("\u{a0}", " ").words().list().join(" ")
+    if content.is_empty() or content.starts_with("#") { continue }
+    if content.has_controls() {
+      fail Mistake { line, message: "the line has a control character" }
+    }
+
+    (label, some(value)) = content.cut(':')
+      else fail Mistake { line, message: "expected a label, a colon and a value" }
+    if value.is_blank() {
+      fail Mistake { line, message: "nothing follows \"{content}\"" }
+    }
+
+    entries.push(Entry { line, label: label.trim().lower_ascii(), value: value.trim() })
+  }
+
+  entries
+}
+
+// Returns the lines before the first section, and the sections.
+fn split_sections(take entries: List<Entry>) -> (List<Entry>, List<Section>) {
+  var opening = List<Entry>(), sections = List<Section>()
+  for entry in take entries {
+    if entry.label is "cost" | "funder" {
+      sections.push(Section { head: entry, entries: [] })
+    } else if sections.is_empty() {
+      opening.push(entry)
+    } else {
+      sections[sections.size - 1].entries.push(entry)
+    }
+  }
+
+  (opening, sections)
+}
+
+fn refuse_other_labels(entries: [Entry], labels: [Str], place: Str) {
+  for entry in entries {
+    if not labels.any(label => label == entry.label) {
+      fail entry.mistake(
+        "\"{entry.label}\" doesn't belong {place}, where the labels are: {labels.join(", ")}"
+      )
+    }
+  }
+}
+
+fn find_once(entries: [Entry], label: Str) -> Entry? {
+  found = entries.filter(entry => entry.label == label)
+  if found.size > 1 {
+    fail found[1].mistake("\"{label}\" was already given on line {found[0].line}")
+  }
+
+  found.first()
+}
+
+fn Section.required(self, label: Str) -> Entry {
+  find_once(@entries, label) else fail @head.mistake("{@head.value} needs a \"{label}:\" line")
+}
+
+fn read_item(section: Section) -> Item {
+  details = section.entries.filter(entry => not entry.is_for_months())
+  refuse_other_labels(details, ["project", "category", "note"], "in a cost")
+  name = section.head.read(values.name)
+  Item {
+    name,
+    project: section.required("project").read(values.name),
+    category: if find_once(details, "category") is some(entry) {
+      entry.read(values.name)
+    } else {
+      name
+    },
+    note: find_once(details, "note")?.value else "",
+  }
+}
+
+// Returns what an item costs in each month, earliest first.
+fn read_months(section: Section) -> List<(YearMonth, Amount)> {
+  var amounts = Map<YearMonth, Amount>()
+  for entry in section.entries.filter(entry => entry.is_for_months()) {
+    period = entry.read(_ => values.period(entry.label))
+    months = period.first.through(period.last)
+    for at, amount in entry.read(text => values.monthly_amounts(text, months.size)) {
+      month = months[at]
+      if amounts.has(month) {
+        fail entry.mistake("{section.head.value} already has an amount for {month}")
+      }
+
+      amounts[month] = amount
+    }
+  }
+
+  if amounts.is_empty() {
+    fail section.head.mistake("{section.head.value} needs a line such as \"2027-04: 500\"")
+  }
+
+  amounts.map((month, amount) => (month, amount)).sorted_by(pair => pair.0)
+}
+
+fn read_costs(sections: [Section]) -> List<Cost> {
+  var costs = List<Cost>(), seen = Set<(Text, Text)>(), total: Money = 0
+  for section in sections {
+    item = Frozen.of(read_item(section))
+
+    // A cost that's pasted in twice would be requested twice.
+    if not seen.add((item.name.key, item.project.key)) {
+      fail section.head.mistake("{item.project.text} already has a cost called {item.name.text}")
+    }
+
+    for (month, amount) in read_months(section) {
+      total += amount
+      if total > budget.max_amount {
+        fail section.head.mistake(
+          "the costs add up to more than {budget.max_amount.text().with_commas()}"
+        )
+      }
+
+      costs.push(Cost { item, month, amount })
+    }
+  }
+
+  costs
+}
+
+// The keys of the names that a funder's terms can refer to.
+type KnownNames { projects: Set<Text>, all: Set<Text> }
+
+fn KnownNames.of(costs: [Cost]) -> KnownNames {
+  projects = Set.of(costs.map(cost => cost.item.project.key))
+  var all = projects
+  for cost in costs { all.extend([cost.item.name.key, cost.item.category.key]) }
+  KnownNames { projects, all }
+}
+
+// An unknown name is a mistake, because a misspelled exclusion would exclude nothing.
+fn Entry.keys(self, list: Str, known: Set<Text>, kinds: Str) -> List<Text> {
+  names = @read(_ => values.names(list))
+  if names.first_where(name => not known.has(name.key)) is some(unknown) {
+    fail @mistake("no {kinds} is called \"{unknown.text}\"")
+  }
+
+  names.map(name => name.key)
+}
+
+const any_kind = "cost, category or project"
+
+fn read_headings(section: Section, known: KnownNames) -> List<Heading> {
+  var headings = List<Heading>()
+  for entry in section.entries.filter(entry => entry.label is "heading" | "overhead heading") {
+    // A form may have a heading that the charity has no costs for.
+    (before, list) = entry.value.cut_last('=')
+    title = before.trim()
+    if title.is_empty() { fail entry.mistake("the heading needs a title") }
+    covers = if list is some(names) { entry.keys(names, known.all, any_kind) } else { [] }
+    for earlier in headings {
+      if Name(earlier.title).key == Name(title).key {
+        fail entry.mistake("there's already a heading called {title}")
+      }
+
+      if covers.first_where(key => earlier.covers.has(key)) is some(key) {
+        fail entry.mistake("\"{key}\" is already under {earlier.title}")
+      }
+    }
+
+    headings.push(Heading { title, is_overhead: entry.label == "overhead heading", covers })
+  }
+
+  if headings.all(heading => heading.covers.is_empty()) {
+    fail section.head.mistake(
+      "{section.head.value} needs a line such as \"heading: Staff = salaries\""
+    )
+  }
+
+  headings
+}
+
+fn read_overhead_limit(section: Section, headings: [Heading]) -> OverheadLimit {
+  entry = find_once(section.entries, "overhead limit") else return :unlimited
+  if not headings.any(heading => heading.is_overhead) {
+    fail entry.mistake("the limit applies to nothing, as there's no \"overhead heading:\" line")
+  }
+
+  entry.read(values.overhead_limit)
+}
+
+fn read_funder(section: Section, known: KnownNames) -> Funder {
+  refuse_other_labels(
+    section.entries,
+    [
+      "period", "year starts", "ceiling", "heading", "overhead heading", "overhead limit",
+      "projects", "excludes",
+    ],
+    "in a funder",
+  )
+
+  var projects = List<Text>(), exclusions = List<Text>()
+  for entry in section.entries {
+    if entry.label == "projects" {
+      projects += entry.keys(entry.value, known.projects, "project")
+    }
+
+    if entry.label == "excludes" { exclusions += entry.keys(entry.value, known.all, any_kind) }
+  }
+
+  period = section.required("period").read(values.period)
+  year_start = match find_once(section.entries, "year starts") {
+    some(entry) => entry.read(values.month_of_year)
+    none => period.first.month
+  }
+
+  ceiling = section.required("ceiling").read(values.amount)
+  headings = read_headings(section, known)
+  overhead_limit = read_overhead_limit(section, headings)
+  name = Name(section.head.value)
+  Funder { name, period, year_start, ceiling, overhead_limit, headings, projects, exclusions }
+}
+
+fn read_funders(sections: [Section], known: KnownNames) -> List<Funder> {
+  var funders = List<Funder>()
+  for section in sections {
+    funder = read_funder(section, known)
+    if funders.any(earlier => earlier.name.key == funder.name.key) {
+      fail section.head.mistake("there's already a funder called {funder.name.text}")
+    }
+
+    funders.push(funder)
+  }
+
+  funders
+}
+
+fn missing(label: Str) -> Mistake {
+  Mistake { line: none, message: "there's no \"{label}:\" line" }
+}
+
+pub fn read(text: Str) -> Budget {
+  (opening, sections) = split_sections(read_entries(text))
+  refuse_other_labels(opening, ["charity", "currency"], "before the first cost or funder")
+  charity = find_once(opening, "charity") else fail missing("charity")
+  costs = read_costs(sections.filter(section => section.head.label == "cost"))
+  if costs.is_empty() { fail missing("cost") }
+  funders =
+    read_funders(sections.filter(section => section.head.label == "funder"), KnownNames.of(costs))
+  if funders.is_empty() { fail missing("funder") }
+  Budget { charity: charity.value, currency: find_once(opening, "currency")?.value, costs, funders }
+}

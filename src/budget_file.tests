@@ -1,0 +1,120 @@
+import ./samples { month }
+
+const sample = """
+  charity: Riverside
+  currency: GBP
+
+  cost: Rent
+    project: Core
+    2027-03: 50
+    2027-01 to 2027-02: 100 a month
+
+  funder: Alder
+    period: 2027-02 to 2028-01
+    ceiling: 1,000
+    heading: Staff, and travel = PAY
+    overhead heading: Premises = rent
+    overhead limit: 10% of direct costs
+    projects: core, youth club
+    excludes: Youth  Club
+
+  # A cost may come after a funder that names it.
+  cost: Worker
+    project: Youth club
+    category: Pay
+    note: Tuesdays: 3 hours
+    2027-01 to 2027-03: 100 in total
+  """
+
+test "reads every part of a budget" {
+  found = read(sample)
+  expect found.charity == "Riverside" and found.currency == "GBP"
+  expect found.costs.map(cost => "{cost.item.category.text} {cost.month} {cost.amount}") == [
+    "Rent 2027-01 100.00",
+    "Rent 2027-02 100.00",
+    "Rent 2027-03 50.00",
+    "Pay 2027-01 33.34",
+    "Pay 2027-02 33.33",
+    "Pay 2027-03 33.33",
+  ]
+  expect found.costs[3].item.note == "Tuesdays: 3 hours"
+  expect found.funders == [
+    Funder {
+      name: Name("Alder"),
+      period: budget.Period { first: month("2027-02"), last: month("2028-01") },
+      year_start: 2,
+      ceiling: 1000,
+      overhead_limit: :of_direct(1000),
+      headings: [
+        Heading { title: "Staff, and travel", is_overhead: false, covers: ["pay"] },
+        Heading { title: "Premises", is_overhead: true, covers: ["rent"] },
+      ],
+      projects: ["core", "youth club"],
+      exclusions: ["youth club"],
+    },
+  ]
+}
+
+expect read(sample.replace("ceiling", "Year starts: April\nceiling")).funders[0].year_start == 4
+expect read("\u{feff}" + sample.replace("\n", "\r\n").replace(" ", "\u{a0}")) == read(sample)
+
+fn mistake_after(from: Str, to: Str) -> Text {
+  _ = read(sample.replace_first(from, to)) catch e { return "{e.line else 0}: {e.message}" }
+  "no mistake"
+}
+
+test "a misspelled term is refused, and not ignored" {
+  expect mistake_after("Youth  Club", "Yuoth club")
+    == `16: no cost, category or project is called "Yuoth club"`
+  expect mistake_after("core,", "rent,") == `15: no project is called "rent"`
+  expect mistake_after("= PAY", "= wages") == `12: no cost, category or project is called "wages"`
+  expect mistake_after("excludes", "exclude")
+    .starts_with(`16: "exclude" doesn't belong in a funder`)
+  expect mistake_after("note", "excludes").starts_with(`22: "excludes" doesn't belong in a cost`)
+  expect mistake_after("overhead heading", "heading")
+    .starts_with("14: the limit applies to nothing")
+}
+
+test "nothing can be given twice" {
+  expect mistake_after("2027-03: 50", "2027-02: 50") == "7: Rent already has an amount for 2027-02"
+  expect mistake_after("Worker\n  project: Youth club", "RENT\nproject: Core")
+    == "19: Core already has a cost called RENT"
+  expect mistake_after("= rent", "= rent, pay") == `13: "pay" is already under Staff, and travel`
+  expect mistake_after("Premises", "staff, and travel")
+    == "13: there's already a heading called staff, and travel"
+  expect mistake_after("projects: core, youth club", "ceiling: 5")
+    == `15: "ceiling" was already given on line 11`
+  expect mistake_after("# A", "funder: ALDER\nperiod: 2027-01\nceiling: 5\nheading: All = core\n#")
+    == "18: there's already a funder called ALDER"
+}
+
+test "what's missing is named" {
+  expect mistake_after("charity", "#") == `0: there's no "charity:" line`
+  expect mistake_after("project: Core", "") == `4: Rent needs a "project:" line`
+  expect mistake_after("ceiling", "#") == `9: Alder needs a "ceiling:" line`
+  expect mistake_after("2027-01 to 2027-03", "#")
+    == `19: Worker needs a line such as "2027-04: 500"`
+  expect mistake_after("Premises", "") == "13: the heading needs a title"
+  expect mistake_after("GBP", "") == `2: nothing follows "currency:"`
+  expect mistake_after("currency:", "currency") == "2: expected a label, a colon and a value"
+  expect read("charity: A") fails Mistake { line: none, message: `there's no "cost:" line` }
+  expect read(sample.cut_text("funder").0) fails Mistake {
+    line: none,
+    message: `there's no "funder:" line`,
+  }
+}
+
+test "a bad value is reported on its line" {
+  expect mistake_after("1,000", "1,00")
+    == `11: expected an amount such as 1,250.50, but found "1,00"`
+  expect mistake_after("GBP", "\u{1b}[2J") == "2: the line has a control character"
+  expect mistake_after("100 a", "999,999,999,999 a")
+    == "4: the costs add up to more than 999,999,999,999.99"
+}
+
+test "a damaged file is read or refused, and never causes a panic" (position: u16, new_byte: u8?) {
+  var bytes = copy sample.bytes
+  at = Int(position) % bytes.size
+  if new_byte is some(byte) { bytes[at] = byte } else { bytes.truncate(at) }
+  _ = read(bytes.utf8_lossy()) catch _ { return }
+}
