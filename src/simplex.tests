@@ -1,0 +1,49 @@
+fn at_most(factors: [Int], most: Int) -> Constraint {
+  terms = List.filled_by(factors.size, variable => Term { variable, factor: factors[variable] })
+  Constraint { terms, most }
+}
+
+fn whole_solution(edit simplex: Simplex) -> List<Int> {
+  simplex.solve()
+  while simplex.cut_off_fraction() { simplex.solve() }
+  simplex.rounded_down()
+}
+
+test "the best whole point needn't be the best point rounded down" {
+  var simplex = Simplex([9, 9])
+  simplex.add(at_most([2, 3], 7))
+  simplex.solve()
+  expect simplex.rounded_down() == [3, 0]
+  simplex.add(at_most([1, -2], 0))
+  expect whole_solution(edit simplex) == [2, 1]
+}
+
+test "is exact with numbers that a float would round" {
+  var simplex = Simplex([Int.max_value(), Int.max_value()])
+  simplex.add(at_most([3, 1], Int.max_value()))
+  expect whole_solution(edit simplex) == [Int.max_value() / 3, 1]
+}
+
+type Factor = Int where -7 <= it <= 7
+type Most = Int where 0 <= it <= 20
+type Rule { x: Factor, y: Factor, z: Factor, most: Most }
+
+test "finds the same point as trying them all" (rules: List<Rule>) {
+  var best: List<Int> = []
+  for x in 0..=6 {
+    for y in 0..=6 {
+      for z in 0..=6 {
+        if rules.all(rule => rule.x * x + rule.y * y + rule.z * z <= rule.most) { best = [x, y, z] }
+      }
+    }
+  }
+
+  // Constraints may arrive after it has been solved.
+  var simplex = Simplex([6, 6, 6])
+  for rule in rules {
+    _ = whole_solution(edit simplex)
+    simplex.add(at_most([rule.x, rule.y, rule.z], rule.most))
+  }
+
+  expect whole_solution(edit simplex) == best
+}
