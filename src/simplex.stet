@@ -37,9 +37,9 @@ pub fn Simplex.new(bounds: [Int]) -> Simplex {
 
 pub fn Simplex.add(edit self, take constraint: Constraint) { @constraints.push(constraint) }
 
-fn Constraint.value_at(self, vector: [Integer]) -> Integer {
+fn value_at(terms: [Term], vector: [Integer]) -> Integer {
   var sum = Integer.from_int(0)
-  for term in @terms { sum = sum.add(vector[term.variable].mul_int(term.factor)) }
+  for term in terms { sum = sum.add(vector[term.variable].mul_int(term.factor)) }
   sum
 }
 
@@ -48,7 +48,7 @@ pub fn Simplex.solve(edit self) {
   loop {
     var worst: Size? = none, excess = Integer.from_int(0)
     for at, constraint in @constraints {
-      over = constraint.value_at(@point).sub(@denominator.mul_int(constraint.most))
+      over = value_at(constraint.terms, @point).sub(@denominator.mul_int(constraint.most))
       if over.compare(excess) > 0 {
         worst = at
         excess = over
@@ -56,7 +56,7 @@ pub fn Simplex.solve(edit self) {
     }
 
     broken = worst else return
-    @pivot(excess, @edges.map(edge => @constraints[broken].value_at(edge)))
+    @pivot(excess, @edges.map(edge => value_at(@constraints[broken].terms, edge)))
   }
 }
 
@@ -64,9 +64,9 @@ fn divide(n: Integer, by: Integer) -> big.Division {
   n.div_rem_floor(by) else panic("the denominator is positive")
 }
 
-// Returns the point that `solve` found, rounded down.
-pub fn Simplex.rounded_down(self) -> List<Int> {
-  @point.map(n => divide(n, @denominator).quotient.to_int() else panic("it's within its bounds"))
+// Returns the sum of these terms at the point that `solve` found, rounded down.
+pub fn Simplex.rounded_down(self, terms: [Term]) -> Int {
+  divide(value_at(terms, @point), @denominator).quotient.to_int() else panic("the sum fits an Int")
 }
 
 // Rules out the current point if it has a fraction, without ruling out any whole point, and returns

@@ -3,17 +3,23 @@ fn at_most(factors: [Int], most: Int) -> Constraint {
   Constraint { terms, most }
 }
 
+fn coordinates(simplex: Simplex) -> List<Int> {
+  List.filled_by(simplex.point.size, variable => simplex.rounded_down([
+    Term { variable, factor: 1 },
+  ]))
+}
+
 fn whole_solution(edit simplex: Simplex) -> List<Int> {
   simplex.solve()
   while simplex.cut_off_fraction() { simplex.solve() }
-  simplex.rounded_down()
+  coordinates(simplex)
 }
 
 test "the best whole point needn't be the best point rounded down" {
   var simplex = Simplex([9, 9])
   simplex.add(at_most([2, 3], 7))
   simplex.solve()
-  expect simplex.rounded_down() == [3, 0]
+  expect coordinates(simplex) == [3, 0]
   simplex.add(at_most([1, -2], 0))
   expect whole_solution(edit simplex) == [2, 1]
 }

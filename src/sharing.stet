@@ -1,0 +1,185 @@
+// Divides the costs among the funders, so as to cover as much as their terms allow.
+//
+// A flow alone can't do that, since the overhead that a funder allows grows with its direct costs.
+// So a simplex proposes how much of each kind to request from each funder, and a routing tries to
+// find costs for those requests. Where it can't, the bottleneck becomes one more constraint.
+//
+// Amounts here are in cents. Nothing here is trusted: its answer has to pass `Plan.checked`.
+import ./budget { Amount, Budget, Cost, Funder, Money, OverheadLimit }
+import ./plan { Plan }
+import ./routing { Supply }
+import ./simplex { Constraint, Simplex, Term }
+
+// No plan covers more than this one does plus `doubt`, which is zero unless the search stopped
+// early.
+pub data Outcome { plan: Plan, doubt: Money }
+
+// The last few cents are an integer program, which can take very long. Five funders typically need
+// a few dozen cuts.
+const default_max_cuts = 5_000
+
+// Each funder has two outlets.
+fn direct_outlet(funder_at: Size) -> Size { 2 * funder_at }
+fn overhead_outlet(funder_at: Size) -> Size { 2 * funder_at + 1 }
+
+fn supply_of(cost: Cost, funders: [Funder]) -> Supply {
+  var outlets = List<Size>()
+  for at, funder in funders {
+    if not funder.can_pay(cost) { continue }
+    outlets.push(
+      if funder.counts_as_overhead(cost) { overhead_outlet(at) } else { direct_outlet(at) }
+    )
+  }
+
+  Supply { amount: cost.amount.units, outlets }
+}
+
+// Costs that have the same outlets are interchangeable, so the search routes them as one.
+fn pooled(supplies: [Supply]) -> List<Supply> {
+  var amounts = Map<List<Size>, Int>()
+  for supply in supplies { amounts.get_or_insert(supply.outlets, 0) += supply.amount }
+  amounts.map((outlets, amount) => Supply { amount, outlets })
+}
+
+// A limit in the form `overhead * per_overhead <= direct * per_direct + base`.
+type Allowance { per_overhead: Int, per_direct: Int = 0, base: Int = 0 }
+
+// Small factors make for fewer cuts.
+fn in_lowest_terms(per_overhead: Int, per_direct: Int) -> Allowance {
+  common = per_overhead.gcd(per_direct)
+  Allowance { per_overhead: per_overhead / common, per_direct: per_direct / common }
+}
+
+fn allowance(limit: OverheadLimit) -> Allowance? {
+  match limit {
+    :unlimited | :of_request(10_000) => none
+    :fixed(most) => Allowance { per_overhead: 1, base: most.units }
+    :of_direct(rate) => in_lowest_terms(10_000, rate)
+    :of_request(rate) => in_lowest_terms(10_000 - rate, rate)
+  }
+}
+
+// The most overhead that fits both limits, beside these direct costs.
+fn most_overhead(funder: Funder, direct: Int) -> Int {
+  below_ceiling = funder.ceiling.units - direct
+  limit = allowance(funder.overhead_limit) else return below_ceiling
+  min(below_ceiling, (direct * limit.per_direct + limit.base) / limit.per_overhead)
+}
+
+// The simplex's variables are in order of importance: all that's covered, then each funder's whole
+// request, and then each funder's direct costs.
+type Model { simplex: Simplex, outlet_terms: List<List<Term>> }
+
+const covered = Term { variable: 0, factor: 1 }
+
+fn scaled(terms: [Term], by: Int) -> List<Term> {
+  terms.map(term => Term { ..term, factor: term.factor * by })
+}
+
+fn Model.new(funders: [Funder], all_costs: Int) -> Model {
+  ceilings = funders.map(funder => funder.ceiling.units)
+  var solver = Simplex([all_costs] + ceilings + ceilings)
+  var outlet_terms = List<List<Term>>(), covered_less_requests: List<Term> = [covered]
+  for at, funder in funders {
+    request = [Term { variable: 1 + at, factor: 1 }]
+    direct: List<Term> = [Term { variable: 1 + funders.size + at, factor: 1 }]
+    overhead = request + scaled(direct, -1)
+    solver.add(Constraint { terms: scaled(overhead, -1), most: 0 })
+    if allowance(funder.overhead_limit) is some(limit) {
+      terms = scaled(overhead, limit.per_overhead) + scaled(direct, -limit.per_direct)
+      solver.add(Constraint { terms, most: limit.base })
+    }
+
+    covered_less_requests += scaled(request, -1)
+    outlet_terms += [direct, overhead]
+  }
+
+  solver.add(Constraint { terms: covered_less_requests, most: 0 })
+  Model { simplex: solver, outlet_terms }
+}
+
+// Returns the best amount for each outlet, rounded down, that there are costs to fill.
+fn Model.propose(edit self, pools: [Supply]) -> List<Int> {
+  loop {
+    @simplex.solve()
+    amounts = @outlet_terms.map(terms => @simplex.rounded_down(terms))
+    var attempt = routing.route(pools, amounts), seen = Set<List<Size>>()
+    for outlet in 0..amounts.size {
+      if attempt.room[outlet] == 0 { continue }
+      bottleneck = attempt.bottleneck(pools, outlet)
+      if seen.add(bottleneck.outlets.sorted()) {
+        terms = bottleneck.outlets.flat_map(inside => copy @outlet_terms[inside])
+        @simplex.add(Constraint { terms, most: bottleneck.most })
+      }
+    }
+
+    if seen.is_empty() { return amounts }
+  }
+}
+
+// Gives an outlet up to `room` more, from whatever is still uncovered, and returns how much it got.
+fn top_up(edit flows: List<List<Int>>, supplies: [Supply], outlet: Size, room: Int) -> Int {
+  var added = 0
+  for at, supply in supplies {
+    if not supply.outlets.has(outlet) { continue }
+    more = min(room - added, supply.amount - flows[at].sum())
+    flows[at][outlet] += more
+    added += more
+  }
+
+  added
+}
+
+// Returns each funder's share of each cost. If the search stopped early, `amounts` were rounded
+// down, which can break a limit on overhead by a cent, and can leave a few cents of room to fill.
+fn fill_requests(
+  supplies: [Supply],
+  funders: [Funder],
+  take amounts: List<Int>,
+) -> List<List<Amount>> {
+  for at, funder in funders {
+    most = most_overhead(funder, amounts[direct_outlet(at)])
+    amounts[overhead_outlet(at)] = min(amounts[overhead_outlet(at)], most)
+  }
+
+  var flows = routing.route(supplies, amounts).flows
+  for at, funder in funders {
+    overhead = amounts[overhead_outlet(at)]
+    var direct = amounts[direct_outlet(at)]
+    direct += top_up(
+      edit flows,
+      supplies,
+      direct_outlet(at),
+      funder.ceiling.units - direct - overhead,
+    )
+    _ = top_up(edit flows, supplies, overhead_outlet(at), most_overhead(funder, direct) - overhead)
+  }
+
+  flows.map(row => {
+    List.filled_by<Amount>(
+      funders.size,
+      at => Money.units(row[direct_outlet(at)] + row[overhead_outlet(at)]),
+    )
+  })
+}
+
+pub fn share_out(whole: Budget, max_cuts: Int = default_max_cuts) -> Outcome {
+  // The plan is for these funders, and has each of these costs once.
+  claim result.plan.funders == whole.funders and result.plan.splits.size == whole.costs.size
+  claim every at, split in result.plan.splits { split.cost == whole.costs[at] }
+
+  supplies = whole.costs.map(cost => supply_of(cost, whole.funders))
+  pools = pooled(supplies)
+  all_costs = pools.sum(pool => pool.amount)
+  var model = Model(whole.funders, all_costs), amounts = model.propose(pools), cuts = 0
+  while cuts < max_cuts and model.simplex.cut_off_fraction() {
+    amounts = model.propose(pools)
+    cuts += 1
+  }
+
+  found = Plan.checked(whole, fill_requests(supplies, whole.funders, amounts))
+    else panic("the search keeps to every funder's terms")
+  least_uncovered = Money.units(all_costs - model.simplex.rounded_down([covered]))
+  doubt = found.uncovered() - least_uncovered
+  Outcome { plan: found, doubt }
+}

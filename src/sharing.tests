@@ -1,0 +1,137 @@
+import ./samples { cost, funder }
+
+fn shares(costs: [Cost], funders: [Funder]) -> List<List<Amount>> {
+  outcome = share_out(Budget { charity: "Riverside", costs: copy costs, funders: copy funders })
+  expect outcome.doubt == 0
+  outcome.plan.splits.map(split => split.shares)
+}
+
+test "a flexible funder makes way for a narrow one" {
+  expect shares([cost("pay", 100), cost("van", 100)], [funder(100, "pay van"), funder(100, "pay")])
+    == [[0, 100], [100, 0]]
+}
+
+test "direct costs go to the funder for which they unlock the most overhead" {
+  funders = [
+    funder(500, "pay", "rent", :of_direct(500)),
+    funder(60, "pay", "rent", :of_direct(2000)),
+  ]
+  expect shares([cost("pay", 100), cost("rent", 100)], funders) == [[50, 50], [2.50, 10]]
+}
+
+test "one funder's overhead can be another's direct cost" {
+  funders = [funder(500, "pay", "rent", :of_request(2000)), funder(30, "rent")]
+  expect shares([cost("pay", 100), cost("rent", 100)], funders) == [[100, 0], [25, 30]]
+}
+
+test "ties go to earlier funders, to direct costs and to earlier costs" {
+  expect shares([cost("pay", 100)], [funder(70, "pay"), funder(70, "pay"), funder(70, "pay")])
+    == [[70, 30, 0]]
+  expect shares([cost("rent", 50), cost("pay", 50)], [funder(60, "pay", "rent")]) == [[10], [50]]
+  expect shares([cost("van", 50), cost("pay", 50)], [funder(60, "pay van")]) == [[50], [10]]
+}
+
+test "copes with nothing to share, and with the largest amounts" {
+  expect shares([], [funder(5, "pay")]).is_empty()
+  expect shares([cost("pay", 0), cost("van", 9)], [funder(0, "van"), funder(5, "pay")])
+    == [[0, 0], [0, 0]]
+  costs = [cost("pay", 500_000_000_000), cost("rent", 499_999_999_999.99)]
+  expect shares(costs, [funder(budget.max_amount, "pay", "rent", :of_direct(9999))])
+    == [[500_000_000_000], [499_950_000_000]]
+}
+
+// A world of three costs and three funders, with so few cents that every plan can be tried.
+type Role = refuses | direct | overhead
+type CostCents = Int where 0 <= it <= 5
+type CeilingCents = Int where 0 <= it <= 9
+type Rate = Int where 0 <= it <= 20  // in steps of 5%
+type Limit = no_limit | cents(CostCents) | on_direct(Rate) | on_all(Rate)
+type Terms { ceiling: CeilingCents, roles: [Role; 3], limit: Limit }
+
+const names: List<Text> = ["a", "b", "c"]
+
+fn Terms.names_with(self, role: Role) -> Text {
+  [0, 1, 2].filter(at => @roles[at] == role).map(at => names[at]).join(" ")
+}
+
+fn Terms.as_funder(self) -> Funder {
+  limit: OverheadLimit = match @limit {
+    :no_limit => :unlimited
+    :cents(most) => :fixed(Money.units(most))
+    :on_direct(rate) => :of_direct(rate * 500)
+    :on_all(rate) => :of_request(rate * 500)
+  }
+
+  funder(Money.units(@ceiling), @names_with(:direct), @names_with(:overhead), limit)
+}
+
+fn Terms.accepts(self, asked: [Int; 3]) -> Bool {
+  var direct = 0, overhead = 0
+  for at, cents in asked {
+    match @roles[at] {
+      :refuses => if cents > 0 { return false }
+      :direct => direct += cents
+      :overhead => overhead += cents
+    }
+  }
+
+  direct + overhead <= @ceiling and match @limit {
+    :no_limit => true
+    :cents(most) => overhead <= most
+    :on_direct(rate) => overhead * 20 <= direct * rate
+    :on_all(rate) => overhead * 20 <= (direct + overhead) * rate
+  }
+}
+
+// Returns the best plan's total, followed by each funder's request.
+fn best_by_trying_all(left: [Int; 3], terms: [Terms]) -> List<Int> {
+  var best: List<Int> = [0]
+  first = terms.first() else return best
+  for a in 0..=left[0] {
+    for b in 0..=left[1] {
+      for c in 0..=left[2] {
+        if not first.accepts([a, b, c]) { continue }
+        rest = best_by_trying_all([left[0] - a, left[1] - b, left[2] - c], terms[1..])
+        found = [a + b + c + rest[0], a + b + c] + rest[1..]
+        if found > best { best = found }
+      }
+    }
+  }
+
+  best
+}
+
+test "finds the same requests as trying every plan" (cents: [CostCents; 3], terms: [Terms; 3]) {
+  whole = Budget {
+    charity: "Riverside",
+    costs: [0, 1, 2].map(at => cost(names[at], Money.units(cents[at]))),
+    funders: terms.map(each => each.as_funder()),
+  }
+
+  best = best_by_trying_all([cents[0], cents[1], cents[2]], terms)
+  outcome = share_out(whole)
+  expect outcome.doubt == 0
+  expect [0, 1, 2].map(at => outcome.plan.request(at).total.units) == best[1..]
+
+  // A search that stops early never understates what it may have missed.
+  hasty = share_out(whole, max_cuts: 0)
+  expect hasty.plan.uncovered() - hasty.doubt <= outcome.plan.uncovered()
+}
+
+test "a search that stops early keeps the rules, and says how close it is" {
+  whole = Budget {
+    charity: "Riverside",
+    costs: [cost("pay", 1000.07), cost("rent", 1000)],
+    funders: [
+      funder(333.33, "pay", "rent", :of_direct(1733)),
+      funder(444.44, "pay", "rent", :of_request(1291)),
+      funder(999, "pay", "rent", :of_direct(700)),
+    ],
+  }
+
+  hasty = share_out(whole, max_cuts: 0)
+  full = share_out(whole)
+  expect full.doubt == 0
+  expect 0 < hasty.doubt <= 0.09
+  expect hasty.plan.uncovered() - hasty.doubt <= full.plan.uncovered() <= hasty.plan.uncovered()
+}
