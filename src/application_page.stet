@@ -1,0 +1,133 @@
+// The page that a funder sees: its budget table, the other funding, and explanatory notes.
+import ./application { Application, Line }
+import ./budget { Budget, Funder, Money }
+import ./document { Block, Row, Table, money }
+import ./plan { Plan }
+import ./values
+
+fn year_name(funder: Funder, year: Int) -> Text {
+  if funder.year_start == 1 { "FY {year}" } else { "FY {year}/{((year + 1) % 100).zero_pad(2)}" }
+}
+
+fn percent(rate: budget.BasisPoints) -> Text {
+  "{Money.units(rate).text().without_trailing_zeros()}%"
+}
+
+fn introduction(form: Application, funder: Funder, currency: Text?) -> Text {
+  unit = if currency is some(name) { " Amounts are in {name}." } else { "" }
+  "We request {money(form.request.total)} for {document.period_name(funder.period)}.{unit}"
+    + " Financial years (FY) begin in {values.month_names[funder.year_start - 1]}."
+}
+
+fn budget_table(form: Application, funder: Funder) -> Table {
+  years = List.filled_by(form.cells[0].size, at => year_name(funder, form.first_year + at))
+  var rows = List<Row>()
+  for at, heading in funder.headings {
+    lines = form.lines.filter(line => line.heading_at == at)
+    cost = lines.sum(line => line.cost)
+    from_others = lines.sum(line => line.shares.sum() - line.shares[form.funder_at])
+    rows.push(Row {
+      labels: [heading.title],
+      amounts: [cost, from_others, form.cells[at].sum()] + form.cells[at],
+    })
+  }
+
+  header: List<Text> = ["Heading", "Full cost", "Asked of others", "Asked of you"]
+  Table { header: header + years, label_columns: 1, rows }.with_total()
+}
+
+// Funders are named in alphabetical order, because the budget's order shows the charity's
+// preference.
+fn in_name_order(form: Application, funders: [Funder]) -> List<application.OtherFunding> {
+  form.other_funding.sorted_by(other => funders[other.funder_at].name.key[..])
+}
+
+fn other_funding(form: Application, funders: [Funder]) -> Block {
+  if form.other_funding.is_empty() { return :paragraph("We aren't applying to any other funder.") }
+  rows = in_name_order(form, funders).map(other => {
+    funder = funders[other.funder_at]
+    Row {
+      labels: [funder.name.text, document.period_name(funder.period)],
+      amounts: [other.requested, other.toward_these_costs],
+    }
+  })
+
+  header: List<Text> = ["Funder", "Grant period", "Requested", "Toward the costs above"]
+  :grid(Table { header, label_columns: 2, rows }.with_total())
+}
+
+fn own_share(line: Line, share: Money) -> Text {
+  if share == 0 { return "We ask you for none of it." }
+  if share == line.cost { return "We ask you for all of it." }
+  if line.charged_months == line.months { return "We ask you for {money(share)}." }
+  "We ask you for {money(share)}, toward {document.month_runs(line.charged_months)}."
+}
+
+fn line_note(line: Line, form: Application, funders: [Funder]) -> Text {
+  var note =
+    "{document.item_name(line.item)}: {money(line.cost)} for {document.month_runs(line.months)}."
+  note.add(" {own_share(line, line.shares[form.funder_at])}")
+  others = in_name_order(form, funders)
+    .filter(other => line.shares[other.funder_at] > 0)
+    .map(other => "{funders[other.funder_at].name.text} for {money(line.shares[other.funder_at])}")
+  if not others.is_empty() { note.add(" We're asking {others.join(" and ")}.") }
+  if not line.item.note.is_empty() { note.add(" {line.item.note}") }
+  note
+}
+
+fn overhead_note(form: Application, funder: Funder) -> Text? {
+  titles = funder.headings.filter(heading => heading.is_overhead).map(heading => heading.title)
+  if titles.is_empty() { return none }
+  limit = match funder.overhead_limit {
+    :unlimited => ""
+    :fixed(most) => ", within your limit of {money(most)}"
+    :of_direct(rate) =>
+      ", within your limit of {percent(rate)} of direct costs ({money(form.request.direct())})"
+    :of_request(rate) => ", within your limit of {percent(rate)} of the request"
+  }
+
+  "Overhead ({titles.join(", ")}) comes to {money(form.request.overhead)}{limit}."
+}
+
+fn exclusion_note(funder: Funder, whole: Budget) -> Text? {
+  if funder.exclusions.is_empty() { return none }
+  names = whole.costs.flat_map(cost => [cost.item.name, cost.item.category, cost.item.project])
+  excluded = funder.exclusions.filter_map(key => names.first_where(name => name.key == key)?.text)
+  "As your terms require, we ask for nothing toward: {excluded.join(", ")}."
+}
+
+fn notes(form: Application, whole: Budget) -> List<Block> {
+  funder = whole.funders[form.funder_at]
+  var blocks: List<Block> = [
+    :title("Notes"),
+    :bullet(
+      "The table has the costs that you can fund, in the months of the grant. No part of a cost is requested from more than one funder."
+    ),
+    :bullet("The request is within your ceiling of {money(funder.ceiling)}."),
+  ]
+
+  if overhead_note(form, funder) is some(note) { blocks.push(:bullet(note)) }
+  if exclusion_note(funder, whole) is some(note) { blocks.push(:bullet(note)) }
+  for at, heading in funder.headings {
+    lines = form.lines.filter(line => line.heading_at == at)
+    if lines.is_empty() { continue }
+    blocks.push(:paragraph("{heading.title}:"))
+    for line in lines { blocks.push(:bullet(line_note(line, form, whole.funders))) }
+  }
+
+  blocks
+}
+
+pub fn page(whole: Budget, shared: Plan, funder_at: Size) -> List<Block> {
+  form = Application(shared, funder_at)
+  funder = whole.funders[funder_at]
+  figures: List<Block> = [
+    :title("{whole.charity}: budget for {funder.name.text}"),
+    :paragraph(introduction(form, funder, whole.currency)),
+    :grid(budget_table(form, funder)),
+    :title("Other funding applied for"),
+    other_funding(form, whole.funders),
+  ]
+
+  figures + notes(form, whole)
+}

@@ -1,0 +1,85 @@
+import ./budget_file
+import ./sharing
+
+const sample = """
+  charity: Riverside
+  currency: GBP
+  cost: Worker
+    project: Club
+    note: One day a week.
+    2027-02 to 2027-05: 1,000 a month
+  cost: Rent
+    project: Core
+    2027-04: 500
+  cost: Wine
+    project: Club
+    2027-04: 80
+  funder: Yew
+    period: 2027-03 to 2027-12
+    year starts: April
+    ceiling: 2,250
+    heading: Staff = club
+    heading: Travel
+    overhead heading: Premises = rent
+    overhead limit: 12.5% of direct costs
+    excludes: wine
+  funder: Birch
+    period: 2027-01 to 2027-12
+    ceiling: 9,000
+    heading: People = worker
+  """
+
+fn page_text(input: Str, funder_at: Size) -> Text {
+  whole = budget_file.read(input)
+  document.as_text(page(whole, sharing.share_out(whole).plan, funder_at))
+}
+
+test "a funder's page has its table, the other funding and notes" {
+  expect page_text(sample, 0) == """
+    Riverside: budget for Yew
+    -------------------------
+    We request 2,250.00 for Mar 2027 to Dec 2027. Amounts are in GBP. Financial years (FY)
+    begin in April.
+
+    Heading   Full cost  Asked of others  Asked of you  FY 2026/27  FY 2027/28
+    Staff      3,000.00         1,000.00      2,000.00    1,000.00    1,000.00
+    Travel         0.00             0.00          0.00        0.00        0.00
+    Premises     500.00             0.00        250.00        0.00      250.00
+    Total      3,500.00         1,000.00      2,250.00    1,000.00    1,250.00
+
+    Other funding applied for
+    -------------------------
+    Funder  Grant period          Requested  Toward the costs above
+    Birch   Jan 2027 to Dec 2027   2,000.00                1,000.00
+    Total                          2,000.00                1,000.00
+
+    Notes
+    -----
+    - The table has the costs that you can fund, in the months of the grant. No part of a cost
+      is requested from more than one funder.
+    - The request is within your ceiling of 2,250.00.
+    - Overhead (Premises) comes to 250.00, within your limit of 12.5% of direct costs
+      (2,000.00).
+    - As your terms require, we ask for nothing toward: Wine.
+
+    Staff:
+    - Worker (Club): 3,000.00 for Mar 2027 to May 2027. We ask you for 2,000.00, toward Mar
+      2027 to Apr 2027. We're asking Birch for 1,000.00. One day a week.
+
+    Premises:
+    - Rent (Core): 500.00 for Apr 2027. We ask you for 250.00.
+
+    """
+}
+
+test "a page says nothing of costs that its funder can't pay for" {
+  text = page_text(sample, 1)
+  expect text.contains("FY 2027\n") and not text.contains("Rent") and not text.contains("Wine")
+}
+
+test "a lone application says that there's no other" {
+  expect page_text(sample.cut_text("funder: Birch").0, 0)
+    .contains("We aren't applying to any other")
+}
+
+expect percent(1000) == "10%" and percent(0) == "0%" and percent(10_000) == "100%"
