@@ -1,0 +1,83 @@
+import ./samples { cost, funder }
+import ./budget { Name }
+
+fn page_text(costs: [Cost], funders: [Funder]) -> Text {
+  whole = Budget { charity: "Riverside", costs: copy costs, funders: copy funders }
+  document.as_text(page(whole, sharing.share_out(whole)))
+}
+
+test "the sheet accounts for each gap, by cost, by month and by reason" {
+  costs = [
+    cost("pay", 100),
+    cost("pay", 100, "2028-01"),
+    cost("rent", 50, "2027-01"),
+    cost("van", 30),
+  ]
+  funders = [
+    Funder { ..funder(500, "pay", "rent", :of_direct(1000)), name: Name("Ash") },
+    Funder { ..funder(20, "general"), name: Name("Elm"), exclusions: ["rent"] },
+    Funder { ..funder(20, "general"), name: Name("Oak"), projects: ["garden"] },
+  ]
+
+  expect page_text(costs, funders) == """
+    Riverside: remaining gaps (private, not for funders)
+    ----------------------------------------------------
+    Of 280.00 in costs, 130.00 is requested and 150.00 is uncovered. No other division covers
+    more.
+
+    Funder  Ceiling  Requested  Of which overhead  Unused
+    Ash      500.00     110.00              10.00  390.00
+    Elm       20.00      20.00               0.00    0.00
+    Oak       20.00       0.00               0.00   20.00
+    Total    540.00     130.00              10.00  410.00
+
+    Oak is asked for nothing. Check its terms, list it earlier, or remove it.
+
+    By cost
+    -------
+    Cost         Full cost  Requested     Gap
+    pay (Club)      200.00     100.00  100.00
+    rent (Club)      50.00      10.00   40.00
+    van (Club)       30.00      20.00   10.00
+    Total           280.00     130.00  150.00
+
+    By month
+    --------
+    Month     Full cost  Requested     Gap
+    Jan 2027      50.00      10.00   40.00
+    Jun 2027     130.00     120.00   10.00
+    Jan 2028     100.00       0.00  100.00
+    Total        280.00     130.00  150.00
+
+    Why each gap remains
+    --------------------
+    - pay (Club): 100.00 in Jan 2028. Ash doesn't fund this period. Elm doesn't fund this
+      period. Oak funds other projects.
+    - rent (Club): 40.00 in Jan 2027. Ash is at its limit on overhead. Elm excludes it. Oak
+      funds other projects.
+    - van (Club): 10.00 in Jun 2027. Ash has no heading for it. Elm is at its ceiling. Oak
+      funds other projects.
+
+    """
+}
+
+test "a budget that's fully covered has nothing to explain" {
+  text = page_text([cost("pay", 100)], [funder(500, "pay")])
+  expect text.contains("0.00 is uncovered.\n") and not text.contains("Why")
+}
+
+test "a search that stopped early isn't called the best, and its gaps still have reasons" {
+  whole = Budget {
+    charity: "Riverside",
+    costs: [cost("pay", 1000.07), cost("rent", 1000)],
+    funders: [
+      funder(333.33, "pay", "rent", :of_direct(1733)),
+      funder(444.44, "pay", "rent", :of_request(1291)),
+      funder(999, "pay", "rent", :of_direct(700)),
+    ],
+  }
+
+  hasty = sharing.share_out(whole, max_cuts: 0)
+  expect summary(hasty).ends_with("Another division might cover up to {hasty.doubt} more.")
+  expect document.as_text(page(whole, hasty)).contains("Why each gap remains")
+}
