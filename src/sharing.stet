@@ -67,7 +67,7 @@ fn most_overhead(funder: Funder, direct: Int) -> Int {
 }
 
 // The simplex's variables are in order of importance: all that's covered, then each funder's whole
-// request, and then each funder's direct costs.
+// request, and then each funder's overhead, since that's the hardest gap to raise money for later.
 type Model { simplex: Simplex, outlet_terms: List<List<Term>> }
 
 const covered = Term { variable: 0, factor: 1 }
@@ -82,9 +82,9 @@ fn Model.new(funders: [Funder], all_costs: Int) -> Model {
   var outlet_terms = List<List<Term>>(), covered_less_requests: List<Term> = [covered]
   for at, funder in funders {
     request = [Term { variable: 1 + at, factor: 1 }]
-    direct: List<Term> = [Term { variable: 1 + funders.size + at, factor: 1 }]
-    overhead = request + scaled(direct, -1)
-    solver.add(Constraint { terms: scaled(overhead, -1), most: 0 })
+    overhead: List<Term> = [Term { variable: 1 + funders.size + at, factor: 1 }]
+    direct = request + scaled(overhead, -1)
+    solver.add(Constraint { terms: scaled(direct, -1), most: 0 })
     if allowance(funder.overhead_limit) is some(limit) {
       terms = scaled(overhead, limit.per_overhead) + scaled(direct, -limit.per_direct)
       solver.add(Constraint { terms, most: limit.base })

@@ -24,10 +24,11 @@ test "one funder's overhead can be another's direct cost" {
   expect shares([cost("pay", 100), cost("rent", 100)], funders) == [[100, 0], [25, 30]]
 }
 
-test "ties go to earlier funders, to direct costs and to earlier costs" {
+test "ties go to earlier funders, to overhead and to earlier costs" {
   expect shares([cost("pay", 100)], [funder(70, "pay"), funder(70, "pay"), funder(70, "pay")])
     == [[70, 30, 0]]
-  expect shares([cost("rent", 50), cost("pay", 50)], [funder(60, "pay", "rent")]) == [[10], [50]]
+  expect shares([cost("pay", 90), cost("rent", 50)], [funder(60, "pay", "rent", :of_direct(2000))])
+    == [[50], [10]]
   expect shares([cost("van", 50), cost("pay", 50)], [funder(60, "pay van")]) == [[50], [10]]
 }
 
