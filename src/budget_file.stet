@@ -23,7 +23,7 @@ fn Entry.is_for_months(self) -> Bool { @label.get(0) is some(byte) and byte.is_d
 
 fn read_entries(text: Str) -> List<Entry> {
   var entries = List<Entry>()
-  for index, raw in text.trim_prefix("\u{feff}").lines() {
+  for index, raw in text.lines() {
     line = index + 1
     content = raw.replace("\u{a0}", " ").words().list().join(" ")
     if content.is_empty() or content.starts_with("#") { continue }
@@ -171,18 +171,24 @@ const any_kind = "cost, category or project"
 fn read_headings(section: Section, known: KnownNames) -> List<Heading> {
   var headings = List<Heading>()
   for entry in section.entries.filter(entry => entry.label is "heading" | "overhead heading") {
-    // A form may have a heading that the charity has no costs for.
     (before, list) = entry.value.cut_last('=')
     title = before.trim()
     if title.is_empty() { fail entry.mistake("the heading needs a title") }
-    covers = if list is some(names) { entry.keys(names, known.all, any_kind) } else { [] }
+
+    // A title alone stands for the costs of that name. A form may have a heading that has none.
+    key = Name(title).key
+    covers: List<Text> = match list {
+      some(names) => entry.keys(names, known.all, any_kind)
+      none => if known.all.has(key) { [key] } else { [] }
+    }
+
     for earlier in headings {
-      if Name(earlier.title).key == Name(title).key {
+      if Name(earlier.title).key == key {
         fail entry.mistake("there's already a heading called {title}")
       }
 
-      if covers.first_where(key => earlier.covers.has(key)) is some(key) {
-        fail entry.mistake("\"{key}\" is already under {earlier.title}")
+      if covers.first_where(name => earlier.covers.has(name)) is some(repeated) {
+        fail entry.mistake("\"{repeated}\" is already under {earlier.title}")
       }
     }
 
@@ -200,8 +206,8 @@ fn read_headings(section: Section, known: KnownNames) -> List<Heading> {
 
 fn read_overhead_limit(section: Section, headings: [Heading]) -> OverheadLimit {
   entry = find_once(section.entries, "overhead limit") else return :unlimited
-  if not headings.any(heading => heading.is_overhead) {
-    fail entry.mistake("the limit applies to nothing, as there's no \"overhead heading:\" line")
+  if not headings.any(heading => heading.is_overhead and not heading.covers.is_empty()) {
+    fail entry.mistake("the limit applies to nothing, as no \"overhead heading:\" has any costs")
   }
 
   entry.read(values.overhead_limit)

@@ -75,6 +75,12 @@ test "a misspelled term is refused, and not ignored" {
     .starts_with("14: the limit applies to nothing")
 }
 
+test "a heading with no list can't let overhead slip past its limit" {
+  expect read(sample.replace("Premises = rent", "Rent")).funders[0].headings[1].covers == ["rent"]
+  expect mistake_after("Premises = rent", "Premises")
+    .starts_with("14: the limit applies to nothing")
+}
+
 test "nothing can be given twice" {
   expect mistake_after("2027-03: 50", "2027-02: 50") == "7: Rent already has an amount for 2027-02"
   expect mistake_after("Worker\n  project: Youth club", "RENT\nproject: Core")
