@@ -21,3 +21,25 @@
 6. No money is left on the table: as little is uncovered as the funders' terms allow, and the
    private sheet accounts for every cent of the rest.
 7. I never end up with a mix of old and new applications, or lose a file of my own.
+
+## Other rules
+- Among plans with the same requests, each funder in turn is asked for as much overhead as it allows.
+  Then the costs that are listed first, and their earliest months, are covered first. A search that's
+  cut short may miss these preferences.
+- A percentage of direct costs means those requested from that funder, over the whole grant. Ceilings
+  and limits are for the whole grant too, and not for each year.
+- Grant periods are whole months, and include the first and the last.
+- An amount has at most two decimal places, and commas only between thousands. It can't be negative.
+  An amount, and the sum of all costs, can be at most 999,999,999,999.99.
+- An amount "in total" is spread evenly, with the odd cents in the earliest months.
+- Names are compared without regard to case or spacing. Those of costs, categories and projects can't
+  have a comma or an equals sign. A name that's shared by several of them refers to them all.
+- A cost with no category is its own category.
+- A heading with no list covers the costs, category or project that has its title, or else nothing.
+- These are refused: the same cost twice in a project, a month twice in a cost, a funder or a heading
+  twice, a name under two headings, and a limit on overhead with no costs under an overhead heading.
+- An application shows every cost that its funder can pay for, even those it's asked nothing for. It
+  lists the other funders alphabetically, so as not to show the order of preference.
+- A funder that's asked for nothing still gets a page, and the private sheet points it out.
+- A funder's files are named after it, with a number added if two names would clash.
+- The output folder may already exist if it's empty. Only its owner can read what's written.
