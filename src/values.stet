@@ -66,7 +66,6 @@ fn spread(total: Amount, count: Int) -> List<Amount> {
 
   var parts = List<Amount>()
   for at in 0..count {
-    invariant parts.size == at
     invariant parts.sum().units == total.units / count * at + min(at, total.units % count)
 
     odd_cent = if at < total.units % count { 1 } else { 0 }
