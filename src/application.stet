@@ -123,7 +123,19 @@ pub fn Application.new(whole: Plan, funder_at: Size) -> Application {
   claim result.funder_at == funder_at
   claim result.request.total == plan.total_of(whole.splits, funder_at)
 
-  // The table adds up to the request.
+  // Each cell is for its own heading and year, and the table adds up to the request.
+  claim every heading_at, row in result.cells {
+    every column, cell in row {
+      cell == cell_of(
+        whole.splits,
+        whole.funders[funder_at],
+        funder_at,
+        heading_at,
+        result.first_year + column,
+      )
+    }
+  }
+
   claim result.cells.sum(row => row.sum()) == result.request.total
 
   funder = whole.funders[funder_at]
