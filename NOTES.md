@@ -32,8 +32,9 @@
 - An amount has at most two decimal places, and commas only between thousands. It can't be negative.
   An amount, and the sum of all costs, can be at most 999,999,999,999.99.
 - An amount "in total" is spread evenly, with the odd cents in the earliest months.
-- Names are compared without regard to case or spacing. Those of costs, categories and projects can't
-  have a comma or an equals sign. A name that's shared by several of them refers to them all.
+- Names are compared without regard to case, spacing of any kind, invisible characters or whether an
+  apostrophe is curly. Those of costs, categories and projects can't have a comma or an equals sign.
+  A name that's shared by several of them refers to them all.
 - A cost with no category is its own category.
 - A heading with no list covers the costs, category or project that has its title, or else nothing.
 - These are refused: the same cost twice in a project, a month twice in a cost, a funder or a heading

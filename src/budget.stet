@@ -15,8 +15,16 @@ pub type BasisPoints = Int where 0 <= it <= 10_000
 // A name as it was typed. Names are compared by key, so that "Rent" and "rent" are the same.
 pub data Name { text: Text, key: Text }
 
+// Pasting from a form or a word processor brings in odd spaces, invisible marks and curly
+// apostrophes. If those made a different name, an exclusion would miss a cost that looks the same.
 pub fn Name.new(typed: Str) -> Name {
-  Name { text: typed, key: unicode.name_key(typed.words().list().join(" ")) }
+  var visible = ""
+  for c in typed.chars {
+    if unicode.is_default_ignorable(c) { continue }
+    visible.push_char(if c is '‘' | '’' { '\'' } else { c })
+  }
+
+  Name { text: typed, key: unicode.name_key(unicode.words(visible).join(" ")) }
 }
 
 // A run of months, which includes both ends.

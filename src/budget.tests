@@ -2,6 +2,12 @@ import ./samples { cost, funder, month }
 
 expect Name("Youth  CLUB").key == Name("youth club").key
 expect Name("CAFÉ").key == Name("cafe\u{301}").key
+expect Name("Café").key != Name("Cafe").key
+
+test "names that look the same are the same" {
+  space = each("\u{a0}", "\u{202f}", "\u{2003}", "\u{3000}", " \u{200b} ", "\u{ad} ", " \u{200e}")
+  expect Name("Kids’{space}food").key == Name("Kids' food").key
+}
 
 test "an exclusion of the item, its category or its project beats a heading" {
   strict = Funder { ..funder(100, "pay"), exclusions: [each("pay", "general", "club")] }

@@ -94,6 +94,15 @@ test "nothing can be given twice" {
     == "18: there's already a funder called ALDER"
 }
 
+test "a pasted name can't slip past an exclusion, or repeat a cost" {
+  pasted = each("Youth\u{202f}club", "Youth \u{200b}club")
+  again = "{sample}\ncost: Worker\nproject: {pasted}\n2027-02: 5"
+  expect read(again) fails Mistake { line: 24, .. }
+
+  found = read(again.replace_first("Worker", "Helper").replace("projects:", "#"))
+  expect found.funders[0].place(found.costs[6]) == :refused(:excluded)
+}
+
 test "what's missing is named" {
   expect mistake_after("charity", "#") == `0: there's no "charity:" line`
   expect mistake_after("project: Core", "") == `4: Rent needs a "project:" line`
