@@ -1,6 +1,7 @@
 // Reads the file in which the charity describes its costs and its funders. README.md has the
 // format.
 import time { YearMonth }
+import unicode
 import ./budget { Amount, Budget, Cost, Funder, Heading, Item, Money, Name, OverheadLimit }
 import ./values
 
@@ -21,11 +22,22 @@ fn Entry.read<T: Owned>(self, parse: fn(Str) -> T fails values.BadValue) -> T {
 
 fn Entry.is_for_months(self) -> Bool { @label.get(0) is some(byte) and byte.is_digit() }
 
+// Editors may start a new line at any of these. What followed one would look like a term of its
+// own, but be lost in a comment or a title.
+fn has_stray_break(line: Str) -> Bool {
+  unicode.trim(line).chars
+    .any(c => c is '\r' | '\u{b}' | '\u{c}' | '\u{85}' | '\u{2028}' | '\u{2029}')
+}
+
 fn read_entries(text: Str) -> List<Entry> {
   var entries = List<Entry>()
   for index, raw in text.lines() {
     line = index + 1
-    content = raw.replace("\u{a0}", " ").words().list().join(" ")
+    if has_stray_break(raw) {
+      fail Mistake { line, message: "the line has an unusual line break in it, so retype it" }
+    }
+
+    content = unicode.words(raw).join(" ")
     if content.is_empty() or content.starts_with("#") { continue }
     if content.has_controls() {
       fail Mistake { line, message: "the line has a control character" }

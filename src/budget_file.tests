@@ -103,6 +103,13 @@ test "a pasted name can't slip past an exclusion, or repeat a cost" {
   expect found.funders[0].place(found.costs[6]) == :refused(:excluded)
 }
 
+test "an unusual line break can't hide an exclusion in the line before it" {
+  stray = each("\r", "\u{b}", "\u{c}", "\u{85}", "\u{2028}", "\u{2029}")
+  expect mistake_after("excludes", "{each("# Their terms", "heading: Other")}{stray}excludes")
+    == "16: the line has an unusual line break in it, so retype it"
+  expect read(sample.replace("\n", "{stray}\n")) == read(sample)
+}
+
 test "what's missing is named" {
   expect mistake_after("charity", "#") == `0: there's no "charity:" line`
   expect mistake_after("project: Core", "") == `4: Rent needs a "project:" line`
