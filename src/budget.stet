@@ -87,10 +87,31 @@ spec fn is_covered(heading: Heading, item: Item) -> Bool {
     or heading.covers.has(item.project.key)
 }
 
+// A cost's own name counts first, then its category, then its project.
+spec fn closeness(heading: Heading, item: Item) -> Int {
+  if heading.covers.has(item.name.key) { return 3 }
+  if heading.covers.has(item.category.key) { return 2 }
+  if heading.covers.has(item.project.key) { 1 } else { 0 }
+}
+
+// Whether this is the heading that names the item most closely, or the first of those that do.
+pub spec fn is_heading_of(funder: Funder, at: Int, item: Item) -> Bool {
+  0 <= at < funder.headings.size
+    and is_covered(funder.headings[at], item)
+    and every other_at, other in funder.headings {
+      lead = closeness(funder.headings[at], item) - closeness(other, item)
+      lead > 0 or (lead == 0 and at <= other_at)
+    }
+}
+
+pub spec fn is_overhead(funder: Funder, item: Item) -> Bool {
+  any at, heading in funder.headings { heading.is_overhead and is_heading_of(funder, at, item) }
+}
+
 // The most specific name wins, so that one item can be lifted out of its category.
 fn Funder.heading_for(self, item: Item) -> Size? {
   claim (result is none) == every heading in @headings { not is_covered(heading, item) }
-  claim if result is some(at) { at < @headings.size and is_covered(@headings[at], item) }
+  claim if result is some(at) { is_heading_of(self, at, item) }
 
   @headings.find_where(heading => heading.covers.has(item.name.key))
     else @headings.find_where(heading => heading.covers.has(item.category.key))
@@ -103,7 +124,7 @@ pub fn Funder.place(self, cost: Cost) -> Placement {
       and is_in_funded_project(self, cost.item)
       and is_in_grant(self, cost.month)
       and any heading in @headings { is_covered(heading, cost.item) })
-  claim if result is :under(at) { at < @headings.size and is_covered(@headings[at], cost.item) }
+  claim if result is :under(at) { is_heading_of(self, at, cost.item) }
 
   item = cost.item
   if @exclusions.has(item.name.key)
@@ -121,6 +142,19 @@ pub fn Funder.place(self, cost: Cost) -> Placement {
 pub fn Funder.can_pay(self, cost: Cost) -> Bool { @place(cost) is :under(_) }
 
 pub fn Funder.counts_as_overhead(self, cost: Cost) -> Bool {
+  claim result == (@can_pay(cost) and is_overhead(self, cost.item))
+
+  // No cost escapes the limit on overhead unless an ordinary heading names it too.
+  claim if @can_pay(cost) and not result {
+    any heading in @headings { not heading.is_overhead and is_covered(heading, cost.item) }
+  }
+
+  // A cost that only overhead headings list by its own name is overhead, whatever else covers it.
+  spec naming = @headings.filter(heading => heading.covers.has(cost.item.name.key))
+  claim if @can_pay(cost) and naming.size > 0 and every heading in naming { heading.is_overhead } {
+    result
+  }
+
   @place(cost) is :under(at) and @headings[at].is_overhead
 }
 

@@ -30,6 +30,9 @@ test "the heading with the most specific name takes the cost" {
   expect funder(100, "general", "rent").counts_as_overhead(cost("rent", 1))
   expect not funder(100, "general", "rent").counts_as_overhead(cost("pay", 1))
   expect funder(100, "club", "general").counts_as_overhead(cost("pay", 1))
+  expect funder(100, "club", "rent").counts_as_overhead(cost("rent", 1))
+  expect not funder(100, "rent", each("general", "club")).counts_as_overhead(cost("rent", 1))
+  expect not funder(100, "general", "club").counts_as_overhead(cost("rent", 1))
   expect funder(100, "pay").place(cost("rent", 1)) == :refused(:no_heading)
 }
 

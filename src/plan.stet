@@ -13,9 +13,9 @@ pub spec fn total_of(splits: [Split], funder_at: Int) -> Money {
   splits.sum(split => split.shares.get(funder_at) else 0)
 }
 
-spec fn overhead_of(splits: [Split], funder: Funder, funder_at: Int) -> Money {
+pub spec fn overhead_of(splits: [Split], funder: Funder, funder_at: Int) -> Money {
   splits.sum(split => {
-    if funder.counts_as_overhead(split.cost) { split.shares.get(funder_at) else 0 } else { 0 }
+    if budget.is_overhead(funder, split.cost.item) { split.shares.get(funder_at) else 0 } else { 0 }
   })
 }
 
@@ -74,7 +74,14 @@ pub data Request { total: Money, overhead: Money }
 
 pub fn Request.direct(self) -> Money { @total - @overhead }
 
+spec fn only_charges_what_it_can_pay(splits: [Split], funder: Funder, funder_at: Int) -> Bool {
+  every split in splits {
+    (split.shares.get(funder_at) else 0) == 0 or funder.can_pay(split.cost)
+  }
+}
+
 fn add_up(splits: [Split], funder: Funder, funder_at: Size) -> Request {
+  proved require only_charges_what_it_can_pay(splits, funder, funder_at)
   claim result.total == total_of(splits, funder_at)
   claim result.overhead == overhead_of(splits, funder, funder_at)
 
@@ -88,6 +95,7 @@ fn add_up(splits: [Split], funder: Funder, funder_at: Size) -> Request {
 }
 
 fn can_afford(splits: [Split], funder: Funder, funder_at: Size) -> Bool {
+  proved require only_charges_what_it_can_pay(splits, funder, funder_at)
   claim result == is_affordable(splits, funder, funder_at)
 
   request = add_up(splits, funder, funder_at)
@@ -117,6 +125,7 @@ pub fn Plan.checked(whole: Budget, shares: [List<Amount>]) -> Plan? {
 
 pub fn Plan.request(self, funder_at: Size) -> Request {
   claim result.total == total_of(@splits, funder_at)
+  claim result.overhead == overhead_of(@splits, @funders[funder_at], funder_at)
 
   add_up(@splits, @funders[funder_at], funder_at)
 }
