@@ -36,6 +36,7 @@
   apostrophe is curly. Those of costs, categories and projects can't have a comma or an equals sign.
   A name that's shared by several of them refers to them all.
 - A cost with no category is its own category.
+- A funder may have several `excludes:` lines, and several `projects:` lines. They all count.
 - A heading with no list covers the costs, category or project that has its title, or else nothing.
 - These are refused: the same cost twice in a project, a month twice in a cost, a funder or a heading
   twice, a name under two headings, and a limit on overhead with no costs under an overhead heading.

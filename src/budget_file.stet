@@ -55,11 +55,26 @@ fn read_entries(text: Str) -> List<Entry> {
   entries
 }
 
+fn Entry.starts_section(self) -> Bool { @label is "cost" | "funder" }
+
+spec fn joined(sections: [Section]) -> [Entry] {
+  sections.flat_map(section => [section.head] + section.entries)
+}
+
 // Returns the lines before the first section, and the sections.
 fn split_sections(take entries: List<Entry>) -> (List<Entry>, List<Section>) {
+  // No line is lost, or moved to another cost or funder.
+  claim result.0 + joined(result.1) == entries
+  claim every entry in result.0 { not entry.starts_section() }
+  claim every section in result.1 {
+    section.head.starts_section() and every entry in section.entries { not entry.starts_section() }
+  }
+
   var opening = List<Entry>(), sections = List<Section>()
-  for entry in take entries {
-    if entry.label is "cost" | "funder" {
+  for done, entry in take entries {
+    invariant opening + joined(sections) == (old entries)[..done]
+
+    if entry.starts_section() {
       sections.push(Section { head: entry, entries: [] })
     } else if sections.is_empty() {
       opening.push(entry)
@@ -72,6 +87,10 @@ fn split_sections(take entries: List<Entry>) -> (List<Entry>, List<Section>) {
 }
 
 fn refuse_other_labels(entries: [Entry], labels: [Str], place: Str) {
+  claim succeeds == every entry in entries {
+    any label in labels { label == entry.label }
+  }
+
   for entry in entries {
     if not labels.any(label => label == entry.label) {
       fail entry.mistake(
@@ -82,6 +101,14 @@ fn refuse_other_labels(entries: [Entry], labels: [Str], place: Str) {
 }
 
 fn find_once(entries: [Entry], label: Str) -> Entry? {
+  claim if succeeds {
+    every entry in entries {
+      if entry.label == label { result == entry }
+    }
+  }
+
+  claim if succeeds and result is some(entry) { entry.label == label and entries.has(entry) }
+
   found = entries.filter(entry => entry.label == label)
   if found.size > 1 {
     fail found[1].mistake("\"{label}\" was already given on line {found[0].line}")
@@ -168,14 +195,46 @@ fn KnownNames.of(costs: [Cost]) -> KnownNames {
   KnownNames { projects, all }
 }
 
+spec fn has_name(list: Str, key: Text) -> Bool {
+  values.names(list) returns names and any name in names { name.key == key }
+}
+
 // An unknown name is a mistake, because a misspelled exclusion would exclude nothing.
 fn Entry.keys(self, list: Str, known: Set<Text>, kinds: Str) -> List<Text> {
+  claim if succeeds {
+    every key: Text { result.has(key) == has_name(list, key) }
+  }
+
+  claim if succeeds {
+    every key in result { known.has(key) }
+  }
+
   names = @read(_ => values.names(list))
   if names.first_where(name => not known.has(name.key)) is some(unknown) {
     fail @mistake("no {kinds} is called \"{unknown.text}\"")
   }
 
   names.map(name => name.key)
+}
+
+// Whether `keys` has the names on all of the lines that have this label, and no others.
+spec fn has_every_list(keys: [Text], entries: [Entry], label: Str) -> Bool {
+  every key: Text {
+    keys.has(key) == any entry in entries { entry.label == label and has_name(entry.value, key) }
+  }
+}
+
+fn Section.all_keys(self, label: Str, known: Set<Text>, kinds: Str) -> List<Text> {
+  claim if succeeds { has_every_list(result, @entries, label) }
+
+  var keys = List<Text>()
+  for done, entry in @entries {
+    invariant has_every_list(keys, @entries[..done], label)
+
+    if entry.label == label { keys += entry.keys(entry.value, known, kinds) }
+  }
+
+  keys
 }
 
 const any_kind = "cost, category or project"
@@ -217,6 +276,12 @@ fn read_headings(section: Section, known: KnownNames) -> List<Heading> {
 }
 
 fn read_overhead_limit(section: Section, headings: [Heading]) -> OverheadLimit {
+  claim if succeeds {
+    every entry in section.entries {
+      if entry.label == "overhead limit" { result == values.overhead_limit(entry.value) }
+    }
+  }
+
   entry = find_once(section.entries, "overhead limit") else return :unlimited
   if not headings.any(heading => heading.is_overhead and not heading.covers.is_empty()) {
     fail entry.mistake("the limit applies to nothing, as no \"overhead heading:\" has any costs")
@@ -225,7 +290,27 @@ fn read_overhead_limit(section: Section, headings: [Heading]) -> OverheadLimit {
   entry.read(values.overhead_limit)
 }
 
+// The check on a plan can't see a term that was lost in reading, so every line has to take effect.
+spec fn keeps_terms(funder: Funder, section: Section) -> Bool {
+  has_every_list(funder.exclusions, section.entries, "excludes")
+    and has_every_list(funder.projects, section.entries, "projects")
+    and every entry in section.entries {
+      match entry.label {
+        "period" => values.period(entry.value) returns period and funder.period == period
+        "ceiling" => values.amount(entry.value) returns ceiling and funder.ceiling == ceiling
+        "year starts" =>
+          values.month_of_year(entry.value) returns month and funder.year_start == month
+        "overhead limit" =>
+          values.overhead_limit(entry.value) returns limit and funder.overhead_limit == limit
+        "excludes" | "projects" | "heading" | "overhead heading" => true
+        else => false
+      }
+    }
+}
+
 fn read_funder(section: Section, known: KnownNames) -> Funder {
+  claim if succeeds { keeps_terms(result, section) }
+
   refuse_other_labels(
     section.entries,
     [
@@ -235,15 +320,8 @@ fn read_funder(section: Section, known: KnownNames) -> Funder {
     "in a funder",
   )
 
-  var projects = List<Text>(), exclusions = List<Text>()
-  for entry in section.entries {
-    if entry.label == "projects" {
-      projects += entry.keys(entry.value, known.projects, "project")
-    }
-
-    if entry.label == "excludes" { exclusions += entry.keys(entry.value, known.all, any_kind) }
-  }
-
+  projects = section.all_keys("projects", known.projects, "project")
+  exclusions = section.all_keys("excludes", known.all, any_kind)
   period = section.required("period").read(values.period)
   year_start = match find_once(section.entries, "year starts") {
     some(entry) => entry.read(values.month_of_year)
@@ -257,9 +335,18 @@ fn read_funder(section: Section, known: KnownNames) -> Funder {
   Funder { name, period, year_start, ceiling, overhead_limit, headings, projects, exclusions }
 }
 
+spec fn keeps_all_terms(funders: [Funder], sections: [Section]) -> Bool {
+  funders.size == sections.size
+    and every at, funder in funders { keeps_terms(funder, sections[at]) }
+}
+
 fn read_funders(sections: [Section], known: KnownNames) -> List<Funder> {
+  claim if succeeds { keeps_all_terms(result, sections) }
+
   var funders = List<Funder>()
-  for section in sections {
+  for done, section in sections {
+    invariant keeps_all_terms(funders, sections[..done])
+
     funder = read_funder(section, known)
     if funders.any(earlier => earlier.name.key == funder.name.key) {
       fail section.head.mistake("there's already a funder called {funder.name.text}")
@@ -276,6 +363,12 @@ fn missing(label: Str) -> Mistake {
 }
 
 pub fn read(text: Str) -> Budget {
+  claim if succeeds
+      and read_entries(text) returns entries
+      and split_sections(entries) returns parts {
+    keeps_all_terms(result.funders, parts.1.filter(section => section.head.label == "funder"))
+  }
+
   (opening, sections) = split_sections(read_entries(text))
   refuse_other_labels(opening, ["charity", "currency"], "before the first cost or funder")
   charity = find_once(opening, "charity") else fail missing("charity")

@@ -58,6 +58,12 @@ test "reads every part of a budget" {
 expect read(sample.replace("ceiling", "Year starts: April\nceiling")).funders[0].year_start == 4
 expect read("\u{feff}" + sample.replace("\n", "\r\n").replace(" ", "\u{a0}")) == read(sample)
 
+test "several lines of exclusions or projects add up" {
+  more = sample.replace("# A", "excludes: Rent, pay\nprojects: Core\n# A").replace("core, ", "")
+  expect read(more).funders[0].exclusions == ["youth club", "rent", "pay"]
+  expect read(more).funders[0].projects == ["youth club", "core"]
+}
+
 fn mistake_after(from: Str, to: Str) -> Text {
   _ = read(sample.replace_first(from, to)) catch e { return "{e.line else 0}: {e.message}" }
   "no mistake"
