@@ -239,31 +239,73 @@ fn Section.all_keys(self, label: Str, known: Set<Text>, kinds: Str) -> List<Text
 
 const any_kind = "cost, category or project"
 
+fn Entry.is_heading(self) -> Bool { @label is "heading" | "overhead heading" }
+
+spec fn is_read_from(heading: Heading, entry: Entry) -> Bool {
+  heading.is_overhead == (entry.label == "overhead heading")
+    and if entry.value.cut_last('=').1 is some(list) {
+      every key: Text { heading.covers.has(key) == has_name(list, key) }
+    }
+}
+
+fn read_heading(entry: Entry, known: KnownNames) -> Heading {
+  claim if succeeds { is_read_from(result, entry) }
+
+  (before, list) = entry.value.cut_last('=')
+  title = before.trim()
+  if title.is_empty() { fail entry.mistake("the heading needs a title") }
+
+  // A title alone stands for the costs of that name. A form may have a heading that has none.
+  key = Name(title).key
+  covers: List<Text> = match list {
+    some(names) => entry.keys(names, known.all, any_kind)
+    none => if known.all.has(key) { [key] } else { [] }
+  }
+
+  Heading { title, is_overhead: entry.label == "overhead heading", covers }
+}
+
+spec fn are_apart(one: Heading, other: Heading) -> Bool {
+  every key in one.covers { not other.covers.has(key) }
+}
+
+fn refuse_repeats(entry: Entry, heading: Heading, headings: [Heading]) {
+  claim if succeeds {
+    every earlier in headings { are_apart(heading, earlier) }
+  }
+
+  for earlier in headings {
+    if Name(earlier.title).key == Name(heading.title).key {
+      fail entry.mistake("there's already a heading called {heading.title}")
+    }
+
+    if heading.covers.first_where(name => earlier.covers.has(name)) is some(repeated) {
+      fail entry.mistake("\"{repeated}\" is already under {earlier.title}")
+    }
+  }
+}
+
+// Each line gives one heading. No name is under two, so their order never decides what's overhead.
+spec fn keeps_headings(headings: [Heading], entries: [Entry]) -> Bool {
+  headings.size == entries.size and every at, heading in headings {
+    is_read_from(heading, entries[at])
+      and every before in 0..at { are_apart(heading, headings[before]) }
+  }
+}
+
 fn read_headings(section: Section, known: KnownNames) -> List<Heading> {
+  claim if succeeds {
+    keeps_headings(result, section.entries.filter(entry => entry.is_heading()))
+  }
+
+  entries = section.entries.filter(entry => entry.is_heading())
   var headings = List<Heading>()
-  for entry in section.entries.filter(entry => entry.label is "heading" | "overhead heading") {
-    (before, list) = entry.value.cut_last('=')
-    title = before.trim()
-    if title.is_empty() { fail entry.mistake("the heading needs a title") }
+  for done, entry in entries {
+    invariant keeps_headings(headings, entries[..done])
 
-    // A title alone stands for the costs of that name. A form may have a heading that has none.
-    key = Name(title).key
-    covers: List<Text> = match list {
-      some(names) => entry.keys(names, known.all, any_kind)
-      none => if known.all.has(key) { [key] } else { [] }
-    }
-
-    for earlier in headings {
-      if Name(earlier.title).key == key {
-        fail entry.mistake("there's already a heading called {title}")
-      }
-
-      if covers.first_where(name => earlier.covers.has(name)) is some(repeated) {
-        fail entry.mistake("\"{repeated}\" is already under {earlier.title}")
-      }
-    }
-
-    headings.push(Heading { title, is_overhead: entry.label == "overhead heading", covers })
+    heading = read_heading(entry, known)
+    refuse_repeats(entry, heading, headings)
+    headings.push(heading)
   }
 
   if headings.all(heading => heading.covers.is_empty()) {
@@ -294,6 +336,7 @@ fn read_overhead_limit(section: Section, headings: [Heading]) -> OverheadLimit {
 spec fn keeps_terms(funder: Funder, section: Section) -> Bool {
   has_every_list(funder.exclusions, section.entries, "excludes")
     and has_every_list(funder.projects, section.entries, "projects")
+    and keeps_headings(funder.headings, section.entries.filter(entry => entry.is_heading()))
     and every entry in section.entries {
       match entry.label {
         "period" => values.period(entry.value) returns period and funder.period == period

@@ -122,6 +122,8 @@ test "what's missing is named" {
   expect mistake_after("ceiling", "#") == `9: Alder needs a "ceiling:" line`
   expect mistake_after("2027-01 to 2027-03", "#")
     == `19: Worker needs a line such as "2027-04: 500"`
+  expect mistake_after(" = PAY\n  overhead heading: Premises = rent", "")
+    == `9: Alder needs a line such as "heading: Staff = salaries"`
   expect mistake_after("Premises", "") == "13: the heading needs a title"
   expect mistake_after("GBP", "") == `2: nothing follows "currency:"`
   expect mistake_after("currency:", "currency") == "2: expected a label, a colon and a value"
