@@ -35,6 +35,9 @@ pub fn Period.has(self, month: YearMonth) -> Bool { @first <= month and month <=
 // Something that the charity pays for.
 pub data Item { name: Name, project: Name, category: Name, note: Text = "" }
 
+// Two projects may each have a cost of the same name, so it takes both names to tell items apart.
+pub fn Item.key(self) -> (Text, Text) { (@name.key, @project.key) }
+
 // What an item costs in one month. This is the unit that's shared out among the funders.
 pub data Cost { item: Frozen<Item>, month: YearMonth, amount: Amount }
 

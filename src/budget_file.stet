@@ -139,6 +139,12 @@ fn read_item(section: Section) -> Item {
 
 // Returns what an item costs in each month, earliest first.
 fn read_months(section: Section) -> List<(YearMonth, Amount)> {
+  claim if succeeds {
+    every at, pair in result {
+      every before in 0..at { result[before].0 != pair.0 }
+    }
+  }
+
   var amounts = Map<YearMonth, Amount>()
   for entry in section.entries.filter(entry => entry.is_for_months()) {
     period = entry.read(_ => values.period(entry.label))
@@ -160,17 +166,36 @@ fn read_months(section: Section) -> List<(YearMonth, Amount)> {
   amounts.map((month, amount) => (month, amount)).sorted_by(pair => pair.0)
 }
 
+// Shares are limited cost by cost, so a cost that was listed twice could be requested twice.
+spec fn has_no_repeats(costs: [Cost]) -> Bool {
+  every at, cost in costs {
+    every before in 0..at {
+      costs[before].item.key() != cost.item.key() or costs[before].month != cost.month
+    }
+  }
+}
+
 fn read_costs(sections: [Section]) -> List<Cost> {
+  claim if succeeds { has_no_repeats(result) }
+
   var costs = List<Cost>(), seen = Set<(Text, Text)>(), total: Money = 0
   for section in sections {
-    item = Frozen.of(read_item(section))
+    invariant has_no_repeats(costs) and every cost in costs { seen.has(cost.item.key()) }
 
-    // A cost that's pasted in twice would be requested twice.
-    if not seen.add((item.name.key, item.project.key)) {
+    item = Frozen.of(read_item(section))
+    if not seen.add(item.key()) {
       fail section.head.mistake("{item.project.text} already has a cost called {item.name.text}")
     }
 
-    for (month, amount) in read_months(section) {
+    months = read_months(section)
+    for done, (month, amount) in months {
+      invariant has_no_repeats(costs) and every cost in costs { seen.has(cost.item.key()) }
+      invariant every cost in costs {
+        if cost.item.key() == item.key() {
+          every later in done..months.size { months[later].0 != cost.month }
+        }
+      }
+
       total += amount
       if total > budget.max_amount {
         fail section.head.mistake(
@@ -406,6 +431,7 @@ fn missing(label: Str) -> Mistake {
 }
 
 pub fn read(text: Str) -> Budget {
+  claim if succeeds { has_no_repeats(result.costs) }
   claim if succeeds
       and read_entries(text) returns entries
       and split_sections(entries) returns parts {

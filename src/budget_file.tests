@@ -100,6 +100,13 @@ test "nothing can be given twice" {
     == "18: there's already a funder called ALDER"
 }
 
+test "two projects may each have a cost of the same name" {
+  costs = read(sample.replace("Worker", "Rent")).costs
+  expect costs.map(cost => cost.item.key())
+    == List.filled<(Text, Text)>(3, ("rent", "core"))
+      + List.filled<(Text, Text)>(3, ("rent", "youth club"))
+}
+
 test "a pasted name can't slip past an exclusion, or repeat a cost" {
   pasted = each("Youth\u{202f}club", "Youth \u{200b}club")
   again = "{sample}\ncost: Worker\nproject: {pasted}\n2027-02: 5"
