@@ -1,4 +1,6 @@
 // Recasts a plan into one funder's headings and financial years.
+part proofs/application
+
 import time { YearMonth }
 import ./budget { Funder, Item, Money }
 import ./plan { Plan, Request, Split }
@@ -82,19 +84,123 @@ fn tabulate(whole: Plan, funder_at: Size, first_year: Int) -> List<List<Money>> 
   cells
 }
 
+// An item's splits, in the months that the funder can pay for.
+pub spec fn on_line(splits: [Split], funder: Funder, item: Item) -> [Split] {
+  splits.filter(split => funder.can_pay(split.cost) and budget.is_same_item(split.cost.item, item))
+}
+
+// What the funder at `asked_at` is asked for, toward the costs that `funder` can pay for.
+pub spec fn toward_costs_of(splits: [Split], funder: Funder, asked_at: Int) -> Money {
+  splits.sum(split => if funder.can_pay(split.cost) {
+    split.shares.get(asked_at) else 0
+  } else {
+    0
+  })
+}
+
+spec fn charged_months(splits: [Split], funder_at: Int) -> [YearMonth] {
+  splits.filter(split => (split.shares.get(funder_at) else 0) > 0).map(split => split.cost.month)
+}
+
+pub spec fn sums_up(line: Line, splits: [Split], funder_at: Int) -> Bool {
+  line.months == splits.map(split => split.cost.month)
+    and line.charged_months == charged_months(splits, funder_at)
+    and line.cost == splits.sum(split => split.cost.amount)
+    and every at, share in line.shares { share == plan.total_of(splits, at) }
+}
+
+pub spec fn is_right_line(line: Line, splits: [Split], funder: Funder, funder_at: Int) -> Bool {
+  line.months.size > 0
+    and budget.is_heading_of(funder, line.heading_at, line.item)
+    and sums_up(line, on_line(splits, funder, line.item), funder_at)
+}
+
+// There's one line for each item that the funder can pay for, with that item's figures.
+pub spec fn are_right_lines(lines: [Line], whole: Plan, funder_at: Int) -> Bool {
+  funder = whole.funders.get(funder_at) else return false
+  (every line in lines {
+    line.shares.size == whole.funders.size and is_right_line(line, whole.splits, funder, funder_at)
+  })
+    and (every split in whole.splits {
+      if funder.can_pay(split.cost) {
+        any line in lines { budget.is_same_item(split.cost.item, line.item) }
+      }
+    })
+    and every at, line in lines {
+      every before in 0..at { not budget.is_same_item(lines[before].item, line.item) }
+    }
+}
+
+fn Line.add(edit self, split: Split, funder_at: Size) {
+  require split.shares.size == @shares.size, funder_at < @shares.size
+  claim identical(@item, old @item) and @heading_at == old @heading_at
+  claim @months == old @months + [split.cost.month]
+  claim @charged_months == old @charged_months + charged_months([split], funder_at)
+  claim @cost == old @cost + split.cost.amount
+  claim @shares.size == (old @shares).size
+  claim every at, share in @shares { share == (old @shares)[at] + split.shares[at] }
+
+  @months.push(split.cost.month)
+  if split.share(funder_at) > 0 { @charged_months.push(split.cost.month) }
+  @cost += split.cost.amount
+  for at, share in split.shares { @shares[at] += share }
+}
+
 fn itemize(whole: Plan, funder_at: Size) -> List<Line> {
+  require funder_at < whole.funders.size
+  claim are_right_lines(result, whole, funder_at)
+  claim every at in 0..whole.funders.size {
+    result.sum(line => line.shares.get(at) else 0)
+      == toward_costs_of(whole.splits, whole.funders[funder_at], at)
+  }
+
+  funder = whole.funders[funder_at]
   var lines = Map<(Text, Text), Line>()
-  for split in whole.splits {
-    :under(heading_at) = whole.funders[funder_at].place(split.cost) else continue
+  for done, split in whole.splits {
+    invariant every key, line in lines {
+      key == line.item.key() and line.shares.size == whole.funders.size
+    }
+
+    invariant every earlier in whole.splits[..done] {
+      if funder.can_pay(earlier.cost) { lines.has(earlier.cost.item.key()) }
+    }
+
+    invariant every _, line in lines {
+      is_right_line(line, whole.splits[..done], funder, funder_at)
+    }
+
+    invariant every at in 0..whole.funders.size {
+      lines.values().sum(line => line.shares.get(at) else 0)
+        == toward_costs_of(whole.splits[..done], funder, at)
+    }
+
+    prove every _, line in lines {
+      if not (funder.can_pay(split.cost) and budget.is_same_item(split.cost.item, line.item)) {
+        is_right_line(line, whole.splits[..done + 1], funder, funder_at)
+      }
+    } by {
+      on_line_grows(whole.splits, done, funder, line.item)
+    }
+
+    :under(heading_at) = funder.place(split.cost) else continue
     item = split.cost.item
-    edit line = lines.get_or_insert_by((item.name.key, item.project.key), () => {
+    prove if not lines.has(item.key()) { on_line(whole.splits[..done], funder, item).size == 0 }
+    edit line = lines.get_or_insert_by(item.key(), () => {
       Line { item, heading_at, shares: List.filled(whole.funders.size, Money(0)) }
     })
 
-    line.months.push(split.cost.month)
-    if split.share(funder_at) > 0 { line.charged_months.push(split.cost.month) }
-    line.cost += split.cost.amount
-    for at, share in split.shares { line.shares[at] += share }
+    spec before = line
+    prove sums_up(line, on_line(whole.splits[..done], funder, line.item), funder_at)
+    line.add(split, funder_at)
+    proof line_grows(
+      before,
+      line,
+      on_line(whole.splits[..done], funder, line.item),
+      split,
+      funder_at,
+    )
+    proof on_line_grows(whole.splits, done, funder, line.item)
+    prove is_right_line(line, whole.splits[..done + 1], funder, funder_at)
   }
 
   lines.values()

@@ -1,4 +1,4 @@
-import ./budget { Budget }
+import ./budget { Budget, Cost, Name }
 import ./samples { cost, funder, month }
 
 fn sample_plan() -> Plan {
@@ -31,6 +31,24 @@ test "there's a line for each item that the funder can pay for" {
     == ["pay 0 300.00 [120.00, 150.00]", "rent 1 40.00 [5.00, 0.00]"]
   expect lines[0].months.size == 3
   expect lines[0].charged_months == [month("2027-03"), month("2027-04")]
+}
+
+test "costs of the same name in two projects each have a line" {
+  club = cost("pay", 100)
+  garden = Cost {
+    ..cost("pay", 30),
+    item: Frozen.of(Item { ..club.item, project: Name("Garden") }),
+  }
+
+  whole = Budget {
+    charity: "Riverside",
+    costs: [club, garden],
+    funders: [funder(500, "club", "garden")],
+  }
+
+  lines = Application(Plan.checked(whole, [[90], [20]]) else panic("it's valid"), 0).lines
+  expect lines.map(line => "{line.item.project.text} {line.heading_at} {line.cost} {line.shares}")
+    == ["Club 0 100.00 [90.00]", "Garden 1 30.00 [20.00]"]
 }
 
 test "other funding has the whole request, and the part that's for the same costs" {

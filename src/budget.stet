@@ -38,6 +38,10 @@ pub data Item { name: Name, project: Name, category: Name, note: Text = "" }
 // Two projects may each have a cost of the same name, so it takes both names to tell items apart.
 pub fn Item.key(self) -> (Text, Text) { (@name.key, @project.key) }
 
+pub spec fn is_same_item(one: Item, other: Item) -> Bool {
+  one.name.key == other.name.key and one.project.key == other.project.key
+}
+
 // What an item costs in one month. This is the unit that's shared out among the funders.
 pub data Cost { item: Frozen<Item>, month: YearMonth, amount: Amount }
 
