@@ -18,11 +18,15 @@ pub data Line {
 // What another funder is asked for, in all and toward the costs in this application.
 pub data OtherFunding { funder_at: Size, requested: Money, toward_these_costs: Money }
 
+// What the costs under a heading come to, and how much of that the other funders are asked for.
+pub data Subtotal { cost: Money = 0, asked_of_others: Money = 0 }
+
 pub data Application {
   funder_at: Size,
   request: Request,
   first_year: Int,
-  cells: List<List<Money>>,  // what's requested, by heading and then by financial year
+  cells: List<List<Money>>,   // what's requested, by heading and then by financial year
+  subtotals: List<Subtotal>,  // by heading
   lines: List<Line>,
   other_funding: List<OtherFunding>,
 }
@@ -82,6 +86,58 @@ fn tabulate(whole: Plan, funder_at: Size, first_year: Int) -> List<List<Money>> 
   }
 
   cells
+}
+
+spec fn is_under(funder: Funder, split: Split, heading_at: Int) -> Bool {
+  funder.can_pay(split.cost) and budget.is_heading_of(funder, heading_at, split.cost.item)
+}
+
+pub spec fn cost_under(splits: [Split], funder: Funder, heading_at: Int) -> Money {
+  splits.sum(split => if is_under(funder, split, heading_at) { split.cost.amount } else { 0 })
+}
+
+pub spec fn asked_of_others(
+  splits: [Split],
+  funder: Funder,
+  funder_at: Int,
+  heading_at: Int,
+) -> Money {
+  splits.sum(split => {
+    if is_under(funder, split, heading_at) {
+      split.shares.sum() - (split.shares.get(funder_at) else 0)
+    } else {
+      0
+    }
+  })
+}
+
+spec fn are_right_subtotals(
+  subtotals: [Subtotal],
+  splits: [Split],
+  funder: Funder,
+  funder_at: Int,
+) -> Bool {
+  subtotals.size == funder.headings.size and every at, subtotal in subtotals {
+    subtotal.cost == cost_under(splits, funder, at)
+      and subtotal.asked_of_others == asked_of_others(splits, funder, funder_at, at)
+  }
+}
+
+fn subtotals(whole: Plan, funder_at: Size) -> List<Subtotal> {
+  require funder_at < whole.funders.size
+  claim are_right_subtotals(result, whole.splits, whole.funders[funder_at], funder_at)
+
+  funder = whole.funders[funder_at]
+  var totals = List.filled(funder.headings.size, Subtotal {})
+  for done, split in whole.splits {
+    invariant are_right_subtotals(totals, whole.splits[..done], funder, funder_at)
+
+    :under(under) = funder.place(split.cost) else continue
+    totals[under].cost += split.cost.amount
+    totals[under].asked_of_others += split.shares.sum() - split.share(funder_at)
+  }
+
+  totals
 }
 
 // An item's splits, in the months that the funder can pay for.
@@ -212,6 +268,7 @@ fn list_other_funding(whole: Plan, funder_at: Size, lines: [Line]) -> List<Other
   claim every at, other in result {
     other.funder_at == (if at < funder_at { at } else { at + 1 })
       and other.requested == plan.total_of(whole.splits, other.funder_at)
+      and other.toward_these_costs == lines.sum(line => line.shares.get(other.funder_at) else 0)
   }
 
   List.filled_by(whole.funders.size - 1, at => {
@@ -228,6 +285,8 @@ pub fn Application.new(whole: Plan, funder_at: Size) -> Application {
   require funder_at < whole.funders.size
   claim result.funder_at == funder_at
   claim result.request.total == plan.total_of(whole.splits, funder_at)
+  claim result.request.overhead
+    == plan.overhead_of(whole.splits, whole.funders[funder_at], funder_at)
 
   // Each cell is for its own heading and year, and the table adds up to the request.
   claim every heading_at, row in result.cells {
@@ -243,6 +302,18 @@ pub fn Application.new(whole: Plan, funder_at: Size) -> Application {
   }
 
   claim result.cells.sum(row => row.sum()) == result.request.total
+  claim result.cells.size == whole.funders[funder_at].headings.size
+
+  // Wherever it gives other funding, the figure is that funder's shares of the same costs.
+  claim are_right_subtotals(result.subtotals, whole.splits, whole.funders[funder_at], funder_at)
+  claim are_right_lines(result.lines, whole, funder_at)
+  claim result.other_funding.size == whole.funders.size - 1
+  claim every at, other in result.other_funding {
+    other.funder_at == (if at < funder_at { at } else { at + 1 })
+      and other.requested == plan.total_of(whole.splits, other.funder_at)
+      and other.toward_these_costs
+        == toward_costs_of(whole.splits, whole.funders[funder_at], other.funder_at)
+  }
 
   funder = whole.funders[funder_at]
   first_year = funder.financial_year(funder.period.first)
@@ -252,6 +323,7 @@ pub fn Application.new(whole: Plan, funder_at: Size) -> Application {
     request: whole.request(funder_at),
     first_year,
     cells: tabulate(whole, funder_at, first_year),
+    subtotals: subtotals(whole, funder_at),
     other_funding: list_other_funding(whole, funder_at, lines),
     lines,
   }

@@ -51,6 +51,13 @@ test "costs of the same name in two projects each have a line" {
     == ["Club 0 100.00 [90.00]", "Garden 1 30.00 [20.00]"]
 }
 
+test "a heading's subtotal has only the costs that the funder can pay for" {
+  expect Application(sample_plan(), 0).subtotals
+    == [Subtotal { cost: 300, asked_of_others: 150 }, Subtotal { cost: 40, asked_of_others: 0 }]
+  expect Application(sample_plan(), 1).subtotals
+    == [Subtotal { cost: 360, asked_of_others: 120 }, Subtotal {}]
+}
+
 test "other funding has the whole request, and the part that's for the same costs" {
   expect Application(sample_plan(), 0).other_funding
     == [OtherFunding { funder_at: 1, requested: 210, toward_these_costs: 150 }]

@@ -23,12 +23,10 @@ fn budget_table(form: Application, funder: Funder) -> Table {
   years = List.filled_by(form.cells[0].size, at => year_name(funder, form.first_year + at))
   var rows = List<Row>()
   for at, heading in funder.headings {
-    lines = form.lines.filter(line => line.heading_at == at)
-    cost = lines.sum(line => line.cost)
-    from_others = lines.sum(line => line.shares.sum() - line.shares[form.funder_at])
+    subtotal = form.subtotals[at]
     rows.push(Row {
       labels: [heading.title],
-      amounts: [cost, from_others, form.cells[at].sum()] + form.cells[at],
+      amounts: [subtotal.cost, subtotal.asked_of_others, form.cells[at].sum()] + form.cells[at],
     })
   }
 
