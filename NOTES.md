@@ -43,6 +43,8 @@
 - Lines end with LF or CR LF. Any other kind of break inside a line is refused, even in a comment.
 - An application shows every cost that its funder can pay for, even those it's asked nothing for. It
   lists the other funders alphabetically, so as not to show the order of preference.
+- "Requested" is another funder's whole request. "Asked of others", "Toward the costs above" and the
+  note on each cost leave out the costs and months that this application's funder can't pay for.
 - A funder that's asked for nothing still gets a page, and the private sheet points it out.
 - A funder's files are named after it, with a number added if two names would clash.
 - The output folder may already exist if it's empty. Only its owner can read what's written.

@@ -340,3 +340,61 @@ pub proof fn other_funding_matches(whole: Plan, mine: Size, theirs: Size) {
       and my_form.other_funding[at].requested == their_form.cells.sum(row => row.sum())
   }
 }
+
+// "Toward the costs above" is what the other funder's own table adds up to, less any part of that
+// which is for costs that this funder can't pay for.
+pub proof fn toward_these_costs_matches(whole: Plan, mine: Size, theirs: Size) {
+  require mine < whole.funders.size, theirs < whole.funders.size, mine != theirs
+  claim if Application(whole, mine) returns my_form
+      and Application(whole, theirs) returns their_form {
+    stated =
+      my_form.other_funding[if theirs < mine { theirs } else { theirs - 1 }].toward_these_costs
+    elsewhere = whole.splits.sum(split => if whole.funders[mine].can_pay(split.cost) {
+      0
+    } else {
+      split.shares.get(theirs) else 0
+    })
+
+    stated + elsewhere == their_form.cells.sum(row => row.sum())
+  }
+}
+
+// What a line says that another funder is asked for is what that funder's own line for the item
+// asks, less any part of that which is for months that this funder can't pay for.
+pub proof fn lines_match(whole: Plan, mine: Size, theirs: Size, my_line: Line, their_line: Line) {
+  require mine < whole.funders.size, theirs < whole.funders.size
+  require my_line.shares.size == whole.funders.size, their_line.shares.size == whole.funders.size
+  require is_right_line(my_line, whole.splits, whole.funders[mine], mine)
+  require is_right_line(their_line, whole.splits, whole.funders[theirs], theirs)
+  require budget.is_same_item(my_line.item, their_line.item)
+
+  spec elsewhere = on_line(whole.splits, whole.funders[theirs], their_line.item)
+    .filter(split => not whole.funders[mine].can_pay(split.cost))
+  claim my_line.shares[theirs] + plan.total_of(elsewhere, theirs) == their_line.shares[theirs]
+
+  shares_divide(
+    whole.splits,
+    whole.funders[mine],
+    whole.funders[theirs],
+    theirs,
+    my_line.item,
+    their_line.item,
+  )
+}
+
+// No line says that a funder is asked for an item which isn't in that funder's own application.
+pub proof fn no_share_is_invented(
+  whole: Plan,
+  mine: Size,
+  theirs: Size,
+  my_line: Line,
+  their_lines: [Line],
+) {
+  require mine < whole.funders.size, theirs < whole.funders.size
+  require my_line.shares.size == whole.funders.size, my_line.shares[theirs] != 0
+  require is_right_line(my_line, whole.splits, whole.funders[mine], mine)
+  require are_right_lines(their_lines, whole, theirs)
+  claim any their_line in their_lines { budget.is_same_item(my_line.item, their_line.item) }
+
+  share_has_a_split(whole.splits, whole.funders[mine], theirs, my_line.item)
+}
