@@ -1,5 +1,5 @@
 // The page that a funder sees: its budget table, the other funding, and explanatory notes.
-import ./application { Application, Line }
+import ./application { Application, Line, OtherFunding }
 import ./budget { Budget, Funder, Money }
 import ./document { Block, Row, Table, money }
 import ./plan { Plan }
@@ -19,10 +19,35 @@ fn introduction(form: Application, funder: Funder, currency: Text?) -> Text {
     + " Financial years (FY) begin in {values.month_names[funder.year_start - 1]}."
 }
 
+// The full cost, what's asked of others, what's asked of this funder, and then each year of that.
+spec fn shows_heading(row: Row, form: Application, funder: Funder, at: Int) -> Bool {
+  0 <= at < min(funder.headings.size, min(form.subtotals.size, form.cells.size))
+    and row.labels == [funder.headings[at].title]
+    and row.amounts.size >= 3
+    and row.amounts[0] == form.subtotals[at].cost
+    and row.amounts[1] == form.subtotals[at].asked_of_others
+    and row.amounts[2] == row.amounts[3..].sum()
+    and row.amounts[3..] == form.cells[at]
+}
+
+spec fn shows_budget(grid: Table, form: Application, funder: Funder) -> Bool {
+  grid.rows.size == funder.headings.size + 1
+    and (every at in 0..funder.headings.size { shows_heading(grid.rows[at], form, funder, at) })
+    and document.adds_up(grid)
+    and grid.rows[funder.headings.size].amounts.get(2) == form.request.total
+}
+
 fn budget_table(form: Application, funder: Funder) -> Table {
+  proved require form.cells.size == funder.headings.size
+  proved require form.cells.sum(row => row.sum()) == form.request.total
+  claim shows_budget(result, form, funder)
+
   years = List.filled_by(form.cells[0].size, at => year_name(funder, form.first_year + at))
   var rows = List<Row>()
   for at, heading in funder.headings {
+    invariant rows.size == at and every done, row in rows { shows_heading(row, form, funder, done) }
+    invariant rows.sum(row => row.amounts.get(2) else 0) == form.cells[..at].sum(row => row.sum())
+
     subtotal = form.subtotals[at]
     rows.push(Row {
       labels: [heading.title],
@@ -36,11 +61,31 @@ fn budget_table(form: Application, funder: Funder) -> Table {
 
 // Funders are named in alphabetical order, because the budget's order shows the charity's
 // preference.
-fn in_name_order(form: Application, funders: [Funder]) -> List<application.OtherFunding> {
+fn in_name_order(form: Application, funders: [Funder]) -> List<OtherFunding> {
+  claim is_permutation(result, form.other_funding)
+
   form.other_funding.sorted_by(other => funders[other.funder_at].name.key[..])
 }
 
+spec fn shows_funder(row: Row, other: OtherFunding, funders: [Funder]) -> Bool {
+  other.funder_at < funders.size
+    and row.labels.first() == funders[other.funder_at].name.text
+    and row.amounts == [other.requested, other.toward_these_costs]
+}
+
+// Each other funder has a row, with its own figures beside its name.
+spec fn shows_other_funding(block: Block, form: Application, funders: [Funder]) -> Bool {
+  :grid(grid) = block else return form.other_funding.size == 0
+  grid.rows.size == form.other_funding.size + 1
+    and document.adds_up(grid)
+    and every other in form.other_funding {
+      any at in 0..form.other_funding.size { shows_funder(grid.rows[at], other, funders) }
+    }
+}
+
 fn other_funding(form: Application, funders: [Funder]) -> Block {
+  claim shows_other_funding(result, form, funders)
+
   if form.other_funding.is_empty() { return :paragraph("We aren't applying to any other funder.") }
   rows = in_name_order(form, funders).map(other => {
     funder = funders[other.funder_at]
@@ -117,14 +162,22 @@ fn notes(form: Application, whole: Budget) -> List<Block> {
 }
 
 pub fn page(whole: Budget, shared: Plan, funder_at: Size) -> List<Block> {
+  require funder_at < shared.funders.size
+  claim if Application(shared, funder_at) returns form {
+    result.size >= 5
+      and result[2] is :grid(grid)
+      and shows_budget(grid, form, shared.funders[funder_at])
+      and shows_other_funding(result[4], form, shared.funders)
+  }
+
   form = Application(shared, funder_at)
-  funder = whole.funders[funder_at]
+  funder = shared.funders[funder_at]
   figures: List<Block> = [
     :title("{whole.charity}: budget for {funder.name.text}"),
     :paragraph(introduction(form, funder, whole.currency)),
     :grid(budget_table(form, funder)),
     :title("Other funding applied for"),
-    other_funding(form, whole.funders),
+    other_funding(form, shared.funders),
   ]
 
   figures + notes(form, whole)

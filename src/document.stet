@@ -41,7 +41,20 @@ pub fn month_runs(months: [YearMonth]) -> Text {
   runs.map(run => period_name(run)).join(", ")
 }
 
+// Whether the last row has the sum of each column above it.
+pub spec fn adds_up(grid: Table) -> Bool {
+  total = grid.rows.last() else return false
+  total.amounts.size == grid.header.size - grid.label_columns
+    and every at, amount in total.amounts {
+      amount == grid.rows[..grid.rows.size - 1].sum(row => row.amounts.get(at) else 0)
+    }
+}
+
 pub fn Table.with_total(take self) -> Table {
+  claim result.header == @header and result.label_columns == @label_columns
+  claim result.rows.size == @rows.size + 1 and result.rows[..@rows.size] == @rows
+  claim adds_up(result)
+
   var labels = List.filled(@label_columns, Text(""))
   labels[0] = "Total"
   amounts = List.filled_by(@header.size - @label_columns, at => @rows.sum(row => row.amounts[at]))
