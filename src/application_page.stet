@@ -106,13 +106,27 @@ fn own_share(line: Line, share: Money) -> Text {
   "We ask you for {money(share)}, toward {document.month_runs(line.charged_months)}."
 }
 
+fn asked_of(funder: Funder, share: Money) -> Text { "{funder.name.text} for {money(share)}" }
+
+// Names each other funder that has a share of this line, with that share, and no one else.
+fn others_asked(line: Line, form: Application, funders: [Funder]) -> List<Text> {
+  claim result.size
+    == form.other_funding.count(other => (line.shares.get(other.funder_at) else 0) > 0)
+  claim every other in form.other_funding {
+    share = line.shares.get(other.funder_at) else 0
+    if share > 0 { result.has(asked_of(funders[other.funder_at], share)) }
+  }
+
+  in_name_order(form, funders)
+    .filter(other => line.shares[other.funder_at] > 0)
+    .map(other => asked_of(funders[other.funder_at], line.shares[other.funder_at]))
+}
+
 fn line_note(line: Line, form: Application, funders: [Funder]) -> Text {
   var note =
     "{document.item_name(line.item)}: {money(line.cost)} for {document.month_runs(line.months)}."
   note.add(" {own_share(line, line.shares[form.funder_at])}")
-  others = in_name_order(form, funders)
-    .filter(other => line.shares[other.funder_at] > 0)
-    .map(other => "{funders[other.funder_at].name.text} for {money(line.shares[other.funder_at])}")
+  others = others_asked(line, form, funders)
   if not others.is_empty() { note.add(" We're asking {others.join(" and ")}.") }
   if not line.item.note.is_empty() { note.add(" {line.item.note}") }
   note

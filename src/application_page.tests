@@ -83,3 +83,61 @@ test "a lone application says that there's no other" {
 }
 
 expect percent(1000) == "10%" and percent(0) == "0%" and percent(10_000) == "100%"
+
+const three_funders = """
+  charity: Riverside
+  cost: Worker
+    project: Club
+    2027-01 to 2027-02: 500 a month
+  cost: Worker
+    project: Garden
+    2027-02: 300
+  cost: Seeds
+    project: Garden
+    2027-02: 40
+  cost: Rent
+    project: Core
+    2027-02: 60
+  funder: Yew
+    period: 2027-02
+    ceiling: 160
+    heading: Staff = club, garden
+    overhead heading: Premises = rent
+  funder: Oak
+    period: 2027-01 to 2027-02
+    ceiling: 750
+    heading: All = club
+  funder: Ash
+    period: 2027-02
+    ceiling: 490
+    heading: All = club, garden
+  """
+
+// Returns the page's notes, each on one line.
+fn notes_of(input: Str, funder_at: Size) -> List<Text> {
+  whole = budget_file.read(input)
+  page(whole, sharing.share_out(whole).plan, funder_at).filter_map(block => {
+    if block is :bullet(text) { text } else { none }
+  })
+}
+
+test "each cost's note has what the others are asked for that cost, in the same months" {
+  expect notes_of(three_funders, 0).last_items(4) == [
+    "Worker (Club): 500.00 for Feb 2027. We ask you for 100.00. We're asking Ash for 150.00 and Oak for 250.00.",
+    "Worker (Garden): 300.00 for Feb 2027. We ask you for none of it. We're asking Ash for 300.00.",
+    "Seeds (Garden): 40.00 for Feb 2027. We ask you for none of it. We're asking Ash for 40.00.",
+    "Rent (Core): 60.00 for Feb 2027. We ask you for all of it.",
+  ]
+  expect notes_of(three_funders, 1).last()
+    == "Worker (Club): 1,000.00 for Jan 2027 to Feb 2027. We ask you for 750.00. We're asking Ash for 150.00 and Yew for 100.00."
+}
+
+test "the note on overhead gives the funder's own limit" {
+  (line, limit) = each(
+    ("", ""),
+    ("overhead limit: 75", ", within your limit of 75.00"),
+    ("overhead limit: 40% of the request", ", within your limit of 40% of the request"),
+  )
+  expect notes_of(three_funders.replace("= rent", "= rent\n{line}"), 0)[2]
+    == "Overhead (Premises) comes to 60.00{limit}."
+}
