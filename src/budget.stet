@@ -88,7 +88,7 @@ pub spec fn is_in_grant(funder: Funder, month: YearMonth) -> Bool {
   month_number(funder.period.first) <= month_number(month) <= month_number(funder.period.last)
 }
 
-spec fn is_covered(heading: Heading, item: Item) -> Bool {
+pub spec fn is_covered(heading: Heading, item: Item) -> Bool {
   heading.covers.has(item.name.key)
     or heading.covers.has(item.category.key)
     or heading.covers.has(item.project.key)

@@ -6,16 +6,44 @@ import ./plan { Plan, Request, Split }
 import ./sharing { Outcome }
 
 // Why a funder isn't asked for any more of a cost that has a gap.
-fn obstacle(funder: Funder, request: Request, cost: Cost) -> Str {
+table Obstacle  | wording: Str {
+  excluded      | "excludes it"
+  other_project | "funds other projects"
+  no_heading    | "has no heading for it"
+  outside_grant | "doesn't fund this period"
+  at_ceiling    | "is at its ceiling"
+  at_limit      | "is at its limit on overhead"
+}
+
+// Each of these means that one more cent of this cost would break the funder's terms.
+spec fn stands_in_the_way(reason: Obstacle, funder: Funder, request: Request, cost: Cost) -> Bool {
+  match reason {
+    :excluded => budget.is_excluded(funder, cost.item)
+    :other_project => not budget.is_in_funded_project(funder, cost.item)
+    :no_heading => every heading in funder.headings { not budget.is_covered(heading, cost.item) }
+    :outside_grant => not budget.is_in_grant(funder, cost.month)
+    :at_ceiling => request.total == funder.ceiling
+    :at_limit => budget.is_overhead(funder, cost.item)
+      and not plan.is_within_limit(
+        funder.overhead_limit,
+        request.overhead.units + 1,
+        request.total.units + 1,
+      )
+  }
+}
+
+fn obstacle(funder: Funder, request: Request, cost: Cost) -> Obstacle {
+  claim stands_in_the_way(result, funder, request, cost)
+
   match funder.place(cost) {
-    :refused(:excluded) => "excludes it"
-    :refused(:other_project) => "funds other projects"
-    :refused(:no_heading) => "has no heading for it"
-    :refused(:outside_grant) => "doesn't fund this period"
+    :refused(:excluded) => :excluded
+    :refused(:other_project) => :other_project
+    :refused(:no_heading) => :no_heading
+    :refused(:outside_grant) => :outside_grant
     :under(at) => {
-      if request.total == funder.ceiling { return "is at its ceiling" }
+      if request.total == funder.ceiling { return :at_ceiling }
       has_room = funder.overhead_limit.allows(request.overhead + 0.01, request.direct())
-      if funder.headings[at].is_overhead and not has_room { return "is at its limit on overhead" }
+      if funder.headings[at].is_overhead and not has_room { return :at_limit }
       panic("no gap is left that a funder has room for")
     }
   }
@@ -24,22 +52,54 @@ fn obstacle(funder: Funder, request: Request, cost: Cost) -> Str {
 // The months in which an item is uncovered for the same reasons, with one reason for each funder.
 type Gap {
   item: Frozen<Item>,
-  obstacles: List<Text>,
+  obstacles: List<Obstacle>,
   months: List<YearMonth> = [],
   amount: Money = 0,
 }
 
+spec fn are_reasons(
+  obstacles: [Obstacle],
+  funders: [Funder],
+  requests: [Request],
+  cost: Cost,
+) -> Bool {
+  obstacles.size == funders.size
+    and requests.size == funders.size
+    and every at, reason in obstacles { stands_in_the_way(reason, funders[at], requests[at], cost) }
+}
+
+spec fn explains(gap: Gap, funders: [Funder], requests: [Request], cost: Cost) -> Bool {
+  budget.is_same_item(gap.item, cost.item)
+    and gap.months.has(cost.month)
+    and are_reasons(gap.obstacles, funders, requests, cost)
+}
+
 fn find_gaps(shared: Plan, requests: [Request]) -> List<Gap> {
-  var gaps = Map<(Text, Text, List<Text>), Gap>()
-  for split in shared.splits {
+  require requests.size == shared.funders.size
+
+  // Every uncovered cent is listed, in its month and with a true reason for each funder.
+  claim result.sum(gap => gap.amount) == plan.gap_of(shared.splits)
+  claim every split in shared.splits {
+    if split.shares.sum() < split.cost.amount {
+      any gap in result { explains(gap, shared.funders, requests, split.cost) }
+    }
+  }
+
+  var gaps = Map<((Text, Text), List<Obstacle>), Gap>()
+  for done, split in shared.splits {
+    invariant gaps.values().sum(gap => gap.amount) == plan.gap_of(shared.splits[..done])
+    invariant every key, gap in gaps { key == (gap.item.key(), gap.obstacles) }
+    invariant every earlier in shared.splits[..done] {
+      if earlier.shares.sum() < earlier.cost.amount {
+        any _, gap in gaps { explains(gap, shared.funders, requests, earlier.cost) }
+      }
+    }
+
     if split.gap() == 0 { continue }
     item = split.cost.item
-    obstacles = List.filled_by(requests.size, at => {
-      "{shared.funders[at].name.text} {obstacle(shared.funders[at], requests[at], split.cost)}."
-    })
-
-    edit gap =
-      gaps.get_or_insert((item.name.key, item.project.key, obstacles), Gap { item, obstacles })
+    obstacles =
+      List.filled_by(requests.size, at => obstacle(shared.funders[at], requests[at], split.cost))
+    edit gap = gaps.get_or_insert((item.key(), obstacles), Gap { item, obstacles })
     gap.months.push(split.cost.month)
     gap.amount += split.gap()
   }
@@ -47,8 +107,9 @@ fn find_gaps(shared: Plan, requests: [Request]) -> List<Gap> {
   gaps.values()
 }
 
-fn Gap.describe(self) -> Text {
-  "{document.item_name(@item)}: {money(@amount)} in {document.month_runs(@months)}. {@obstacles.join(" ")}"
+fn Gap.describe(self, funders: [Funder]) -> Text {
+  reasons = List.filled_by(funders.size, at => "{funders[at].name.text} {@obstacles[at].wording}.")
+  "{document.item_name(@item)}: {money(@amount)} in {document.month_runs(@months)}. {reasons.join(" ")}"
 }
 
 pub fn summary(outcome: Outcome) -> Text {
@@ -122,6 +183,6 @@ pub fn page(whole: Budget, outcome: Outcome) -> List<Block> {
   blocks += [:title("By cost"), :grid(by_item(shared)), :title("By month"), :grid(by_month(shared))]
   gaps = find_gaps(shared, requests)
   if not gaps.is_empty() { blocks.push(:title("Why each gap remains")) }
-  for gap in gaps { blocks.push(:bullet(gap.describe())) }
+  for gap in gaps { blocks.push(:bullet(gap.describe(shared.funders))) }
   blocks
 }

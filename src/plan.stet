@@ -13,13 +13,17 @@ pub spec fn total_of(splits: [Split], funder_at: Int) -> Money {
   splits.sum(split => split.shares.get(funder_at) else 0)
 }
 
+pub spec fn gap_of(splits: [Split]) -> Money {
+  splits.sum(split => split.cost.amount - split.shares.sum())
+}
+
 pub spec fn overhead_of(splits: [Split], funder: Funder, funder_at: Int) -> Money {
   splits.sum(split => {
     if budget.is_overhead(funder, split.cost.item) { split.shares.get(funder_at) else 0 } else { 0 }
   })
 }
 
-spec fn is_within_limit(limit: budget.OverheadLimit, overhead: Int, total: Int) -> Bool {
+pub spec fn is_within_limit(limit: budget.OverheadLimit, overhead: Int, total: Int) -> Bool {
   match limit {
     :unlimited => true
     :fixed(most) => overhead <= most.units
