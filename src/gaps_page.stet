@@ -75,7 +75,11 @@ spec fn explains(gap: Gap, funders: [Funder], requests: [Request], cost: Cost) -
 }
 
 fn find_gaps(shared: Plan, requests: [Request]) -> List<Gap> {
-  require requests.size == shared.funders.size
+  proved require requests.size == shared.funders.size
+  proved require every at, request in requests {
+    request.total == plan.total_of(shared.splits, at)
+      and request.overhead == plan.overhead_of(shared.splits, shared.funders[at], at)
+  }
 
   // Every uncovered cent is listed, in its month and with a true reason for each funder.
   claim result.sum(gap => gap.amount) == plan.gap_of(shared.splits)
@@ -136,25 +140,56 @@ fn requests_table(funders: [Funder], requests: [Request]) -> Table {
 }
 
 fn coverage_row(take label: Text, splits: [Split]) -> Row {
+  claim result.amounts.size == 3 and result.amounts[2] == plan.gap_of(splits)
+  claim result.amounts[0] == splits.sum(split => split.cost.amount)
+  claim result.amounts[0] == result.amounts[1] + result.amounts[2]
+
   cost = splits.sum(split => Money(split.cost.amount))
   gap = splits.sum(split => split.gap())
   Row { labels: [label], amounts: [cost, cost - gap, gap] }
 }
 
 fn coverage_table(take label: Text, take rows: List<Row>) -> Table {
+  claim document.adds_up(result)
+  claim result.rows[result.rows.size - 1].amounts.get(2)
+    == rows.sum(row => row.amounts.get(2) else 0)
+
   Table { header: [label, "Full cost", "Requested", "Gap"], label_columns: 1, rows }.with_total()
 }
 
+// Whether the table's gaps add up to all that's uncovered.
+spec fn accounts_for(grid: Table, shared: Plan) -> Bool {
+  document.adds_up(grid)
+    and grid.rows[grid.rows.size - 1].amounts.get(2) == plan.gap_of(shared.splits)
+}
+
 fn by_item(shared: Plan) -> Table {
+  claim accounts_for(result, shared)
+
   groups = shared.splits.group_by(split => (split.cost.item.name.key, split.cost.item.project.key))
-  coverage_table(
-    "Cost",
-    groups.map((_, splits) => coverage_row(document.item_name(splits[0].cost.item), splits)),
+  proof sum_by_groups(
+    shared.splits,
+    split => (split.cost.item.name.key, split.cost.item.project.key),
+    groups,
+    split => (split.cost.amount - split.shares.sum()).units,
   )
+  rows = groups.map((_, splits) => coverage_row(document.item_name(splits[0].cost.item), splits))
+  prove rows.sum(row => row.amounts.get(2) else 0)
+    == groups.entry_list().sum(entry => plan.gap_of(entry.value))
+  coverage_table("Cost", rows)
 }
 
 fn by_month(shared: Plan) -> Table {
-  groups = shared.splits.sorted_by(split => split.cost.month).group_by(split => split.cost.month)
+  claim accounts_for(result, shared)
+
+  in_order = shared.splits.sorted_by(split => split.cost.month)
+  groups = in_order.group_by(split => split.cost.month)
+  proof sum_by_groups(
+    in_order,
+    split => split.cost.month,
+    groups,
+    split => (split.cost.amount - split.shares.sum()).units,
+  )
   coverage_table(
     "Month",
     groups.map((month, splits) => coverage_row(document.month_name(month), splits)),

@@ -61,6 +61,22 @@ test "the sheet accounts for each gap, by cost, by month and by reason" {
     """
 }
 
+test "costs of the same name in two projects each have a gap" {
+  club = cost("pay", 100)
+  garden = Cost {
+    ..cost("pay", 30),
+    item: Frozen.of(Item { ..club.item, project: Name("Garden") }),
+  }
+
+  text = page_text([club, garden], [funder(60, "pay")])
+  expect text.contains("pay (Garden)      30.00       0.00  30.00\n")
+  expect text.ends_with("""
+    - pay (Club): 40.00 in Jun 2027. Fund is at its ceiling.
+    - pay (Garden): 30.00 in Jun 2027. Fund is at its ceiling.
+
+    """)
+}
+
 test "a budget that's fully covered has nothing to explain" {
   text = page_text([cost("pay", 100)], [funder(500, "pay")])
   expect text.contains("0.00 is uncovered.\n") and not text.contains("Why")

@@ -135,7 +135,26 @@ pub fn Plan.request(self, funder_at: Size) -> Request {
 }
 
 pub fn Plan.uncovered(self) -> Money {
-  claim result >= 0
+  claim result >= 0 and result == gap_of(@splits)
 
   @splits.sum(split => split.gap())
+}
+
+// Every cent of the costs is either in one funder's request or uncovered.
+pub proof fn nothing_goes_missing(whole: Plan) {
+  spec positions = range_list(0, whole.funders.size)
+  claim positions.sum(at => total_of(whole.splits, at).units) + gap_of(whole.splits).units
+    == whole.splits.sum(split => split.cost.amount).units
+
+  prove every split in whole.splits {
+    split.shares.sum().units == positions.sum(at => (split.shares.get(at) else 0).units)
+  }
+
+  sum_by_rows_or_columns(
+    whole.splits,
+    positions,
+    (split, at) => (split.shares.get(at) else 0).units,
+    split => split.shares.sum().units,
+    at => total_of(whole.splits, at).units,
+  )
 }
