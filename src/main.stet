@@ -21,6 +21,18 @@ data Options {
 
 Options is cli.Cli { budget as "BUDGET", out as "-o --out FOLDER" }
 
+// A run changes no file except by saving one folder, which may not take the place of a full one.
+claim never uses files except [
+  io.read_text,
+  file_trees.save_tree_with,
+  file_trees.TreeWriter.add_folder,
+  file_trees.TreeWriter.add_file,
+]
+
+claim before file_trees.save_tree_with(_, options, _) {
+  not options.replace_target and options.durable and not file_trees.save_tree_with called
+}
+
 type Failure { exit_code: u8, message: Text }
 
 fn read_budget(path: Path) -> Budget {

@@ -29,8 +29,22 @@ diff sheet round-1/private/gaps.txt
 [ "$(ls round-1/applications | wc -l)" = 10 ]
 expect_text round-1/applications/alder-foundation.txt 'We request 25,000.00'
 
+umask 000
 expect_exit 0 "$PROGRAM" budget.txt --out round-2
 diff -r round-1 round-2
+for path in round-2/* round-2/*/*; do
+  ls -ld "$path" > mode
+  grep -q '^....------' mode || { echo "others can use this: $(cat mode)"; exit 1; }
+done
+
+# A folder with only a hidden file in it isn't empty, and a link isn't followed.
+mkdir mine
+echo 'my notes' > mine/.notes
+ln -s mine link
+expect_exit 3 "$PROGRAM" budget.txt --out mine
+expect_exit 3 "$PROGRAM" budget.txt --out link
+[ "$(ls -A link/)" = .notes ]
+expect_text mine/.notes 'my notes'
 
 expect_exit 3 "$PROGRAM" budget.txt --out round-1
 expect_text err 'name a new folder'
