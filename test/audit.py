@@ -14,7 +14,8 @@ from types import SimpleNamespace
 
 CATEGORIES = [f"category {n}" for n in range(8)]
 PROJECTS = [f"project {n}" for n in range(4)]
-MONTHS = "January February March April May June July August September October November December"
+MONTHS = "January February March April May June July August September October November December".split()
+OVERHEAD = ["Overhead", "Admin"]
 
 
 def month(number):
@@ -25,72 +26,124 @@ def cents(text):
     return int(text.replace(",", "").replace(".", ""))
 
 
-def invent(rng, item_count, funder_count, month_count):
-    def period(shortest):
-        first = rng.randrange(12)
-        return range(2027 * 12 + first, 2027 * 12 + rng.randrange(first + shortest, month_count))
+def money(amount):
+    return f"{amount // 100:,}.{amount % 100:02}"
 
-    items = [
-        SimpleNamespace(name=f"item {n}", project=PROJECTS[n % 4], months=period(1),
-                        category=CATEGORIES[n] if n < 8 else rng.choice(CATEGORIES),
-                        cents=rng.randrange(1000, 200_000))
-        for n in range(item_count)
-    ]
-    fair_share = sum(item.cents * len(item.months) for item in items) // funder_count
-    funders = []
-    for n in range(funder_count):
-        order = rng.sample(CATEGORIES, 8)
-        funders.append(SimpleNamespace(
-            name=f"fund{n}", months=period(6), year_start=rng.randrange(12),
-            ceiling=int(fair_share * rng.uniform(0.3, 3)),
-            headings={"Staff": order[:2], "Other": order[2:4], "Overhead": order[4:7]},
-            rate=rng.choice([500, 750, 1000, 1500, 2000, rng.randrange(4000)]),
-            base=rng.choice(["direct costs", "the request"]),
-            projects=rng.sample(PROJECTS, rng.choice([2, 4])),
-            excludes=[rng.choice(CATEGORIES), rng.choice(items).name]))
+
+def invent_period(rng, shortest, month_count):
+    first = rng.randrange(12)
+    return range(2027 * 12 + first, 2027 * 12 + rng.randrange(first + shortest, month_count))
+
+
+def invent_item(rng, n, month_count):
+    """Each name is used in two projects. `cents` has the cost in each month."""
+    item = SimpleNamespace(name=f"item {n // 2}", project=PROJECTS[n % 4], cents={})
+    item.label = f"{item.name} ({item.project})"
+    item.category = CATEGORIES[n] if n < 8 else rng.choice(CATEGORIES + [None])
+    item.lines = [f"project: {item.project}"] + [f"category: {item.category}"] * bool(item.category)
+    months = invent_period(rng, 1, month_count)
+    cut = rng.randint(1, 2 * len(months))
+    for run in filter(None, [months[:cut], months[cut + rng.randrange(2):]]):
+        span, amount = f"{month(run[0])} to {month(run[-1])}", rng.randrange(1000, 200_000)
+        if rng.random() < 0.5:
+            item.lines.append(f"{span}: {money(amount)} a month")
+            item.cents.update((when, amount) for when in run)
+        else:
+            total = amount * len(run) + rng.randrange(len(run))
+            item.lines.append(f"{span}: {money(total)} in total")
+            item.cents.update((when, len(range(at, total, len(run)))) for at, when in enumerate(run))
+    return item
+
+
+def invent_funder(rng, n, items, fair_share, month_count):
+    item_names = sorted({item.name for item in items})
+    funder = SimpleNamespace(name=f"fund{n}", months=invent_period(rng, 6, month_count),
+                             ceiling=int(fair_share * rng.uniform(0.3, 3)))
+    funder.lines = [f"period: {month(funder.months[0])} to {month(funder.months[-1])}",
+                    f"ceiling: {money(funder.ceiling)}"]
+    funder.year_start = funder.months[0] % 12
+    if rng.random() < 0.8:
+        funder.year_start = rng.randrange(12)
+        funder.lines.append(f"year starts: {MONTHS[funder.year_start]}")
+
+    order = rng.sample(CATEGORIES, 8)
+    funder.headings = {"Staff": order[:2], "Other": order[2:4], "Overhead": order[4:6], "Admin": order[6:7]}
+    for name in rng.sample(item_names, rng.randrange(4)) + rng.sample(PROJECTS, rng.randrange(3)):
+        rng.choice(list(funder.headings.values())).append(name)
+    for title, names in funder.headings.items():
+        label = "overhead heading" if title in OVERHEAD else "heading"
+        funder.lines.append(f"{label}: {title} = {', '.join(names)}")
+
+    funder.base = rng.choice(["direct costs", "the request"] * 2 + ["an amount", None])
+    if funder.base == "an amount":
+        funder.most = rng.randrange(funder.ceiling // 5)
+        funder.lines.append(f"overhead limit: {money(funder.most)}")
+    elif funder.base:
+        funder.rate = rng.choice([500, 750, 1000, 1500, 2000, rng.randrange(4000)])
+        funder.lines.append(f"overhead limit: {funder.rate / 100}% of {funder.base}")
+
+    funder.projects = rng.sample(PROJECTS, rng.choice([0, 2, 4]))
+    funder.excludes = [rng.choice(names) for names, chance in
+                       [(CATEGORIES, 0.8), (item_names, 0.8), (PROJECTS, 0.3)] if rng.random() < chance]
+    for label, names in [("projects", funder.projects), ("excludes", funder.excludes)]:
+        cut = rng.randrange(3)
+        funder.lines += [f"{label}: {', '.join(part).upper()}" for part in [names[:cut], names[cut:]] if part]
+    return funder
+
+
+def invent(rng, item_count, funder_count, month_count):
+    items = [invent_item(rng, n, month_count) for n in range(item_count)]
+    fair_share = sum(sum(item.cents.values()) for item in items) // funder_count
+    funders = [invent_funder(rng, n, items, fair_share, month_count) for n in range(funder_count)]
+    for each in items + funders:
+        rng.shuffle(each.lines)
     return items, funders
 
 
 def budget_file(items, funders):
     lines = ["charity: Audit"]
     for item in items:
-        lines += [f"cost: {item.name}", f"project: {item.project}", f"category: {item.category}",
-                  f"{month(item.months[0])} to {month(item.months[-1])}: {item.cents / 100:.2f} a month"]
+        lines += [f"cost: {item.name}"] + item.lines
     for funder in funders:
-        lines += [f"funder: {funder.name}", f"ceiling: {funder.ceiling / 100:.2f}",
-                  f"period: {month(funder.months[0])} to {month(funder.months[-1])}",
-                  f"year starts: {MONTHS.split()[funder.year_start]}",
-                  f"overhead limit: {funder.rate / 100}% of {funder.base}",
-                  f"projects: {', '.join(funder.projects)}", f"excludes: {', '.join(funder.excludes)}"]
-        for title, names in funder.headings.items():
-            label = "overhead heading" if title == "Overhead" else "heading"
-            lines.append(f"{label}: {title} = {', '.join(names)}")
+        lines += [f"funder: {funder.name}"] + funder.lines
     return "\n".join(lines)
 
 
 def heading(funder, item, when):
     """Returns the heading under which a funder can be charged for a cost, or None."""
-    if when in funder.months and item.project in funder.projects:
-        if item.name not in funder.excludes and item.category not in funder.excludes:
-            return next((t for t, names in funder.headings.items() if item.category in names), None)
+    names = [item.name, item.category, item.project]
+    if when in funder.months and item.project in (funder.projects or PROJECTS):
+        if not any(name in funder.excludes for name in names):
+            return next((t for name in names for t, listed in funder.headings.items() if name in listed), None)
 
 
-def overhead_excess(funder, overhead, direct):
-    return overhead * 10_000 - funder.rate * (direct + overhead * (funder.base == "the request"))
+def overhead_rule(funder):
+    """Returns (a, b, most), for a limit of `a * overhead + b * direct <= most`."""
+    if funder.base is None:
+        return 0, 0, 0
+    if funder.base == "an amount":
+        return 1, 0, funder.most
+    return 10_000 - funder.rate * (funder.base == "the request"), -funder.rate, 0
+
+
+def allows(funder, overhead, direct):
+    per_overhead, per_direct, most = overhead_rule(funder)
+    return overhead * per_overhead + direct * per_direct <= most
 
 
 def most_coverable(items, funders):
     """Returns the most that could be covered if cents could be split."""
     pools = Counter()
     for item in items:
-        for when in item.months:
+        for when, amount in item.cents.items():
             titles = [heading(funder, item, when) for funder in funders]
-            pools[tuple(title and title == "Overhead" for title in titles)] += item.cents
+            pools[tuple(title and title in OVERHEAD for title in titles)] += amount
     shares = [(pool, at) for pool in pools for at in range(len(funders)) if pool[at] is not None]
     rows = [[int(p == pool) for p, _ in shares] + [total] for pool, total in pools.items()]
     for at, funder in enumerate(funders):
         rows.append([int(a == at) for _, a in shares] + [funder.ceiling])
-        rows.append([overhead_excess(funder, p[at], not p[at]) if a == at else 0 for p, a in shares] + [0])
+        per_overhead, per_direct, most = overhead_rule(funder)
+        rows.append([(a == at) * (per_overhead if p[at] else per_direct) for p, a in shares] + [most])
     count = len(rows)
     rows = [row[:-1] + [int(n == at) for n in range(count)] + row[-1:] for at, row in enumerate(rows)]
     rows.append([-1] * len(shares) + [0] * (count + 1))
@@ -120,7 +173,7 @@ def read_shares(sheet):
     """Returns what an application's notes ask for each item."""
     shares = Counter()
     for row in sheet:
-        if note := re.match(r"(item \d+) \(.*?\): (\S+) for .*? We ask you for (all|none|[\d,]+\.\d\d)", row[0]):
+        if note := re.match(r"(item \d+ \(.*?\)): (\S+) for .*? We ask you for (all|none|[\d,]+\.\d\d)", row[0]):
             shares[note[1]] = cents({"all": note[2], "none": "0"}.get(note[3], note[3]))
     return shares
 
@@ -130,18 +183,19 @@ def audit_application(funder, items, sheet):
     total = table.pop("Total")
     assert total == [sum(column) for column in zip(*table.values())]
     assert total[2] <= funder.ceiling
-    assert overhead_excess(funder, table["Overhead"][2], total[2] - table["Overhead"][2]) <= 0
+    overhead = sum(table[title][2] for title in OVERHEAD)
+    assert allows(funder, overhead, total[2] - overhead)
     assert total[1] == cents(read_table(sheet, "Funder")["Total"][2])
 
     shares, eligible, by_heading = read_shares(sheet), Counter(), Counter()
     first_year = (funder.months[0] - funder.year_start) // 12
     for item in items:
-        months = [when for when in item.months if heading(funder, item, when)]
-        assert shares[item.name] <= item.cents * len(months)
+        months = [when for when in item.cents if heading(funder, item, when)]
+        assert shares[item.label] <= sum(item.cents[when] for when in months)
         for when in months:
-            eligible[heading(funder, item, when), (when - funder.year_start) // 12 - first_year] += item.cents
+            eligible[heading(funder, item, when), (when - funder.year_start) // 12 - first_year] += item.cents[when]
         if months:
-            by_heading[heading(funder, item, months[0])] += shares[item.name]
+            by_heading[heading(funder, item, months[0])] += shares[item.label]
     for title, (full_cost, _, asked, *years) in table.items():
         assert asked == sum(years) == by_heading[title]
         assert full_cost == sum(eligible[title, year] for year in range(len(years)))
@@ -163,8 +217,8 @@ def audit(folder, items, funders):
         requested.update(read_shares(sheet))
     gaps = read_table(read_sheet(f"{folder}/private/gaps.csv"), "Cost")
     for item in items:
-        gap = cents(gaps[f"{item.name} ({item.project})"][2])
-        assert gap >= 0 and requested[item.name] + gap == item.cents * len(item.months)
+        gap = cents(gaps[item.label][2])
+        assert gap >= 0 and requested[item.label] + gap == sum(item.cents.values())
     return sum(requests.values())
 
 
