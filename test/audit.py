@@ -16,6 +16,8 @@ CATEGORIES = [f"category {n}" for n in range(8)]
 PROJECTS = [f"project {n}" for n in range(4)]
 MONTHS = "January February March April May June July August September October November December".split()
 OVERHEAD = ["Overhead", "Admin"]
+NOTE = re.compile(r"(.*): (\S+) for (.*?)\. We ask you for (all of it|none of it|\S+\d)(?:, toward (.*?))?\."
+                  r"(?: We're asking (.*)\.)?")
 
 
 def month(number):
@@ -169,57 +171,108 @@ def read_table(sheet, corner):
     return {row[0]: row[1:] for row in sheet[start + 1:end + 1]}
 
 
-def read_shares(sheet):
-    """Returns what an application's notes ask for each item."""
-    shares = Counter()
-    for row in sheet:
-        if note := re.match(r"(item \d+ \(.*?\)): (\S+) for .*? We ask you for (all|none|[\d,]+\.\d\d)", row[0]):
-            shares[note[1]] = cents({"all": note[2], "none": "0"}.get(note[3], note[3]))
-    return shares
+def read_months(text):
+    """Reads "Jan 2027 to Mar 2027, Jun 2027"."""
+    months = []
+    for run in text.split(", "):
+        ends = [int(end[4:]) * 12 + [name[:3] for name in MONTHS].index(end[:3]) for end in run.split(" to ")]
+        months += range(ends[0], ends[-1] + 1)
+    return months
+
+
+def read_notes(sheet):
+    """Returns an application's note on each item. `charged` has the months that it asks for."""
+    notes, title = {}, None
+    for text, *_ in sheet[sheet.index(["Notes"]):]:
+        if text.endswith(":"):
+            title = text[:-1]
+        elif text.startswith("item"):
+            label, cost, months, share, charged, others = NOTE.fullmatch(text).groups()
+            assert label not in notes
+            share = cents({"all of it": cost, "none of it": "0"}.get(share, share))
+            others = [other.split(" for ") for other in others.split(" and ")] if others else []
+            notes[label] = SimpleNamespace(
+                title=title, cost=cents(cost), months=read_months(months), share=share,
+                charged=read_months(charged or months) if share else [],
+                others={name: cents(amount) for name, amount in others})
+    return notes
+
+
+def cost_in(item, months):
+    return sum(item.cents[when] for when in months)
 
 
 def audit_application(funder, items, sheet):
     table = {title: list(map(cents, row)) for title, row in read_table(sheet, "Heading").items()}
     total = table.pop("Total")
-    assert total == [sum(column) for column in zip(*table.values())]
-    assert total[2] <= funder.ceiling
     overhead = sum(table[title][2] for title in OVERHEAD)
-    assert allows(funder, overhead, total[2] - overhead)
-    assert total[1] == cents(read_table(sheet, "Funder")["Total"][2])
+    assert total == [sum(column) for column in zip(*table.values())]
+    assert total[2] <= funder.ceiling and allows(funder, overhead, total[2] - overhead)
+    assert sheet[1][0].startswith(f"We request {money(total[2])} for ")
+    assert any(re.match(rf"Overhead \(.*\) comes to {money(overhead)}\b", row[0]) for row in sheet)
 
-    shares, eligible, by_heading = read_shares(sheet), Counter(), Counter()
-    first_year = (funder.months[0] - funder.year_start) // 12
+    years = sorted({(when - funder.year_start) // 12 for when in funder.months})
+    header = next(row for row in sheet if row[0] == "Heading")
+    assert header[4:] == [f"FY {year}" + f"/{(year + 1) % 100}" * (funder.year_start > 0) for year in years]
+    notes, eligible, charged = read_notes(sheet), Counter(), Counter()
     for item in items:
-        months = [when for when in item.cents if heading(funder, item, when)]
-        assert shares[item.label] <= sum(item.cents[when] for when in months)
+        months = [when for when in sorted(item.cents) if heading(funder, item, when)]
+        if not months:
+            assert item.label not in notes
+            continue
+        note = notes[item.label]
+        assert note.title == heading(funder, item, months[0])
+        assert note.months == months and set(note.charged) <= set(months)
+        assert note.share + sum(note.others.values()) <= note.cost == cost_in(item, months)
+        assert len(note.charged) <= note.share <= cost_in(item, note.charged)
         for when in months:
-            eligible[heading(funder, item, when), (when - funder.year_start) // 12 - first_year] += item.cents[when]
-        if months:
-            by_heading[heading(funder, item, months[0])] += shares[item.label]
-    for title, (full_cost, _, asked, *years) in table.items():
-        assert asked == sum(years) == by_heading[title]
-        assert full_cost == sum(eligible[title, year] for year in range(len(years)))
-        assert all(0 <= amount <= eligible[title, year] for year, amount in enumerate(years))
-    return total[2]
+            eligible[note.title, (when - funder.year_start) // 12] += item.cents[when]
+            charged[note.title, (when - funder.year_start) // 12] += item.cents[when] * (when in note.charged)
+
+    for title, (full_cost, of_others, asked, *by_year) in table.items():
+        under = [note for note in notes.values() if note.title == title]
+        assert full_cost == sum(eligible[title, year] for year in years)
+        assert of_others == sum(sum(note.others.values()) for note in under)
+        assert asked == sum(by_year) == sum(note.share for note in under)
+        for year, amount in zip(years, by_year):
+            assert bool(charged[title, year]) <= amount <= charged[title, year]
+    return SimpleNamespace(sheet=sheet, notes=notes, total=total[2], overhead=overhead)
+
+
+def audit_other_funding(form, others, items):
+    """Compares all that one application says of the others with their own applications."""
+    listed = {name: list(map(cents, row[1:])) for name, row in read_table(form.sheet, "Funder").items()}
+    assert listed.pop("Total") == [sum(column) for column in zip(*listed.values())]
+    assert list(listed) == sorted(others)
+    for name, other in others.items():
+        assert listed[name] == [other.total, sum(note.others.get(name, 0) for note in form.notes.values())]
+
+    for item in (item for item in items if item.label in form.notes):
+        note = form.notes[item.label]
+        assert note.others.keys() <= others.keys()
+        for name, other in others.items():
+            theirs = other.notes.get(item.label, SimpleNamespace(share=0, charged=[]))
+            inside, outside = set(theirs.charged) & set(note.months), set(theirs.charged) - set(note.months)
+            # This fixes the figure exactly, unless they're charged both in and out of this note's months.
+            stated = note.others.get(name, 0)
+            assert len(inside) <= stated <= cost_in(item, inside)
+            assert len(outside) <= theirs.share - stated <= cost_in(item, outside)
 
 
 def audit(folder, items, funders):
     with open(f"{folder}.txt", "w") as file:
         file.write(budget_file(items, funders))
     subprocess.run([os.environ["PROGRAM"], f"{folder}.txt", "--out", folder], check=True, timeout=120)
-    sheets = {f.name: read_sheet(f"{folder}/applications/{f.name}.csv") for f in funders}
-    requests = {f.name: audit_application(f, items, sheets[f.name]) for f in funders}
-    requested = Counter()
-    for name, sheet in sheets.items():
-        listed = {other: cents(row[1]) for other, row in read_table(sheet, "Funder").items()}
-        assert listed.pop("Total") == sum(listed.values())
-        assert listed == {other: amount for other, amount in requests.items() if other != name}
-        requested.update(read_shares(sheet))
+    forms = {f.name: audit_application(f, items, read_sheet(f"{folder}/applications/{f.name}.csv"))
+             for f in funders}
+    for name, form in forms.items():
+        audit_other_funding(form, {other: forms[other] for other in forms if other != name}, items)
     gaps = read_table(read_sheet(f"{folder}/private/gaps.csv"), "Cost")
     for item in items:
         gap = cents(gaps[item.label][2])
-        assert gap >= 0 and requested[item.label] + gap == sum(item.cents.values())
-    return sum(requests.values())
+        requested = sum(form.notes[item.label].share for form in forms.values() if item.label in form.notes)
+        assert gap >= 0 and requested + gap == sum(item.cents.values())
+    return sum(form.total for form in forms.values())
 
 
 for seed in range(30):
