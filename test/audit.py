@@ -8,7 +8,7 @@ import os
 import random
 import re
 import subprocess
-from collections import Counter
+from collections import Counter, defaultdict
 from fractions import Fraction
 from types import SimpleNamespace
 
@@ -18,6 +18,7 @@ MONTHS = "January February March April May June July August September October No
 OVERHEAD = ["Overhead", "Admin"]
 NOTE = re.compile(r"(.*): (\S+) for (.*?)\. We ask you for (all of it|none of it|\S+\d)(?:, toward (.*?))?\."
                   r"(?: We're asking (.*)\.)?")
+reasons_seen = set()
 
 
 def month(number):
@@ -259,6 +260,78 @@ def audit_other_funding(form, others, items):
             assert len(outside) <= theirs.share - stated <= cost_in(item, outside)
 
 
+def reason(funder, form, item, when):
+    """Returns why a funder can't be asked for one more cent of a cost, or None if it can."""
+    names = {item.name, item.category, item.project}
+    if names & set(funder.excludes):
+        return "excludes it"
+    if item.project not in (funder.projects or PROJECTS):
+        return "funds other projects"
+    if not any(names & set(listed) for listed in funder.headings.values()):
+        return "has no heading for it"
+    if when not in funder.months:
+        return "doesn't fund this period"
+    if form.total == funder.ceiling:
+        return "is at its ceiling"
+    if heading(funder, item, when) in OVERHEAD and not allows(funder, form.overhead + 1, form.total - form.overhead):
+        return "is at its limit on overhead"
+
+
+def read_reasons(sheet):
+    """Returns each item's explained gaps, as (cents, months, reasons)."""
+    explained = defaultdict(list)
+    for row in sheet:
+        if len(row) == 1 and row[0].startswith("item"):
+            label, amount, months, reasons = re.fullmatch(r"(.*): (\S+) in (.*?)\. (.*)", row[0]).groups()
+            explained[label].append((cents(amount), read_months(months), reasons))
+    return explained
+
+
+def audit_item_gaps(item, explained, funders, forms):
+    """Checks the reasons for one item's gaps. Returns the least and most that each month's can be."""
+    notes = [form.notes[item.label] for form in forms.values() if item.label in form.notes]
+    assert sum(note.share for note in notes) + sum(gap[0] for gap in explained) == sum(item.cents.values())
+    charged, bounds = Counter(when for note in notes for when in note.charged), {}
+    for amount, months, reasons in explained:
+        for when in months:
+            assert when not in bounds
+            bounds[when] = (1, item.cents[when] - charged[when]) if charged[when] else (item.cents[when],) * 2
+            expected = [reason(funder, forms[funder.name], item, when) for funder in funders]
+            assert reasons == " ".join(f"{funder.name} {why}." for funder, why in zip(funders, expected))
+            reasons_seen.update(expected)
+        assert sum(bounds[when][0] for when in months) <= amount <= sum(bounds[when][1] for when in months)
+    assert all(when in bounds or charged[when] for when in item.cents)
+    return bounds
+
+
+def audit_gaps(sheet, items, funders, forms):
+    """Checks that the private sheet has every uncovered cent by cost, by month and by reason."""
+    by_funder, by_cost, by_month = ({label: list(map(cents, row)) for label, row in read_table(sheet, corner).items()}
+                                    for corner in ["Funder", "Cost", "Month"])
+    costs, requested = sum(sum(item.cents.values()) for item in items), sum(form.total for form in forms.values())
+    assert sheet[1][0].startswith(
+        f"Of {money(costs)} in costs, {money(requested)} is requested and {money(costs - requested)} is uncovered.")
+    assert by_cost["Total"] == by_month["Total"] == [costs, requested, costs - requested]
+    for table in by_funder, by_cost, by_month:
+        assert table.pop("Total") == [sum(column) for column in zip(*table.values())]
+    for funder in funders:
+        form = forms[funder.name]
+        assert by_funder[funder.name] == [funder.ceiling, form.total, form.overhead, funder.ceiling - form.total]
+
+    explained, monthly, least, most = read_reasons(sheet), Counter(), Counter(), Counter()
+    for item in items:
+        cost, gap = sum(item.cents.values()), sum(gap[0] for gap in explained[item.label])
+        assert by_cost[item.label] == [cost, cost - gap, gap]
+        monthly.update(item.cents)
+        for when, (low, high) in audit_item_gaps(item, explained[item.label], funders, forms).items():
+            least[when] += low
+            most[when] += high
+    assert len(explained) == len(items)
+    assert [read_months(label)[0] for label in by_month] == sorted(monthly)
+    for when, (cost, asked, gap) in zip(sorted(monthly), by_month.values()):
+        assert cost == monthly[when] == asked + gap and least[when] <= gap <= most[when]
+
+
 def audit(folder, items, funders):
     with open(f"{folder}.txt", "w") as file:
         file.write(budget_file(items, funders))
@@ -267,11 +340,7 @@ def audit(folder, items, funders):
              for f in funders}
     for name, form in forms.items():
         audit_other_funding(form, {other: forms[other] for other in forms if other != name}, items)
-    gaps = read_table(read_sheet(f"{folder}/private/gaps.csv"), "Cost")
-    for item in items:
-        gap = cents(gaps[item.label][2])
-        requested = sum(form.notes[item.label].share for form in forms.values() if item.label in form.notes)
-        assert gap >= 0 and requested + gap == sum(item.cents.values())
+    audit_gaps(read_sheet(f"{folder}/private/gaps.csv"), items, funders, forms)
     return sum(form.total for form in forms.values())
 
 
@@ -279,6 +348,7 @@ for seed in range(30):
     items, funders = invent(random.Random(seed), item_count=20, funder_count=5, month_count=30)
     # Rounding a funder's direct costs and overhead down to whole cents loses less than three cents.
     assert 0 <= most_coverable(items, funders) - audit(f"usual-{seed}", items, funders) < 3 * len(funders)
+assert len(reasons_seen) == 6, "the budgets have to meet every kind of reason"
 
 audit("many-costs", *invent(random.Random(0), item_count=3000, funder_count=5, month_count=72))
 audit("many-funders", *invent(random.Random(0), item_count=200, funder_count=15, month_count=36))
