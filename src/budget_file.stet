@@ -29,7 +29,18 @@ fn has_stray_break(line: Str) -> Bool {
     .any(c => c is '\r' | '\u{b}' | '\u{c}' | '\u{85}' | '\u{2028}' | '\u{2029}')
 }
 
+fn with_single_spaces(line: Str) -> Text { unicode.words(line).join(" ") }
+
 fn read_entries(text: Str) -> List<Entry> {
+  // Only blank lines and comments are skipped.
+  claim if succeeds {
+    every index, raw in text.lines() {
+      if with_single_spaces(raw) returns content and content.size > 0 and content[0] != '#' {
+        any entry in result { entry.line == index + 1 }
+      }
+    }
+  }
+
   var entries = List<Entry>()
   for index, raw in text.lines() {
     line = index + 1
@@ -37,7 +48,7 @@ fn read_entries(text: Str) -> List<Entry> {
       fail Mistake { line, message: "the line has an unusual line break in it, so retype it" }
     }
 
-    content = unicode.words(raw).join(" ")
+    content = with_single_spaces(raw)
     if content.is_empty() or content.starts_with("#") { continue }
     if content.has_controls() {
       fail Mistake { line, message: "the line has a control character" }

@@ -64,6 +64,11 @@ test "several lines of exclusions or projects add up" {
   expect read(more).funders[0].projects == ["youth club", "core"]
 }
 
+test "only a # at the start of a line makes a comment" {
+  numbered = sample.replace("Worker", "Van #2").replace("Youth  Club", "van #2\n  # excludes: Rent")
+  expect read(numbered).funders[0].exclusions == ["van #2"]
+}
+
 fn mistake_after(from: Str, to: Str) -> Text {
   _ = read(sample.replace_first(from, to)) catch e { return "{e.line else 0}: {e.message}" }
   "no mistake"

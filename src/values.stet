@@ -121,6 +121,12 @@ pub fn name(text: Str) -> Name {
 }
 
 pub fn names(text: Str) -> List<Name> {
+  // No name in a list is left out.
+  spec typed = text.parts(',')
+  claim if succeeds {
+    result.size == typed.size and every at, each in result { each.text == typed[at].trim() }
+  }
+
   parts = text.split(',').map(part => part.trim())
   if parts.any(part => part.is_empty()) {
     fail BadValue { message: "expected names with commas between them" }
