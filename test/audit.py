@@ -162,8 +162,13 @@ def most_coverable(items, funders):
 
 
 def read_sheet(path):
-    with open(path, encoding="utf-8-sig", newline="") as file:
-        return list(csv.reader(file))
+    """Reads a page's spreadsheet, and checks that its plain text has the same words and figures."""
+    with open(f"{path}.csv", encoding="utf-8-sig", newline="") as file:
+        sheet = list(csv.reader(file))
+    with open(f"{path}.txt", encoding="utf-8") as file:
+        words = [word for word in file.read().replace(",", "").split() if word.strip("-")]
+    assert words == " ".join(cell for row in sheet for cell in row).replace(",", "").split()
+    return sheet
 
 
 def read_table(sheet, corner):
@@ -211,6 +216,8 @@ def audit_application(funder, items, sheet):
     assert total[2] <= funder.ceiling and allows(funder, overhead, total[2] - overhead)
     assert sheet[1][0].startswith(f"We request {money(total[2])} for ")
     assert any(re.match(rf"Overhead \(.*\) comes to {money(overhead)}\b", row[0]) for row in sheet)
+    promised = [row[0].split(": ")[1][:-1] for row in sheet if row[0].startswith("As your terms require")]
+    assert [name for names in promised for name in sorted(names.split(", "))] == sorted(funder.excludes)
 
     years = sorted({(when - funder.year_start) // 12 for when in funder.months})
     header = next(row for row in sheet if row[0] == "Heading")
@@ -336,11 +343,11 @@ def audit(folder, items, funders):
     with open(f"{folder}.txt", "w") as file:
         file.write(budget_file(items, funders))
     subprocess.run([os.environ["PROGRAM"], f"{folder}.txt", "--out", folder], check=True, timeout=120)
-    forms = {f.name: audit_application(f, items, read_sheet(f"{folder}/applications/{f.name}.csv"))
+    forms = {f.name: audit_application(f, items, read_sheet(f"{folder}/applications/{f.name}"))
              for f in funders}
     for name, form in forms.items():
         audit_other_funding(form, {other: forms[other] for other in forms if other != name}, items)
-    audit_gaps(read_sheet(f"{folder}/private/gaps.csv"), items, funders, forms)
+    audit_gaps(read_sheet(f"{folder}/private/gaps"), items, funders, forms)
     return sum(form.total for form in forms.values())
 
 
@@ -348,6 +355,7 @@ for seed in range(30):
     items, funders = invent(random.Random(seed), item_count=20, funder_count=5, month_count=30)
     # Rounding a funder's direct costs and overhead down to whole cents loses less than three cents.
     assert 0 <= most_coverable(items, funders) - audit(f"usual-{seed}", items, funders) < 3 * len(funders)
+    assert "might cover" not in read_sheet(f"usual-{seed}/private/gaps")[1][0], "the search was cut short"
 assert len(reasons_seen) == 6, "the budgets have to meet every kind of reason"
 
 audit("many-costs", *invent(random.Random(0), item_count=3000, funder_count=5, month_count=72))
