@@ -129,9 +129,7 @@ fn subtotals(whole: Plan, funder_at: Size) -> List<Subtotal> {
 
   funder = whole.funders[funder_at]
   var totals = List.filled(funder.headings.size, Subtotal {})
-  for done, split in whole.splits {
-    invariant are_right_subtotals(totals, whole.splits[..done], funder, funder_at)
-
+  for split in whole.splits {
     :under(under) = funder.place(split.cost) else continue
     totals[under].cost += split.cost.amount
     totals[under].asked_of_others += split.shares.sum() - split.share(funder_at)
@@ -371,15 +369,6 @@ pub proof fn lines_match(whole: Plan, mine: Size, theirs: Size, my_line: Line, t
   spec elsewhere = on_line(whole.splits, whole.funders[theirs], their_line.item)
     .filter(split => not whole.funders[mine].can_pay(split.cost))
   claim my_line.shares[theirs] + plan.total_of(elsewhere, theirs) == their_line.shares[theirs]
-
-  shares_divide(
-    whole.splits,
-    whole.funders[mine],
-    whole.funders[theirs],
-    theirs,
-    my_line.item,
-    their_line.item,
-  )
 }
 
 // No line says that a funder is asked for an item which isn't in that funder's own application.

@@ -46,7 +46,6 @@ fn budget_table(form: Application, funder: Funder) -> Table {
   var rows = List<Row>()
   for at, heading in funder.headings {
     invariant rows.size == at and every done, row in rows { shows_heading(row, form, funder, done) }
-    invariant rows.sum(row => row.amounts.get(2) else 0) == form.cells[..at].sum(row => row.sum())
 
     subtotal = form.subtotals[at]
     rows.push(Row {

@@ -191,8 +191,6 @@ fn read_costs(sections: [Section]) -> List<Cost> {
 
   var costs = List<Cost>(), seen = Set<(Text, Text)>(), total: Money = 0
   for section in sections {
-    invariant has_no_repeats(costs) and every cost in costs { seen.has(cost.item.key()) }
-
     item = Frozen.of(read_item(section))
     if not seen.add(item.key()) {
       fail section.head.mistake("{item.project.text} already has a cost called {item.name.text}")
@@ -264,9 +262,7 @@ fn Section.all_keys(self, label: Str, known: Set<Text>, kinds: Str) -> List<Text
   claim if succeeds { has_every_list(result, @entries, label) }
 
   var keys = List<Text>()
-  for done, entry in @entries {
-    invariant has_every_list(keys, @entries[..done], label)
-
+  for entry in @entries {
     if entry.label == label { keys += entry.keys(entry.value, known, kinds) }
   }
 
@@ -336,9 +332,7 @@ fn read_headings(section: Section, known: KnownNames) -> List<Heading> {
 
   entries = section.entries.filter(entry => entry.is_heading())
   var headings = List<Heading>()
-  for done, entry in entries {
-    invariant keeps_headings(headings, entries[..done])
-
+  for entry in entries {
     heading = read_heading(entry, known)
     refuse_repeats(entry, heading, headings)
     headings.push(heading)

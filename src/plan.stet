@@ -146,10 +146,6 @@ pub proof fn nothing_goes_missing(whole: Plan) {
   claim positions.sum(at => total_of(whole.splits, at).units) + gap_of(whole.splits).units
     == whole.splits.sum(split => split.cost.amount).units
 
-  prove every split in whole.splits {
-    split.shares.sum().units == positions.sum(at => (split.shares.get(at) else 0).units)
-  }
-
   sum_by_rows_or_columns(
     whole.splits,
     positions,

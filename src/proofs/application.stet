@@ -26,25 +26,6 @@ proof fn on_line_grows(splits: [Split], done: Int, funder: Funder, item: Item) {
   )
 }
 
-proof fn shares_divide(
-  splits: [Split],
-  mine: Funder,
-  other: Funder,
-  other_at: Int,
-  my_item: Item,
-  their_item: Item,
-) {
-  require budget.is_same_item(my_item, their_item)
-  require every split in splits {
-    (split.shares.get(other_at) else 0) == 0 or other.can_pay(split.cost)
-  }
-
-  spec theirs = on_line(splits, other, their_item)
-  claim plan.total_of(on_line(splits, mine, my_item), other_at)
-      + plan.total_of(theirs.filter(split => not mine.can_pay(split.cost)), other_at)
-    == plan.total_of(theirs, other_at)
-}
-
 proof fn share_has_a_split(splits: [Split], mine: Funder, other_at: Int, item: Item) {
   require plan.total_of(on_line(splits, mine, item), other_at) != 0
   claim any split in splits {
