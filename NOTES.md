@@ -11,6 +11,9 @@
   afresh. The rules below hold among the applications of one run, and not between two runs.
 - **How private are the gaps?** No application lists them. But each gives the full cost of what its
   funder can pay for, and what's been requested toward that, so a reader can subtract.
+- **Should categories and projects be declared?** They aren't, so "Salarys" on one cost is a new
+  category. A funder that excludes "Salaries", and has a heading for that cost's project, can be charged
+  for it.
 
 ## Rules that must always hold
 1. Nothing is requested twice: the shares of a cost never add up to more than the cost, to the cent.

@@ -58,31 +58,42 @@ period, a ceiling and a heading.
 | `overhead limit` | `15% of direct costs`, `15% of the request`, or an amount. Without this, there's no limit. |
 | `year starts` | The first month of its financial year. Without this, it's the grant's first month. |
 
-A name that matches no cost is refused, so a misspelled exclusion can't go unnoticed. Where there's a
-choice, funders that are listed earlier are asked for more, so list the likeliest first.
+A name that matches no cost is refused, so a misspelled exclusion can't go unnoticed. But a category or
+project that's misspelled on one cost is taken for a new one, which an exclusion won't match.
+
+Where there's a choice, funders that are listed earlier are asked for more, so list the likeliest first.
 
 ## How far it can be trusted
-**Checked on every run,** before anything is written, by a check that's proved to let no breach through:
+**Checked on every run,** before anything is written. The run stops if one of these fails.
 - The shares of a cost never add up to more than the cost.
 - No funder is charged for something it excludes, a project it doesn't fund, or a month outside its grant.
 - No request is over its ceiling or its limit on overhead.
+- No gap is left that a funder could simply be asked for.
 
-**Proved:**
-- The amount worked out for another funder's request is exactly what that funder's own table adds up to.
-- Each year's cell in a table is the funder's shares for that heading and financial year, and the cells
-  add up to the request.
-- A cost that's given "in total" is spread over its months without gaining or losing a cent.
+The checks are proved to let no breach through. That the search always passes them is only tested.
+
+**Proved,** for any run that finishes:
+
+| What | Where the proof stops |
+|-|-|
+| Reading skips no line but blanks and comments. A funder has every exclusion and project that its lines list, and its period, ceiling, limit and headings. No cost is there twice in a month. An amount "in total" is spread without gaining or losing a cent. | Making out a line's label, amount or months is only tested. So are reading a cost's details, headings with no list, and which spellings are the same name. |
+| A cost goes under the heading that names it, or else its category, or else its project. It's overhead exactly when that's an overhead heading. No name is under two headings. | |
+| Each year's cell in a budget table is the funder's shares for that heading and financial year. The table adds up across and down, to the request. "Full cost" is that of the costs that the funder can pay for. | The names of the columns and years are only tested. |
+| "Requested" is exactly what the other funder's own table adds up to. "Toward the costs above" is that, less what's for costs that this funder can't pay for. "Asked of others" is the others' shares of the costs under that heading. | |
+| Each cost that a funder can pay for has one set of figures for its note, even if another project has a cost of the same name. The amount beside another funder's name is that funder's own figure for the cost, less any months that this funder can't pay for. | Putting the notes together from those figures is only tested. |
+| Every cent is either requested or uncovered. The private sheet's gaps add up to the uncovered total by cost, by month and by reason. Each uncovered month of each cost has a true reason for each funder. | How much of that total is on each row is only tested, as are the rest of the sheet and putting it together. |
+| A run changes no file except by saving one folder, and never asks to replace one that has anything in it. | Saving it is left to Stet's library, and is tested as below. |
 
 **Only tested:**
 - That as little as possible is uncovered. Tiny budgets are compared with every possible plan, and
   real-sized ones with a separate solver. The search for the last few cents is cut short if it runs
   long, as it did for 6 of 2,000 random budgets with five funders. The private sheet then says how
   much more might be covered, which was at most 0.02 in those.
-- Reading the budget file, and choosing between two headings that both match a cost, which decides
-  whether it counts as overhead.
-- The full costs, what others are asked toward them, the notes, the sheet of gaps, and putting all of
-  the figures on the page. test/audit.py rechecks the rules from the written files.
-- That the folder appears whole or not at all, despite a crash, a failing disk or a second run.
+- Writing the pages as text and CSV, each to its funder's file. test/audit.py draws budgets, and
+  rechecks the rules from the written files alone. Those don't give each month's shares, so where it
+  can't work out a figure exactly, it checks the least and the most that the figure could be.
+- That the folder appears whole or not at all, despite a crash, a failing disk or a second run, and
+  that only you can read what's in it.
 
 With five funders, 30,000 costs over ten years take about two seconds. Thirty funders with tight limits on
 overhead can take most of a minute.
