@@ -76,7 +76,7 @@ The checks are proved to let no breach through. That the search always passes th
 
 | What | Where the proof stops |
 |-|-|
-| Reading skips no line but blanks and comments. A funder has every exclusion and project that its lines list, and its period, ceiling, limit and headings. No cost is there twice in a month. An amount "in total" is spread without gaining or losing a cent. | Making out a line's label, amount or months is only tested. So are reading a cost's details, headings with no list, and which spellings are the same name. |
+| Reading skips no line but blanks and comments. A funder has every exclusion and project that its lines list, and its period, ceiling, limit and headings. No cost is there twice in a month. An amount "in total" is spread without gaining or losing a cent. | Making out a line's label, title, amount or months is only tested. So are reading a cost's details, headings with no list, and which spellings are the same name. |
 | A cost goes under the heading that names it, or else its category, or else its project. It's overhead exactly when that's an overhead heading. No name is under two headings. | |
 | Each year's cell in a budget table is the funder's shares for that heading and financial year. The table adds up across and down, to the request. "Full cost" is that of the costs that the funder can pay for. | The names of the columns and years are only tested. |
 | "Requested" is exactly what the other funder's own table adds up to. "Toward the costs above" is that, less what's for costs that this funder can't pay for. "Asked of others" is the others' shares of the costs under that heading. | |

@@ -181,7 +181,7 @@ fn read_months(section: Section) -> List<(YearMonth, Amount)> {
 spec fn has_no_repeats(costs: [Cost]) -> Bool {
   every at, cost in costs {
     every before in 0..at {
-      costs[before].item.key() != cost.item.key() or costs[before].month != cost.month
+      not budget.is_same_item(costs[before].item, cost.item) or costs[before].month != cost.month
     }
   }
 }
