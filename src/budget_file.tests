@@ -121,6 +121,16 @@ test "a pasted name can't slip past an exclusion, or repeat a cost" {
   expect found.funders[0].place(found.costs[6]) == :refused(:excluded)
 }
 
+test "a name with another kind of hyphen, or one more space, isn't taken for a new one" {
+  (typed, again) = each(("Drop-in", "Drop\u{2011}in"), ("Food/drink", "Food / drink"))
+  first =
+    sample.replace("Youth club", typed).replace("Youth  Club", typed).replace("projects:", "#")
+  expect read("{first}\ncost: Helper\nproject: {again}\ncategory: Pay\n2027-02: 5") fails Mistake {
+    line: 24,
+    message: "\"{again}\" differs from \"{typed}\" only in spacing, punctuation or accents, so retype one of them",
+  }
+}
+
 test "an unusual line break can't hide an exclusion in the line before it" {
   stray = each("\r", "\u{b}", "\u{c}", "\u{85}", "\u{2028}", "\u{2029}")
   expect mistake_after("excludes", "{each("# Their terms", "heading: Other")}{stray}excludes")
