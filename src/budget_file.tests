@@ -131,6 +131,63 @@ test "a name with another kind of hyphen, or one more space, isn't taken for a n
   }
 }
 
+// Ways to write "Drop-in café": with every punctuation mark and space that Unicode has, and more.
+fn respellings() -> List<Text> {
+  var found: List<Text> = ["Dropin café", "Drop - in café.", "Drop-in cafe", "Ｄrop-in café"]
+  for kind in ["P", "Sk", "Zs"] {
+    for range in (unicode.property_ranges(kind) else panic("that's a category")).chunks(2) {
+      for code in range[0]..=range[1] {
+        if Char.of(u32(code)) is some(mark) { found.push("Drop{mark}in café") }
+      }
+    }
+  }
+
+  found + ["Drop\u{2212}in café", "Drop\u{2bc}in café"]
+}
+
+// A cost that has `name` as its own name, its category or its project.
+fn cost_with(label: Str, name: Str, otherwise: Str) -> Text {
+  lines = ["cost", "category", "project"].map(
+    each => "{each}: {if each == label { name } else { otherwise }}"
+  )
+  "{lines.join("\n")}\n2027-01: 5\n"
+}
+
+const alder = "funder: Alder\nperiod: 2027-01\nceiling: 99\n"
+
+test "however a name is spaced, punctuated or accented, what's excluded isn't charged" {
+  first = cost_with(each("cost", "category", "project"), "Drop-in café", "One")
+  label = each("cost", "category", "project")
+  terms = "{alder}heading: All = one, two\nexcludes: Drop-in café"
+  for again in respellings() {
+    found = read("charity: A\n{first}{cost_with(label, again, "Two")}{terms}") catch _ { continue }
+    expect not found.costs.any(cost => found.funders[0].can_pay(cost))
+  }
+}
+
+test "however a name is spaced, punctuated or accented, no cost or funder is there twice" {
+  cost = "cost: Drop-in café\nproject: Club\n2027-01: 5\n"
+  funder = "{alder.replace("Alder", "Drop-in café")}heading: All = club\n"
+  expect read("charity: A\n{cost}{funder}").costs.size == 1
+  twice = each(cost, funder)
+  for again in respellings() {
+    expect read("charity: A\n{cost}{funder}{twice.replace("Drop-in café", again)}") fails Mistake {
+      ..,
+    }
+  }
+}
+
+test "however its title is spaced, punctuated or accented, a heading doesn't lose its costs" {
+  cost = cost_with(each("cost", "category", "project"), "Drop-in café", "One")
+  for again in respellings() {
+    found = read("charity: A\n{cost}{alder}heading: {again}\nheading: Other = one") catch _ {
+      continue
+    }
+
+    expect found.funders[0].headings[0].covers == ["drop-in café"]
+  }
+}
+
 test "an unusual line break can't hide an exclusion in the line before it" {
   stray = each("\r", "\u{b}", "\u{c}", "\u{85}", "\u{2028}", "\u{2029}")
   expect mistake_after("excludes", "{each("# Their terms", "heading: Other")}{stray}excludes")
