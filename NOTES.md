@@ -35,9 +35,12 @@
 - An amount has at most two decimal places, and commas only between thousands. It can't be negative.
   An amount, and the sum of all costs, can be at most 999,999,999,999.99.
 - An amount "in total" is spread evenly, with the odd cents in the earliest months.
-- Names are compared without regard to case, spacing of any kind, invisible characters or whether an
-  apostrophe is curly. Those of costs, categories and projects can't have a comma or an equals sign.
-  A name that's shared by several of them refers to them all.
+- Names are compared without regard to case, the kind or number of spaces between words, invisible
+  characters or whether an apostrophe is curly. Those of costs, categories and projects can't have a
+  comma or an equals sign. A name that's shared by several of them refers to them all.
+- Two names that otherwise differ only in spacing, punctuation or accents are refused, as "Part-time"
+  and "Part time" are. That goes for costs, categories and projects, for the title of a heading with no
+  list against those, and for two funders. "Room 1.1" and "Room 11" are different names.
 - A cost with no category is its own category.
 - A funder may have several `excludes:` lines, and several `projects:` lines. They all count.
 - A heading with no list covers the costs, category or project that has its title, or else nothing.

@@ -58,8 +58,9 @@ period, a ceiling and a heading.
 | `overhead limit` | `15% of direct costs`, `15% of the request`, or an amount. Without this, there's no limit. |
 | `year starts` | The first month of its financial year. Without this, it's the grant's first month. |
 
-A name that matches no cost is refused, so a misspelled exclusion can't go unnoticed. But a category or
-project that's misspelled on one cost is taken for a new one, which an exclusion won't match.
+A name that matches no cost is refused, so a misspelled exclusion can't go unnoticed. So are two names
+that differ only in spacing, punctuation or accents. But a category or project with a wrong letter on one
+cost is taken for a new one, which an exclusion won't match.
 
 Where there's a choice, funders that are listed earlier are asked for more, so list the likeliest first.
 

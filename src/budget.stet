@@ -27,6 +27,31 @@ pub fn Name.new(typed: Str) -> Name {
   Name { text: typed, key: unicode.name_key(unicode.words(visible).join(" ")) }
 }
 
+// Whether this is a space, a punctuation mark or an accent, or is typed in place of one.
+fn is_trimming(c: Char) -> Bool {
+  c.is_space()
+    or unicode.category(c).label.starts_with("P")
+    or unicode.category(c) is :modifier_symbol
+    or c is '\u{2b9}'..='\u{2ff}' | '\u{2212}'  // other apostrophes, and the minus sign
+    or c is '\u{300}'..='\u{36f}' | '\u{3099}' | '\u{309a}'  // accents, on letters and on kana
+}
+
+// The name without its spaces, punctuation and accents, except that 1.1 stays apart from 11. Names
+// with the same outline are probably one name, but that's too much of a guess to use as a key.
+pub fn Name.outline(self) -> Text {
+  var outline = ""
+  for piece in unicode.split_where(unicode.nfkd(@key), is_trimming) {
+    if piece.is_empty() { continue }
+    if outline.bytes.last() is some(last) and last.is_digit() and piece[0].is_digit() {
+      outline.push(' ')
+    }
+
+    outline.add(piece)
+  }
+
+  outline
+}
+
 // A run of months, which includes both ends.
 pub data Period { first: YearMonth, last: YearMonth } where first <= last
 

@@ -220,13 +220,34 @@ fn read_costs(sections: [Section]) -> List<Cost> {
 }
 
 // The keys of the names that a funder's terms can refer to.
-type KnownNames { projects: Set<Text>, all: Set<Text> }
+type KnownNames {
+  projects: Set<Text> = Set(),
+  all: Set<Text> = Set(),
+  by_outline: Map<Text, Name> = Map(),
+}
 
-fn KnownNames.of(costs: [Cost]) -> KnownNames {
-  projects = Set.of(costs.map(cost => cost.item.project.key))
-  var all = projects
-  for cost in costs { all.extend([cost.item.name.key, cost.item.category.key]) }
-  KnownNames { projects, all }
+// If "Part time" were taken for a new name, an exclusion of "Part-time" would miss its costs.
+fn KnownNames.refuse_near_miss(self, entry: Entry, name: Name) {
+  if @by_outline.get(name.outline()) is some(known) and known.key != name.key {
+    fail entry.mistake(
+      "\"{name.text}\" differs from \"{known.text}\" only in spacing, punctuation or accents, so retype one of them"
+    )
+  }
+}
+
+fn read_known_names(cost_sections: [Section]) -> KnownNames {
+  var known = KnownNames {}
+  for section in cost_sections {
+    item = read_item(section)
+    known.projects.add(item.project.key)
+    for name in [item.name, item.category, item.project] {
+      known.refuse_near_miss(section.head, name)
+      known.all.add(name.key)
+      known.by_outline[name.outline()] = name
+    }
+  }
+
+  known
 }
 
 spec fn has_name(list: Str, key: Text) -> Bool {
@@ -288,10 +309,11 @@ fn read_heading(entry: Entry, known: KnownNames) -> Heading {
   if title.is_empty() { fail entry.mistake("the heading needs a title") }
 
   // A title alone stands for the costs of that name. A form may have a heading that has none.
-  key = Name(title).key
+  name = Name(title)
+  if list is none { known.refuse_near_miss(entry, name) }
   covers: List<Text> = match list {
     some(names) => entry.keys(names, known.all, any_kind)
-    none => if known.all.has(key) { [key] } else { [] }
+    none => if known.all.has(name.key) { [name.key] } else { [] }
   }
 
   Heading { title, is_overhead: entry.label == "overhead heading", covers }
@@ -421,7 +443,7 @@ fn read_funders(sections: [Section], known: KnownNames) -> List<Funder> {
     invariant keeps_all_terms(funders, sections[..done])
 
     funder = read_funder(section, known)
-    if funders.any(earlier => earlier.name.key == funder.name.key) {
+    if funders.any(earlier => earlier.name.outline() == funder.name.outline()) {
       fail section.head.mistake("there's already a funder called {funder.name.text}")
     }
 
@@ -446,10 +468,11 @@ pub fn read(text: Str) -> Budget {
   (opening, sections) = split_sections(read_entries(text))
   refuse_other_labels(opening, ["charity", "currency"], "before the first cost or funder")
   charity = find_once(opening, "charity") else fail missing("charity")
-  costs = read_costs(sections.filter(section => section.head.label == "cost"))
+  cost_sections = sections.filter(section => section.head.label == "cost")
+  costs = read_costs(cost_sections)
   if costs.is_empty() { fail missing("cost") }
-  funders =
-    read_funders(sections.filter(section => section.head.label == "funder"), KnownNames.of(costs))
+  known = read_known_names(cost_sections)
+  funders = read_funders(sections.filter(section => section.head.label == "funder"), known)
   if funders.is_empty() { fail missing("funder") }
   Budget { charity: charity.value, currency: find_once(opening, "currency")?.value, costs, funders }
 }

@@ -188,6 +188,19 @@ test "however its title is spaced, punctuated or accented, a heading doesn't los
   }
 }
 
+test "names that differ in a letter, a number or a symbol stay apart" {
+  (one, other) = each(("Room 1.1", "Room 11"), ("Age 16", "Age 16+"), ("🎨", "🎭"), ("कल", "काल"))
+  costs = cost_with("category", one, "One") + cost_with("category", other, "Two")
+  found = read("charity: A\n{costs}{alder}heading: {other}\nheading: Rest = one\nexcludes: {one}")
+  expect found.costs.map(cost => found.funders[0].place(cost)) == [:refused(:excluded), :under(0)]
+}
+
+test "a heading with a list may spell its title in the funder's own way" {
+  cost = cost_with("category", "Childcare", "One")
+  found = read("charity: A\n{cost}{alder}heading: Child care = Childcare")
+  expect found.funders[0].can_pay(found.costs[0])
+}
+
 test "an unusual line break can't hide an exclusion in the line before it" {
   stray = each("\r", "\u{b}", "\u{c}", "\u{85}", "\u{2028}", "\u{2029}")
   expect mistake_after("excludes", "{each("# Their terms", "heading: Other")}{stray}excludes")
