@@ -74,6 +74,15 @@ fn mistake_after(from: Str, to: Str) -> Text {
   "no mistake"
 }
 
+test "a comment after a category doesn't make a new category" {
+  commented =
+    sample.replace("category: Pay", "category: Pay  # part-time").replace("= PAY", "= worker")
+  expect read(commented) fails Mistake {
+    line: 21,
+    message: "a comment needs a line of its own, so move it or leave out the #",
+  }
+}
+
 test "a misspelled term is refused, and not ignored" {
   expect mistake_after("Youth  Club", "Yuoth club")
     == `16: no cost, category or project is called "Yuoth club"`
