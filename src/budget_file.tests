@@ -83,6 +83,31 @@ test "a comment after a category doesn't make a new category" {
   }
 }
 
+test "a comment at the end of any line is refused, or else changes nothing" {
+  // Nothing here is named twice, so no other line can give the mistake away.
+  lines: List<Text> = [
+    "charity: Riverside",
+    "currency: GBP",
+    "cost: Rent",
+    "project: Core",
+    "2027-01: 5",
+    "cost: Worker",
+    "project: Club",
+    "category: Pay",
+    "note: Tuesdays",
+    "2027-01: 5",
+    "funder: Alder",
+    "period: 2027-01",
+    "ceiling: 9",
+    "heading: All = core",
+    "heading: Travel",
+  ]
+  var commented = copy lines
+  commented[each(0..lines.size)].add(each(" # private", "\t#\tprivate", "\u{a0}## private", " #"))
+  found = read(commented.join("\n")) catch _ { return }
+  expect found == read(lines.join("\n"))
+}
+
 test "a misspelled term is refused, and not ignored" {
   expect mistake_after("Youth  Club", "Yuoth club")
     == `16: no cost, category or project is called "Yuoth club"`
