@@ -46,6 +46,8 @@
 - A heading with no list covers the costs, category or project that has its title, or else nothing.
 - These are refused: the same cost twice in a project, a month twice in a cost, a funder or a heading
   twice, a name under two headings, and a limit on overhead with no costs under an overhead heading.
+- A # that stands alone after the start of a line is refused, since it may be meant as a comment. One
+  that's part of a word, as in "Van #2" or "#iwill Fund", is text.
 - Lines end with LF or CR LF. Any other kind of break inside a line is refused, even in a comment.
 - An application shows every cost that its funder can pay for, even those it's asked nothing for. It
   lists the other funders alphabetically, so as not to show the order of preference.

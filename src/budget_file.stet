@@ -29,6 +29,12 @@ fn has_stray_break(line: Str) -> Bool {
     .any(c => c is '\r' | '\u{b}' | '\u{c}' | '\u{85}' | '\u{2028}' | '\u{2029}')
 }
 
+// A # by itself may begin a comment, which mustn't end up in a name or be shown to a funder. One
+// that's part of a word, as in "Van #2" or "#iwill Fund", is just text.
+fn has_late_comment(content: Str) -> Bool {
+  content.words().any(word => word.bytes.all(byte => byte == '#'))
+}
+
 fn with_single_spaces(line: Str) -> Text { unicode.words(line).join(" ") }
 
 fn read_entries(text: Str) -> List<Entry> {
@@ -52,6 +58,13 @@ fn read_entries(text: Str) -> List<Entry> {
     if content.is_empty() or content.starts_with("#") { continue }
     if content.has_controls() {
       fail Mistake { line, message: "the line has a control character" }
+    }
+
+    if has_late_comment(content) {
+      fail Mistake {
+        line,
+        message: "a comment needs a line of its own, so move it or leave out the #",
+      }
     }
 
     (label, some(value)) = content.cut(':')

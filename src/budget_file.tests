@@ -83,7 +83,7 @@ test "a comment after a category doesn't make a new category" {
   }
 }
 
-test "a comment at the end of any line is refused, or else changes nothing" {
+test "a comment at the end of any line is refused" {
   // Nothing here is named twice, so no other line can give the mistake away.
   lines: List<Text> = [
     "charity: Riverside",
@@ -102,10 +102,11 @@ test "a comment at the end of any line is refused, or else changes nothing" {
     "heading: All = core",
     "heading: Travel",
   ]
+  expect read(lines.join("\n")).costs.size == 2
+  at = each(0..lines.size)
   var commented = copy lines
-  commented[each(0..lines.size)].add(each(" # private", "\t#\tprivate", "\u{a0}## private", " #"))
-  found = read(commented.join("\n")) catch _ { return }
-  expect found == read(lines.join("\n"))
+  commented[at].add(each(" # private", "\t#\tprivate", "\u{a0}## private", " #"))
+  expect read(commented.join("\n")) fails Mistake { line: at + 1, .. }
 }
 
 test "a misspelled term is refused, and not ignored" {
