@@ -127,6 +127,14 @@ test "a heading with no list can't let overhead slip past its limit" {
     .starts_with("14: the limit applies to nothing")
 }
 
+test "a misspelled overhead heading is refused, even beside one that has costs" {
+  expect mistake_after(
+    "heading: Staff, and travel = PAY",
+    "heading: All = youth club\noverhead heading: Wokrer",
+  )
+    == `13: no cost, category or project is called "Wokrer", so the limit on overhead would miss it. List its costs after an =, or if it has none, use "heading:"`
+}
+
 test "nothing can be given twice" {
   expect mistake_after("2027-03: 50", "2027-02: 50") == "7: Rent already has an amount for 2027-02"
   expect mistake_after("Worker\n  project: Youth club", "RENT\nproject: Core")
