@@ -382,6 +382,15 @@ fn read_headings(section: Section, known: KnownNames) -> List<Heading> {
   headings
 }
 
+// A limit only counts what's under the overhead headings, so each has to have found its costs.
+spec fn limit_reaches(limit: OverheadLimit, headings: [Heading], known: KnownNames) -> Bool {
+  limit is :unlimited or every heading in headings {
+    if heading.is_overhead {
+      any key in heading.covers { known.all.has(key) }
+    }
+  }
+}
+
 fn read_overhead_limit(section: Section, headings: [Heading]) -> OverheadLimit {
   claim if succeeds {
     every entry in section.entries {
@@ -418,6 +427,7 @@ spec fn keeps_terms(funder: Funder, section: Section) -> Bool {
 
 fn read_funder(section: Section, known: KnownNames) -> Funder {
   claim if succeeds { keeps_terms(result, section) }
+  claim if succeeds { limit_reaches(result.overhead_limit, result.headings, known) }
 
   refuse_other_labels(
     section.entries,
