@@ -44,6 +44,7 @@
 - A cost with no category is its own category.
 - A funder may have several `excludes:` lines, and several `projects:` lines. They all count.
 - A heading with no list covers the costs, category or project that has its title, or else nothing.
+  But where there's a limit on overhead, an overhead heading that covers nothing is refused.
 - These are refused: the same cost twice in a project, a month twice in a cost, a funder or a heading
   twice, a name under two headings, and a limit on overhead with no costs under an overhead heading.
 - A # that stands alone after the start of a line is refused, since it may be meant as a comment. One

@@ -239,6 +239,10 @@ type KnownNames {
   by_outline: Map<Text, Name> = Map(),
 }
 
+spec fn KnownNames.has_all(self, keys: [Text]) -> Bool {
+  every key in keys { @all.has(key) }
+}
+
 // If "Part time" were taken for a new name, an exclusion of "Part-time" would miss its costs.
 fn KnownNames.refuse_near_miss(self, entry: Entry, name: Name) {
   if @by_outline.get(name.outline()) is some(known) and known.key != name.key {
@@ -315,7 +319,7 @@ spec fn is_read_from(heading: Heading, entry: Entry) -> Bool {
 }
 
 fn read_heading(entry: Entry, known: KnownNames) -> Heading {
-  claim if succeeds { is_read_from(result, entry) }
+  claim if succeeds { is_read_from(result, entry) and known.has_all(result.covers) }
 
   (before, list) = entry.value.cut_last('=')
   title = before.trim()
@@ -363,6 +367,7 @@ spec fn keeps_headings(headings: [Heading], entries: [Entry]) -> Bool {
 fn read_headings(section: Section, known: KnownNames) -> List<Heading> {
   claim if succeeds {
     keeps_headings(result, section.entries.filter(entry => entry.is_heading()))
+      and every heading in result { known.has_all(heading.covers) }
   }
 
   entries = section.entries.filter(entry => entry.is_heading())
@@ -385,9 +390,7 @@ fn read_headings(section: Section, known: KnownNames) -> List<Heading> {
 // A limit only counts what's under the overhead headings, so each has to have found its costs.
 spec fn limit_reaches(limit: OverheadLimit, headings: [Heading], known: KnownNames) -> Bool {
   limit is :unlimited or every heading in headings {
-    if heading.is_overhead {
-      any key in heading.covers { known.all.has(key) }
-    }
+    if heading.is_overhead { heading.covers.size > 0 and known.has_all(heading.covers) }
   }
 }
 
@@ -398,9 +401,21 @@ fn read_overhead_limit(section: Section, headings: [Heading]) -> OverheadLimit {
     }
   }
 
+  claim if succeeds and result is not :unlimited {
+    every heading in headings { not (heading.is_overhead and heading.covers.is_empty()) }
+  }
+
   entry = find_once(section.entries, "overhead limit") else return :unlimited
   if not headings.any(heading => heading.is_overhead and not heading.covers.is_empty()) {
     fail entry.mistake("the limit applies to nothing, as no \"overhead heading:\" has any costs")
+  }
+
+  // The title may be misspelled, and then its costs could go under an ordinary heading instead.
+  if headings.find_where(heading => heading.is_overhead and heading.covers.is_empty()) is some(at) {
+    lines = section.entries.filter(each => each.is_heading())
+    fail lines[at].mistake(
+      "no {any_kind} is called \"{headings[at].title}\", so the limit on overhead would miss it. List its costs after an =, or if it has none, use \"heading:\""
+    )
   }
 
   entry.read(values.overhead_limit)

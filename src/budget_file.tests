@@ -135,6 +135,11 @@ test "a misspelled overhead heading is refused, even beside one that has costs" 
     == `13: no cost, category or project is called "Wokrer", so the limit on overhead would miss it. List its costs after an =, or if it has none, use "heading:"`
 }
 
+test "without a limit, an overhead heading may have no costs" {
+  found = read(sample.replace("overhead limit: 10% of direct costs", "overhead heading: Audit"))
+  expect found.funders[0].headings[2] == Heading { title: "Audit", is_overhead: true, covers: [] }
+}
+
 test "nothing can be given twice" {
   expect mistake_after("2027-03: 50", "2027-02: 50") == "7: Rent already has an amount for 2027-02"
   expect mistake_after("Worker\n  project: Youth club", "RENT\nproject: Core")
