@@ -199,11 +199,30 @@ spec fn has_no_repeats(costs: [Cost]) -> Bool {
   }
 }
 
+// Whether each of the section's months is among the costs, with its amount.
+spec fn has_costs_of(costs: [Cost], section: Section) -> Bool {
+  read_item(section) returns item
+    and read_months(section) returns months
+    and every pair in months { has_cost(costs, item, pair) }
+}
+
+spec fn has_cost(costs: [Cost], item: Item, pair: (YearMonth, Amount)) -> Bool {
+  any cost in costs {
+    cost.item == item and cost.month == pair.0 and cost.amount == pair.1
+  }
+}
+
 fn read_costs(sections: [Section]) -> List<Cost> {
   claim if succeeds { has_no_repeats(result) }
+  claim if succeeds {
+    every section in sections { has_costs_of(result, section) }
+  }
 
   var costs = List<Cost>(), seen = Set<(Text, Text)>(), total: Money = 0
-  for section in sections {
+  for at, section in sections {
+    invariant every earlier in sections[..at] { has_costs_of(costs, earlier) }
+    invariant has_no_repeats(costs) and every cost in costs { seen.has(cost.item.key()) }
+
     item = Frozen.of(read_item(section))
     if not seen.add(item.key()) {
       fail section.head.mistake("{item.project.text} already has a cost called {item.name.text}")
@@ -211,6 +230,8 @@ fn read_costs(sections: [Section]) -> List<Cost> {
 
     months = read_months(section)
     for done, (month, amount) in months {
+      invariant every earlier in sections[..at] { has_costs_of(costs, earlier) }
+      invariant every pair in months[..done] { has_cost(costs, item, pair) }
       invariant has_no_repeats(costs) and every cost in costs { seen.has(cost.item.key()) }
       invariant every cost in costs {
         if cost.item.key() == item.key() {
@@ -501,6 +522,9 @@ pub fn read(text: Str) -> Budget {
       and read_entries(text) returns entries
       and split_sections(entries) returns parts {
     keeps_all_terms(result.funders, parts.1.filter(section => section.head.label == "funder"))
+      and every section in parts.1 {
+        if section.head.label == "cost" { has_costs_of(result.costs, section) }
+      }
   }
 
   (opening, sections) = split_sections(read_entries(text))

@@ -135,6 +135,14 @@ test "a misspelled overhead heading is refused, even beside one that has costs" 
     == `13: no cost, category or project is called "Wokrer", so the limit on overhead would miss it. List its costs after an =, or if it has none, use "heading:"`
 }
 
+test "a heading with no list covers the cost, category or project that has its title" {
+  cost = cost_with(each("cost", "category", "project"), "Travel", "One")
+  label = each("heading", "overhead heading")
+  found = read("charity: A\n{cost}{alder}{label}: TRAVEL")
+  expect found.funders[0].headings
+    == [Heading { title: "TRAVEL", is_overhead: label != "heading", covers: ["travel"] }]
+}
+
 test "without a limit, an overhead heading may have no costs" {
   found = read(sample.replace("overhead limit: 10% of direct costs", "overhead heading: Audit"))
   expect found.funders[0].headings[2] == Heading { title: "Audit", is_overhead: true, covers: [] }
@@ -151,6 +159,11 @@ test "nothing can be given twice" {
     == `15: "ceiling" was already given on line 11`
   expect mistake_after("# A", "funder: ALDER\nperiod: 2027-01\nceiling: 5\nheading: All = core\n#")
     == "18: there's already a funder called ALDER"
+}
+
+test "a cost of any size is kept, even nothing" {
+  amount: Amount = each(0, 0.01, 999_999_999_699.99)
+  expect read(sample.replace("2027-03: 50", "2027-03: {amount}")).costs[2].amount == amount
 }
 
 test "two projects may each have a cost of the same name" {
