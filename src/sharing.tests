@@ -136,3 +136,41 @@ test "a search that stops early keeps the rules, and says how close it is" {
   expect 0 < hasty.doubt <= 0.09
   expect hasty.plan.uncovered() - hasty.doubt <= full.plan.uncovered() <= hasty.plan.uncovered()
 }
+
+test "the doubt is no more than a better plan gains, where that plan reaches the bound" {
+  // Two cents of pay allow one of rent, but only if the second funder is asked for both.
+  whole = Budget {
+    charity: "Riverside",
+    costs: [cost("pay", 0.02), cost("rent", 1)],
+    funders: [
+      funder(0.02, "pay", "rent", :of_direct(5000)),
+      funder(1, "pay", "rent", :of_direct(5000)),
+    ],
+  }
+
+  hasty = share_out(whole, max_cuts: 0)
+  expect hasty.plan.uncovered() == 1 and hasty.doubt == 0.01
+  expect share_out(whole).plan.uncovered() == 0.99
+}
+
+test "a search that stops early leaves no cent that a funder has room for" {
+  rate: Rate = each(5, 8, 13, 16)
+  limit: Limit = each(:on_direct(rate), :on_all(rate))
+  pay = each(1..=5)
+  roles: [Role; 3] = [:direct, :overhead, :refuses]
+  ceilings: List<CeilingCents> = [each(1..=9), each(3, 9), 9]
+  terms = ceilings.map(ceiling => Terms { ceiling, roles, limit })
+  whole = Budget {
+    charity: "Riverside",
+    costs: [cost("a", Money.units(pay)), cost("b", 1)],
+    funders: terms.map(each => each.as_funder()),
+  }
+
+  splits = share_out(whole, max_cuts: 0).plan.splits
+  for at, own in terms {
+    direct = splits[0].share(at).units
+    overhead = splits[1].share(at).units
+    expect own.accepts([direct, overhead, 0]) and not own.accepts([direct, overhead + 1, 0])
+    expect splits[0].gap() == 0 or not own.accepts([direct + 1, overhead, 0])
+  }
+}
