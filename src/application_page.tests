@@ -141,3 +141,15 @@ test "the note on overhead gives the funder's own limit" {
   expect notes_of(three_funders.replace("= rent", "= rent\n{line}"), 0)[2]
     == "Overhead (Premises) comes to 60.00{limit}."
 }
+
+test "the note on the ceiling gives the ceiling, and not the request" {
+  expect page_text(sample, 1).contains("We request 2,000.00")
+  expect notes_of(sample, 1)[1] == "The request is within your ceiling of 9,000.00."
+}
+
+test "other funders are in alphabetical order, whatever their case" {
+  expect notes_of(three_funders.replace("Ash", "ash"), 0)
+    .any(note => note.ends_with("We're asking ash for 150.00 and Oak for 250.00."))
+}
+
+expect year_name(budget_file.read(sample).funders[0], 2099) == "FY 2099/00"

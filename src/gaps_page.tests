@@ -82,6 +82,11 @@ test "a budget that's fully covered has nothing to explain" {
   expect text.contains("0.00 is uncovered.\n") and not text.contains("Why")
 }
 
+test "a gap of one cent is still a gap" {
+  expect page_text([cost("pay", 100)], [funder(99.99, "pay")])
+    .contains("0.01 is uncovered. No other division")
+}
+
 test "a search that stopped early isn't called the best, and its gaps still have reasons" {
   whole = Budget {
     charity: "Riverside",
