@@ -154,22 +154,22 @@ test "the doubt is no more than a better plan gains, where that plan reaches the
 }
 
 test "a search that stops early leaves no cent that a funder has room for" {
-  rate: Rate = each(5, 8, 13, 16)
+  rate: Rate = each(5, 8, 13, 15, 16)
   limit: Limit = each(:on_direct(rate), :on_all(rate))
   pay = each(1..=5)
-  roles: [Role; 3] = [:direct, :overhead, :refuses]
-  ceilings: List<CeilingCents> = [each(1..=9), each(3, 9), 9]
+  roles: [Role; 3] = [:direct, :overhead, :overhead]
+  ceilings: List<CeilingCents> = [each(1..=9), each(3, 6, 9), 9]
   terms = ceilings.map(ceiling => Terms { ceiling, roles, limit })
   whole = Budget {
     charity: "Riverside",
-    costs: [cost("a", Money.units(pay)), cost("b", 1)],
+    costs: [cost("a", Money.units(pay)), cost("b", 0.01), cost("c", 1)],
     funders: terms.map(each => each.as_funder()),
   }
 
   splits = share_out(whole, max_cuts: 0).plan.splits
   for at, own in terms {
     direct = splits[0].share(at).units
-    overhead = splits[1].share(at).units
+    overhead = splits[1].share(at).units + splits[2].share(at).units
     expect own.accepts([direct, overhead, 0]) and not own.accepts([direct, overhead + 1, 0])
     expect splits[0].gap() == 0 or not own.accepts([direct + 1, overhead, 0])
   }
