@@ -8,12 +8,17 @@
   cover as much, funders that are listed earlier are asked for more, so the last may be asked for
   nothing.
 - **What about an application that has already been sent?** Every run plans all of the applications
-  afresh. The rules below hold among the applications of one run, and not between two runs.
+  afresh. The rules below hold among the applications of one run, and not between two runs. In the
+  example, send Alder's page, lower its ceiling to 5,000 and run again: the Lottery is now asked for
+  months of salary that Alder was asked for. The alternative is a way to mark a request as sent.
 - **How private are the gaps?** No application lists them. But each gives the full cost of what its
-  funder can pay for, and what's been requested toward that, so a reader can subtract.
+  funder can pay for, and what's been requested toward that, so a reader can subtract. In the example,
+  Alder's page gives away the whole gap of 8,828.00. The alternative is to leave out "Full cost".
 - **Should categories and projects be declared?** They aren't, so "Salarys" on one cost is a new
-  category. A funder that excludes "Salaries", and has a heading for that cost's project, can be charged
-  for it.
+  category, and so is "Salaries #part-time". A funder that excludes "Salaries", and has a heading for
+  that cost's project, can be charged for it. The alternative is to list them all once, at the top.
+- **Should a funder that's asked for nothing be named to the others?** It's listed under "Other funding
+  applied for" with 0.00, though its page probably won't be sent. The alternative is to leave it out.
 
 ## Rules that must always hold
 1. Nothing is requested twice: the shares of a cost never add up to more than the cost, to the cent.

@@ -21,7 +21,7 @@ It's plain UTF-8 text. [example/budget.txt](example/budget.txt) has five funders
     charity: Riverside Community Trust
     currency: GBP
 
-    # A line that begins with # is a comment.
+    # A line that begins with # is a comment. It can't follow anything else on a line.
     cost: Youth worker
       project: Youth club
       category: Salaries
@@ -58,9 +58,9 @@ period, a ceiling and a heading.
 | `overhead limit` | `15% of direct costs`, `15% of the request`, or an amount. Without this, there's no limit. |
 | `year starts` | The first month of its financial year. Without this, it's the grant's first month. |
 
-A name that matches no cost is refused, so a misspelled exclusion can't go unnoticed. So are two names
-that differ only in spacing, punctuation or accents. But a category or project with a wrong letter on one
-cost is taken for a new one, which an exclusion won't match.
+A name in a list that matches no cost is refused, so a misspelled exclusion can't go unnoticed. Two names
+that differ only in spacing, punctuation or accents are refused too. But a category or project with a
+wrong letter on one cost is taken for a new one, which an exclusion won't match.
 
 Where there's a choice, funders that are listed earlier are asked for more, so list the likeliest first.
 
@@ -77,7 +77,7 @@ The checks are proved to let no breach through. That the search always passes th
 
 | What | Where the proof stops |
 |-|-|
-| Reading skips no line but blanks and comments. A funder has every exclusion and project that its lines list, and its period, ceiling, limit and headings. No cost is there twice in a month. An amount "in total" is spread without gaining or losing a cent. | Making out a line's label, title, amount or months is only tested. So are reading a cost's details, headings with no list, and which spellings are the same name. |
+| Reading skips no line but blanks and comments. A funder has every exclusion and project that its lines list, and its period, ceiling, limit and headings. If it limits overhead, none of its overhead headings is empty. Each month that's read for a cost is in the budget exactly once. An amount "in total" is spread without gaining or losing a cent. | Making out a line's label, title, amount or months is only tested. So are reading a cost's details and its amount for each month, what a heading with no list covers, and which spellings are the same name or are refused. |
 | A cost goes under the heading that names it, or else its category, or else its project. It's overhead exactly when that's an overhead heading. No name is under two headings. | |
 | Each year's cell in a budget table is the funder's shares for that heading and financial year. The table adds up across and down, to the request. "Full cost" is that of the costs that the funder can pay for. | The names of the columns and years are only tested. |
 | "Requested" is exactly what the other funder's own table adds up to. "Toward the costs above" is that, less what's for costs that this funder can't pay for. "Asked of others" is the others' shares of the costs under that heading. | |
@@ -96,5 +96,5 @@ The checks are proved to let no breach through. That the search always passes th
 - That the folder appears whole or not at all, despite a crash, a failing disk or a second run, and
   that only you can read what's in it.
 
-With five funders, 30,000 costs over ten years take about two seconds. Thirty funders with tight limits on
-overhead can take most of a minute.
+With five funders, 250 costs that are paid monthly for ten years take under a second, and 30,000 take about
+seven seconds and 1.3 GB. Thirty funders with tight limits on overhead can take over a minute.
