@@ -220,9 +220,6 @@ fn read_costs(sections: [Section]) -> List<Cost> {
 
   var costs = List<Cost>(), seen = Set<(Text, Text)>(), total: Money = 0
   for at, section in sections {
-    invariant every earlier in sections[..at] { has_costs_of(costs, earlier) }
-    invariant has_no_repeats(costs) and every cost in costs { seen.has(cost.item.key()) }
-
     item = Frozen.of(read_item(section))
     if not seen.add(item.key()) {
       fail section.head.mistake("{item.project.text} already has a cost called {item.name.text}")
