@@ -1,22 +1,10 @@
 # Notes
 
 ## Open questions about the spec
-- **What is a limit on overhead measured against?** Funders differ, so the budget file says which
-  it is: a percentage of the direct costs requested, a percentage of the whole request, or an amount.
-  Each funder's own headings say what counts as overhead.
-- **Who is asked when several funders could pay?** Covering the most comes first. Among plans that
-  cover as much, funders that are listed earlier are asked for more, so the last may be asked for
-  nothing.
 - **What about an application that has already been sent?** Every run plans all of the applications
   afresh. The rules below hold among the applications of one run, and not between two runs. In the
   example, send Alder's page, lower its ceiling to 5,000 and run again: the Lottery is now asked for
   months of salary that Alder was asked for. The alternative is a way to mark a request as sent.
-- **How private are the gaps?** No application lists them. But each gives the full cost of what its
-  funder can pay for, and what's been requested toward that, so a reader can subtract. In the example,
-  Alder's page gives away the whole gap of 8,828.00. The alternative is to leave out "Full cost".
-- **Should categories and projects be declared?** They aren't, so "Salarys" on one cost is a new
-  category, and so is "Salaries #part-time". A funder that excludes "Salaries", and has a heading for
-  that cost's project, can be charged for it. The alternative is to list them all once, at the top.
 - **Should a funder that's asked for nothing be named to the others?** It's listed under "Other funding
   applied for" with 0.00, though its page probably won't be sent. The alternative is to leave it out.
 
@@ -29,8 +17,12 @@
 6. No money is left on the table: as little is uncovered as the funders' terms allow, and the
    private sheet accounts for every cent of the rest.
 7. I never end up with a mix of old and new applications, or lose a file of my own.
+8. When I list my categories or projects, no cost gets in under one that isn't listed.
+9. A list never changes a figure: a budget that's accepted with it gives the same files without it.
 
 ## Other rules
+- Covering the most comes first. Among plans that cover as much, funders that are listed earlier are
+  asked for more, so the last may be asked for nothing.
 - Among plans with the same requests, each funder in turn is asked for as much overhead as it allows.
   Then the costs that are listed first, and their earliest months, are covered first. A search that's
   cut short may miss these preferences.
@@ -46,7 +38,13 @@
 - Two names that otherwise differ only in spacing, punctuation or accents are refused, as "Part-time"
   and "Part time" are. That goes for costs, categories and projects, for the title of a heading with no
   list against those, and for two funders. "Room 1.1" and "Room 11" are different names.
-- A cost with no category is its own category.
+- A cost with no category is its own category, so a list of categories has to have its name.
+- The lists are `categories:` and `projects:` lines before the first cost or funder. Several lines all
+  count. Either list may be given without the other, and neither stands in for the other.
+- A cost that isn't on a list is refused at its `category:` or `project:` line, or at its `cost:` line
+  if it has no category. That's reported before any near miss, or any mistake in a funder.
+- A listed name that no cost uses is accepted, even if it's repeated or is a near miss of another name.
+  A funder's terms still have to name something that a cost has.
 - A funder may have several `excludes:` lines, and several `projects:` lines. They all count.
 - A heading with no list covers the costs, category or project that has its title, or else nothing.
   But where there's a limit on overhead, an overhead heading that covers nothing is refused.
