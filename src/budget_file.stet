@@ -250,6 +250,35 @@ fn read_costs(sections: [Section]) -> List<Cost> {
   costs
 }
 
+// Returns the keys on all of the lines that have this label, or none if there's no such line.
+fn read_list(opening: [Entry], label: Str) -> Set<Text>? {
+  lines = opening.filter(entry => entry.label == label)
+  if lines.is_empty() { return none }
+  var keys = Set<Text>()
+  for entry in lines { keys.extend(entry.read(values.names).map(name => name.key)) }
+  keys
+}
+
+// A misspelled category or project would be a new one, which no exclusion matches.
+fn refuse_unlisted(opening: [Entry], cost_sections: [Section]) {
+  categories = read_list(opening, "categories")
+  projects = read_list(opening, "projects")
+  for section in cost_sections {
+    item = read_item(section)
+    if categories is some(listed) and not listed.has(item.category.key) {
+      unlisted = "\"{item.category.text}\" isn't on your list of categories"
+      entry = find_once(section.entries, "category")
+        else fail section.head.mistake("{unlisted}, so list it or give it a \"category:\" line")
+      fail entry.mistake(unlisted)
+    }
+
+    if projects is some(listed) and not listed.has(item.project.key) {
+      fail section.required("project")
+        .mistake("\"{item.project.text}\" isn't on your list of projects")
+    }
+  }
+}
+
 // The keys of the names that a funder's terms can refer to.
 type KnownNames {
   projects: Set<Text> = Set(),
@@ -525,11 +554,16 @@ pub fn read(text: Str) -> Budget {
   }
 
   (opening, sections) = split_sections(read_entries(text))
-  refuse_other_labels(opening, ["charity", "currency"], "before the first cost or funder")
+  refuse_other_labels(
+    opening,
+    ["charity", "currency", "categories", "projects"],
+    "before the first cost or funder",
+  )
   charity = find_once(opening, "charity") else fail missing("charity")
   cost_sections = sections.filter(section => section.head.label == "cost")
   costs = read_costs(cost_sections)
   if costs.is_empty() { fail missing("cost") }
+  refuse_unlisted(opening, cost_sections)
   known = read_known_names(cost_sections)
   funders = read_funders(sections.filter(section => section.head.label == "funder"), known)
   if funders.is_empty() { fail missing("funder") }

@@ -262,6 +262,77 @@ test "a heading with a list may spell its title in the funder's own way" {
   expect found.funders[0].can_pay(found.costs[0])
 }
 
+// The sample's costs are Rent, which is its own category and is in Core, and Worker, which is Pay
+// and is in Youth club. The lists begin on line 3, which is blank in the sample.
+fn with_lists(lists: Str) -> Text { sample.replace_first("GBP\n", "GBP\n{lists}") }
+
+test "lists that have every cost's category and project change nothing" {
+  lists = each(
+    "categories: Rent, Pay",
+    "projects: Core, Youth club",
+    "Categories: PAY\nprojects: youth\u{a0} club\ncategories: rent\nprojects: Co\u{200b}re",
+    "categories: Rent, Pay, Travel, pay, Pay.\nprojects: Garden, Core, Youth club, Youth-club",
+  )
+  expect read(with_lists(lists)) == read(sample)
+}
+
+test "a category or project that isn't listed is refused on its own line" {
+  (lists, line, message) = each(
+    ("categories: Rent, Pays", 21, `"Pay" isn't on your list of categories`),
+    ("categories: Rent, Worker, Youth club", 21, `"Pay" isn't on your list of categories`),
+    ("projects: Core, Youth-club", 20, `"Youth club" isn't on your list of projects`),
+    ("projects: Rent, Youth club", 5, `"Core" isn't on your list of projects`),
+    (
+      "categories: Pay, Core",
+      4,
+      `"Rent" isn't on your list of categories, so list it or give it a "category:" line`,
+    ),
+  )
+  expect read(with_lists(lists)) fails Mistake { line, message }
+}
+
+test "neither list stands in for the other" {
+  expect read(with_lists("categories: Rent\nprojects: Core, Youth club, Pay")) fails Mistake {
+    line: 22,
+    ..,
+  }
+
+  expect read(with_lists("categories: Rent, Pay, Core\nprojects: Youth club")) fails Mistake {
+    line: 6,
+    ..,
+  }
+}
+
+test "an unlisted name is reported before what follows from it" {
+  // Without the list, the first would be blamed on the funder, and the second on the cost's line.
+  listed = with_lists("categories: Rent, Pay")
+  typed = each("Paye", "Rent.")
+  expect read(listed.replace("category: Pay", "category: {typed}")) fails Mistake {
+    line: 21,
+    message: "\"{typed}\" isn't on your list of categories",
+  }
+}
+
+test "a funder's terms can't name what's only on a list" {
+  listed = with_lists("categories: Rent, Pay, Travel\nprojects: Core, Youth club, Garden")
+  (from, to, line) = each(
+    ("= PAY", "= Travel", 13),
+    ("core, youth club", "Garden", 16),
+    ("Youth  Club", "Travel", 17),
+  )
+  expect read(listed.replace(from, to)) fails Mistake { line, .. }
+}
+
+test "a list that's malformed or misplaced is refused, and not ignored" {
+  label = each("categories", "projects")
+  expect read(with_lists("{label}: {each("", "Pay,, Rent", "Pay = Rent")}")) fails Mistake {
+    line: 3,
+    ..,
+  }
+
+  expect mistake_after("note", label).starts_with("22: \"{label}\" doesn't belong in a cost")
+}
+
 test "an unusual line break can't hide an exclusion in the line before it" {
   stray = each("\r", "\u{b}", "\u{c}", "\u{85}", "\u{2028}", "\u{2029}")
   expect mistake_after("excludes", "{each("# Their terms", "heading: Other")}{stray}excludes")

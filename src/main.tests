@@ -71,6 +71,66 @@ test "a budget that's wrong or missing writes nothing" with scenarios {
   })
 }
 
+// Runs a budget whose only funder pays for the club, but not for salaries.
+fn run_club(lists: Str, costs: [Text], excluded: Str = "Salaries") -> CommandResult {
+  alder = "funder: Alder\nperiod: 2027-04\nceiling: 5,000\nheading: Delivery = Club"
+  write_file("club", "charity: Oak\n{lists}\n{costs.join("\n")}\n{alder}\nexcludes: {excluded}\n")
+  run_command("club --out round")
+}
+
+const manager = "cost: Manager\nproject: Club\ncategory: Salaries\n2027-04: 500"
+const misspelled = "cost: Worker\nproject: Club\ncategory: Salarys\n2027-04: 1,000"
+const minibus = "cost: Minibus\nproject: Club\ncategory: Travel\n2027-04: 300"
+
+fn refusal(message: Str) -> CommandResult {
+  CommandResult { exit_code: 1, stderr: "recast: {message}\n" }
+}
+
+test "with lists, a wrong or forgotten name can't get round an exclusion" with scenarios {
+  with_tool(() => {
+    expect run_club("categories: Salaries, Travel", [misspelled, manager])
+      == refusal(`line 5: "Salarys" isn't on your list of categories`)
+    expect run_club("categories: Salaries", [
+      manager,
+      "cost: Caretaker\nproject: Club\n2027-04: 400",
+    ])
+      == refusal(
+        `line 7: "Caretaker" isn't on your list of categories, so list it or give it a "category:" line`
+      )
+    expect run_club("categories: Salaries, Travel\nprojects: Club, Garden", [
+      manager,
+      minibus.replace("Club", "Travel"),
+    ]) == refusal(`line 9: "Travel" isn't on your list of projects`)
+    expect run_club("categories: Salaries, Equipment", [manager], excluded: "Equipment")
+      == refusal(`line 11: no cost, category or project is called "Equipment"`)
+    expect read_file("round/private/gaps.txt") is none
+  })
+}
+
+test "costs that are on the lists are shared out as usual" with scenarios {
+  with_tool(() => {
+    expect run_club(
+      "categories: salaries, Travel\nprojects: CLUB, Garden\ncategories: Rent, Equipment",
+      [
+        misspelled.replace("Salarys", "Salaries"),
+        minibus,
+        "cost: Rent\nproject: Club\n2027-04: 200",
+      ],
+    )
+      == CommandResult {
+        stdout: "Of 1,500.00 in costs, 500.00 is requested and 1,000.00 is uncovered. No other division covers more.\n",
+      }
+  })
+}
+
+test "without a list of categories, any category is accepted" with scenarios {
+  with_tool(() => {
+    expect run_club("projects: Club", [misspelled, manager]) == CommandResult {
+      stdout: "Of 1,500.00 in costs, 1,000.00 is requested and 500.00 is uncovered. No other division covers more.\n",
+    }
+  })
+}
+
 test "whatever fails, there's a whole set of applications or none" with scenarios {
   with_tool(() => check_all_or_nothing("in --out new"))
 }
