@@ -212,11 +212,20 @@ spec fn has_cost(costs: [Cost], item: Item, pair: (YearMonth, Amount)) -> Bool {
   }
 }
 
+// Whether each cost is for an item that one of the sections describes.
+spec fn come_from(costs: [Cost], sections: [Section]) -> Bool {
+  every cost in costs {
+    any section in sections { read_item(section) returns item and cost.item == item }
+  }
+}
+
 fn read_costs(sections: [Section]) -> List<Cost> {
   claim if succeeds { has_no_repeats(result) }
   claim if succeeds {
     every section in sections { has_costs_of(result, section) }
   }
+
+  claim if succeeds { come_from(result, sections) }
 
   var costs = List<Cost>(), seen = Set<(Text, Text)>(), total: Money = 0
   for at, section in sections {
@@ -250,17 +259,46 @@ fn read_costs(sections: [Section]) -> List<Cost> {
   costs
 }
 
+// Whether there's no list with this label, or else one of its lines has this name.
+spec fn is_allowed(opening: [Entry], label: Str, key: Text) -> Bool {
+  (every entry in opening { entry.label != label })
+    or any entry in opening { entry.label == label and has_name(entry.value, key) }
+}
+
+spec fn keeps_to_lists(item: Item, opening: [Entry]) -> Bool {
+  is_allowed(opening, "categories", item.category.key)
+    and is_allowed(opening, "projects", item.project.key)
+}
+
 // Returns the keys on all of the lines that have this label, or none if there's no such line.
 fn read_list(opening: [Entry], label: Str) -> Set<Text>? {
-  lines = opening.filter(entry => entry.label == label)
-  if lines.is_empty() { return none }
-  var keys = Set<Text>()
-  for entry in lines { keys.extend(entry.read(values.names).map(name => name.key)) }
-  keys
+  claim if succeeds {
+    every key: Text {
+      is_allowed(opening, label, key) == if result is some(keys) { keys.has(key) } else { true }
+    }
+  }
+
+  if not opening.any(entry => entry.label == label) { return none }
+  var keys = List<Text>()
+  for done, entry in opening {
+    invariant has_every_list(keys, opening[..done], label)
+
+    if entry.label == label { keys += entry.read(values.names).map(name => name.key) }
+  }
+
+  Set.of(keys)
 }
 
 // A misspelled category or project would be a new one, which no exclusion matches.
 fn refuse_unlisted(opening: [Entry], cost_sections: [Section]) {
+  // Lists that can be read refuse a budget exactly when one of its costs isn't on them.
+  claim succeeds
+    == (read_list(opening, "categories") returns _
+      and read_list(opening, "projects") returns _
+      and every section in cost_sections {
+        read_item(section) returns item and keeps_to_lists(item, opening)
+      })
+
   categories = read_list(opening, "categories")
   projects = read_list(opening, "projects")
   for section in cost_sections {
@@ -551,6 +589,23 @@ pub fn read(text: Str) -> Budget {
       and every section in parts.1 {
         if section.head.label == "cost" { has_costs_of(result.costs, section) }
       }
+  }
+
+  // No cost gets in under a name that a list leaves out.
+  claim if succeeds
+      and read_entries(text) returns entries
+      and split_sections(entries) returns parts {
+    every cost in result.costs { keeps_to_lists(cost.item, parts.0) }
+  }
+
+  // The lists can only refuse a budget. Its costs and funders come from their own lines alone.
+  claim if succeeds
+      and read_entries(text) returns entries
+      and split_sections(entries) returns parts {
+    cost_sections = parts.1.filter(section => section.head.label == "cost")
+    funder_sections = parts.1.filter(section => section.head.label == "funder")
+    result.costs == read_costs(cost_sections)
+      and result.funders == read_funders(funder_sections, read_known_names(cost_sections))
   }
 
   (opening, sections) = split_sections(read_entries(text))
