@@ -10,6 +10,7 @@ import re
 import subprocess
 from collections import Counter, defaultdict
 from fractions import Fraction
+from pathlib import Path
 from types import SimpleNamespace
 
 CATEGORIES = [f"category {n}" for n in range(8)]
@@ -103,8 +104,17 @@ def invent(rng, item_count, funder_count, month_count):
     return items, funders
 
 
-def budget_file(items, funders):
-    lines = ["charity: Audit"]
+def list_lines(rng, lists):
+    """Spreads each list over one or two lines, in another case and order."""
+    lines = []
+    for label, names in lists.items():
+        names, cut = rng.sample(sorted(names), len(names)), rng.randrange(len(names))
+        lines += [f"{label}: {', '.join(part).upper()}" for part in [names[:cut], names[cut:]] if part]
+    return rng.sample(lines, len(lines))
+
+
+def budget_file(items, funders, opening=()):
+    lines = ["charity: Audit", *opening]
     for item in items:
         lines += [f"cost: {item.name}"] + item.lines
     for funder in funders:
@@ -339,15 +349,42 @@ def audit_gaps(sheet, items, funders, forms):
         assert cost == monthly[when] == asked + gap and least[when] <= gap <= most[when]
 
 
+def run(folder, text):
+    Path(f"{folder}.txt").write_text(text)
+    return subprocess.run([os.environ["PROGRAM"], f"{folder}.txt", "--out", folder],
+                          stderr=subprocess.PIPE, text=True, timeout=120)
+
+
+def files_in(folder):
+    return {path.relative_to(folder): path.read_bytes() for path in Path(folder).glob("*/*")}
+
+
+def audit_lists(rng, folder, items, funders):
+    """Checks that full lists give the files that are in `folder`, and that none can lack a name."""
+    used = {"categories": {item.category or item.name for item in items},
+            "projects": {item.project for item in items}}
+    full = {label: used[label] | {"unused"} for label in rng.sample(list(used), rng.randint(1, 2))}
+    assert run(f"{folder}-listed", budget_file(items, funders, list_lines(rng, full))).returncode == 0
+    assert files_in(f"{folder}-listed") == files_in(folder)
+
+    for label, other in [("categories", "projects"), ("projects", "categories")]:
+        name = rng.choice(sorted(used[label]))
+        text = budget_file(items, funders, list_lines(rng, {label: used[label] - {name}, other: used[other] | {name}}))
+        result = run(f"{folder}-refused", text)
+        assert result.returncode == 1 and not Path(f"{folder}-refused").exists()
+        line = int(re.match(rf'recast: line (\d+): "{name}" isn.t on your list of {label}', result.stderr)[1])
+        assert text.split("\n")[line - 1] in [f"category: {name}", f"project: {name}", f"cost: {name}"]
+
+
 def audit(folder, items, funders):
-    with open(f"{folder}.txt", "w") as file:
-        file.write(budget_file(items, funders))
-    subprocess.run([os.environ["PROGRAM"], f"{folder}.txt", "--out", folder], check=True, timeout=120)
+    result = run(folder, budget_file(items, funders))
+    assert result.returncode == 0, result.stderr
     forms = {f.name: audit_application(f, items, read_sheet(f"{folder}/applications/{f.name}"))
              for f in funders}
     for name, form in forms.items():
         audit_other_funding(form, {other: forms[other] for other in forms if other != name}, items)
     audit_gaps(read_sheet(f"{folder}/private/gaps"), items, funders, forms)
+    audit_lists(random.Random(folder), folder, items, funders)
     return sum(form.total for form in forms.values())
 
 
