@@ -12,6 +12,10 @@ applied for, and notes. `private/` has the gaps, and why each remains. Every pag
 read and `.csv` for a spreadsheet. Nothing is ever replaced, so name a new folder each time, and
 **send applications from one folder only**: a change to the budget can move shares between funders.
 
+**A funder can work out your gaps by subtracting.** No application lists them, but each gives the full
+cost of what its funder can pay for, and what's requested toward that. In the example, Alder's page
+gives away the whole gap of 8,828.00.
+
 It exits with 1 for a mistake in the budget, 2 for a wrong option or an unreadable budget, and 3 if it
 can't write.
 
@@ -20,6 +24,8 @@ It's plain UTF-8 text. [example/budget.txt](example/budget.txt) has five funders
 
     charity: Riverside Community Trust
     currency: GBP
+    categories: Salaries, Rent, Travel
+    projects: Youth club, Core
 
     # A line that begins with # is a comment. It can't follow anything else on a line.
     cost: Youth worker
@@ -35,6 +41,7 @@ It's plain UTF-8 text. [example/budget.txt](example/budget.txt) has five funders
 
     cost: Minibus
       project: Youth club
+      category: Travel
       2027-08: 900
 
     funder: Alder Foundation
@@ -50,6 +57,12 @@ It's plain UTF-8 text. [example/budget.txt](example/budget.txt) has five funders
 A cost needs a project and at least one month. Its `note` is shown to funders. A funder needs a
 period, a ceiling and a heading.
 
+**List your `categories` and `projects`** before the first cost or funder, on as many lines as you like.
+A cost whose category or project isn't listed is then refused. A cost with no `category` is its own
+category, so its name has to be listed, as Rent's is above. Each list is optional, but **without it, any
+name is accepted**: "Salarys" on one cost is a new category, and so is a cost whose `category` you forgot.
+A funder that excludes Salaries can then be charged for it.
+
 | In a funder | Means |
 |-|-|
 | `heading`, `overhead heading` | A line of its form, then the costs, categories or projects that go there. A cost's own name counts first, then its category, then its project. A cost with no heading isn't charged to this funder. |
@@ -58,9 +71,9 @@ period, a ceiling and a heading.
 | `overhead limit` | `15% of direct costs`, `15% of the request`, or an amount. Without this, there's no limit. |
 | `year starts` | The first month of its financial year. Without this, it's the grant's first month. |
 
-A name in a list that matches no cost is refused, so a misspelled exclusion can't go unnoticed. Two names
-that differ only in spacing, punctuation or accents are refused too. But a category or project with a
-wrong letter on one cost is taken for a new one, which an exclusion won't match.
+A name in a funder's list that matches no cost is refused, even if you listed it at the top, so a
+misspelled exclusion can't go unnoticed. Two names that differ only in spacing, punctuation or accents
+are refused too.
 
 Where there's a choice, funders that are listed earlier are asked for more, so list the likeliest first.
 
@@ -78,6 +91,7 @@ The checks are proved to let no breach through. That the search always passes th
 | What | Where the proof stops |
 |-|-|
 | Reading skips no line but blanks and comments. A funder has every exclusion and project that its lines list, and its period, ceiling, limit and headings. If it limits overhead, none of its overhead headings is empty. Each month that's read for a cost is in the budget exactly once. An amount "in total" is spread without gaining or losing a cent. | Making out a line's label, title, amount or months is only tested. So are reading a cost's details and its amount for each month, what a heading with no list covers, and which spellings are the same name or are refused. |
+| If you list your categories or projects, every cost's are on those lists. The lists play no part in reading the costs and funders, so they can refuse a budget but can't change a figure. | The line and name in the message are only tested, as is getting the same files with and without the lists. |
 | A cost goes under the heading that names it, or else its category, or else its project. It's overhead exactly when that's an overhead heading. No name is under two headings. | |
 | Each year's cell in a budget table is the funder's shares for that heading and financial year. The table adds up across and down, to the request. "Full cost" is that of the costs that the funder can pay for. | The names of the columns and years are only tested. |
 | "Requested" is exactly what the other funder's own table adds up to. "Toward the costs above" is that, less what's for costs that this funder can't pay for. "Asked of others" is the others' shares of the costs under that heading. | |

@@ -1,6 +1,11 @@
 charity: Riverside Community Trust
 currency: GBP
 
+# With these lists, a cost whose category or project is misspelled is refused.
+categories: Salaries, Fees, Premises, Governance
+categories: Food, Travel, Equipment, Materials
+projects: Core, Youth club, Garden
+
 # Costs
 
 cost: Coordinator's salary

@@ -50,6 +50,14 @@ expect_exit 3 "$PROGRAM" budget.txt --out round-1
 expect_text err 'name a new folder'
 diff -r round-1 round-2
 
+# The example has both lists.
+sed 's/category: Salaries/category: Salarys/' budget.txt > typo.txt
+expect_exit 1 "$PROGRAM" typo.txt
+expect_text err '"Salarys" isn'"'t on your list of categories"
+sed 's/project: Garden/project: Gardens/' budget.txt > typo.txt
+expect_exit 1 "$PROGRAM" typo.txt
+expect_text err '"Gardens" isn'"'t on your list of projects"
+
 echo 'excludes: Slaries' >> budget.txt
 expect_exit 1 "$PROGRAM" budget.txt --out round-3
 expect_text err 'no cost, category or project is called "Slaries"'
