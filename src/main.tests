@@ -131,6 +131,53 @@ test "without a list of categories, any category is accepted" with scenarios {
   })
 }
 
+// Returns a budget with 1,000 of rent, and a funder that can pay for it for each name and ceiling.
+fn rent_budget(ceilings: [(Str, Int)]) -> Text {
+  funders = ceilings.map(((name, ceiling)) => {
+    "funder: {name}\nperiod: 2027-04\nceiling: {ceiling}\nheading: Rent\n"
+  })
+
+  "charity: Oak\ncost: Rent\nproject: Club\n2027-04: 1,000\n{funders.join("")}"
+}
+
+fn page_of(name: Str, format: Str) -> Text {
+  read_file("round/applications/{name}.{format}") else panic("every funder has a page")
+}
+
+test "a funder that's asked for nothing isn't named to the others" with scenarios {
+  with_tool(() => {
+    write_file("rent", rent_budget([("Alder", 600), ("Birch", 5000), ("Cedar", 5000)]))
+    expect run_command("rent --out round") == CommandResult {
+      stdout: "Of 1,000.00 in costs, 1,000.00 is requested and 0.00 is uncovered.\n",
+    }
+
+    for format in ["txt", "csv"] {
+      expect not page_of("alder", format).contains("Cedar")
+      expect not page_of("birch", format).contains("Cedar")
+      expect read_file("round/private/gaps.{format}") is some(sheet)
+        and sheet.contains("Cedar is asked for nothing.")
+    }
+
+    alder = "Alder,Apr 2027,600.00,600.00\r\n"
+    birch = "Birch,Apr 2027,400.00,400.00\r\n"
+    expect page_of("alder", "csv").contains("above\r\n{birch}Total,,400.00,400.00")
+    expect page_of("birch", "csv").contains("above\r\n{alder}Total,,600.00,600.00")
+    expect page_of("cedar", "csv").contains("above\r\n{alder}{birch}Total,,1000.00,1000.00")
+  })
+}
+
+test "if the others are all asked for nothing, a page says that there's no other" with scenarios {
+  with_tool(() => {
+    write_file("rent", rent_budget([("Alder", 5000), ("Birch", 5000)]))
+    expect run_command("rent --out round").exit_code == 0
+    for format in ["txt", "csv"] {
+      expect page_of("alder", format).contains("We aren't applying to any other funder.")
+      expect not page_of("alder", format).contains("Birch")
+      expect page_of("birch", format).contains("Alder")
+    }
+  })
+}
+
 test "whatever fails, there's a whole set of applications or none" with scenarios {
   with_tool(() => check_all_or_nothing("in --out new"))
 }
