@@ -260,13 +260,31 @@ fn itemize(whole: Plan, funder_at: Size) -> List<Line> {
   lines.values()
 }
 
+// Each other funder that's asked for something is there once, with its request, and no one else is.
+spec fn lists_those_asked(others: [OtherFunding], whole: Plan, funder_at: Int) -> Bool {
+  (every other in others {
+    other.funder_at < whole.funders.size
+      and other.funder_at != funder_at
+      and other.requested == plan.total_of(whole.splits, other.funder_at)
+      and other.requested > 0
+  })
+    and (every at in 0..whole.funders.size {
+      if at != funder_at and plan.total_of(whole.splits, at) > 0 { is_listed(others, at) }
+    })
+    and every at, other in others {
+      every before in 0..at { others[before].funder_at < other.funder_at }
+    }
+}
+
+spec fn is_listed(others: [OtherFunding], funder_at: Int) -> Bool {
+  any other in others { other.funder_at == funder_at }
+}
+
 fn list_other_funding(whole: Plan, funder_at: Size, lines: [Line]) -> List<OtherFunding> {
   require funder_at < whole.funders.size
-  claim result.size == whole.funders.size - 1
-  claim every at, other in result {
-    other.funder_at == (if at < funder_at { at } else { at + 1 })
-      and other.requested == plan.total_of(whole.splits, other.funder_at)
-      and other.toward_these_costs == lines.sum(line => line.shares.get(other.funder_at) else 0)
+  claim lists_those_asked(result, whole, funder_at)
+  claim every other in result {
+    other.toward_these_costs == lines.sum(line => line.shares.get(other.funder_at) else 0)
   }
 
   List.filled_by(whole.funders.size - 1, at => {
@@ -305,12 +323,10 @@ pub fn Application.new(whole: Plan, funder_at: Size) -> Application {
   // Wherever it gives other funding, the figure is that funder's shares of the same costs.
   claim are_right_subtotals(result.subtotals, whole.splits, whole.funders[funder_at], funder_at)
   claim are_right_lines(result.lines, whole, funder_at)
-  claim result.other_funding.size == whole.funders.size - 1
-  claim every at, other in result.other_funding {
-    other.funder_at == (if at < funder_at { at } else { at + 1 })
-      and other.requested == plan.total_of(whole.splits, other.funder_at)
-      and other.toward_these_costs
-        == toward_costs_of(whole.splits, whole.funders[funder_at], other.funder_at)
+  claim lists_those_asked(result.other_funding, whole, funder_at)
+  claim every other in result.other_funding {
+    other.toward_these_costs
+      == toward_costs_of(whole.splits, whole.funders[funder_at], other.funder_at)
   }
 
   funder = whole.funders[funder_at]
@@ -327,15 +343,17 @@ pub fn Application.new(whole: Plan, funder_at: Size) -> Application {
   }
 }
 
-// An application lists each other funder, with exactly what that funder's own table adds up to.
+// An application names another funder exactly when that funder's own table asks for something, and
+// then gives exactly what that table adds up to.
 pub proof fn other_funding_matches(whole: Plan, mine: Size, theirs: Size) {
   require mine < whole.funders.size, theirs < whole.funders.size, mine != theirs
   claim if Application(whole, mine) returns my_form
       and Application(whole, theirs) returns their_form {
-    at = if theirs < mine { theirs } else { theirs - 1 }
-    my_form.other_funding.size == whole.funders.size - 1
-      and my_form.other_funding[at].funder_at == theirs
-      and my_form.other_funding[at].requested == their_form.cells.sum(row => row.sum())
+    asked = their_form.cells.sum(row => row.sum())
+    is_listed(my_form.other_funding, theirs) == (asked != 0)
+      and every other in my_form.other_funding {
+        if other.funder_at == theirs { other.requested == asked }
+      }
   }
 }
 
@@ -345,15 +363,27 @@ pub proof fn toward_these_costs_matches(whole: Plan, mine: Size, theirs: Size) {
   require mine < whole.funders.size, theirs < whole.funders.size, mine != theirs
   claim if Application(whole, mine) returns my_form
       and Application(whole, theirs) returns their_form {
-    stated =
-      my_form.other_funding[if theirs < mine { theirs } else { theirs - 1 }].toward_these_costs
     elsewhere = whole.splits.sum(split => if whole.funders[mine].can_pay(split.cost) {
       0
     } else {
       split.shares.get(theirs) else 0
     })
 
-    stated + elsewhere == their_form.cells.sum(row => row.sum())
+    every other in my_form.other_funding {
+      if other.funder_at == theirs {
+        other.toward_these_costs + elsewhere == their_form.cells.sum(row => row.sum())
+      }
+    }
+  }
+}
+
+// The notes take their names from the other funding, so it can't leave out anyone who has a share.
+pub proof fn every_share_is_listed(whole: Plan, mine: Size, theirs: Size) {
+  require mine < whole.funders.size, theirs < whole.funders.size, mine != theirs
+  claim if Application(whole, mine) returns my_form {
+    every line in my_form.lines {
+      if line.shares[theirs] != 0 { is_listed(my_form.other_funding, theirs) }
+    }
   }
 }
 

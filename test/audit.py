@@ -19,7 +19,7 @@ MONTHS = "January February March April May June July August September October No
 OVERHEAD = ["Overhead", "Admin"]
 NOTE = re.compile(r"(.*): (\S+) for (.*?)\. We ask you for (all of it|none of it|\S+\d)(?:, toward (.*?))?\."
                   r"(?: We're asking (.*)\.)?")
-reasons_seen = set()
+reasons_seen, other_funding_seen = set(), set()
 
 
 def month(number):
@@ -259,11 +259,19 @@ def audit_application(funder, items, sheet):
 
 def audit_other_funding(form, others, items):
     """Compares all that one application says of the others with their own applications."""
-    listed = {name: list(map(cents, row[1:])) for name, row in read_table(form.sheet, "Funder").items()}
-    assert listed.pop("Total") == [sum(column) for column in zip(*listed.values())]
-    assert list(listed) == sorted(others)
+    asked = {name for name, other in others.items() if other.total}
+    named = {name for row in form.sheet[1:] for cell in row for name in re.findall(r"fund\d+", cell)}
+    assert named == asked, "a page names exactly the others that are asked for something"
+    assert (["We aren't applying to any other funder."] in form.sheet) == (not asked)
+    if asked:
+        listed = {name: list(map(cents, row[1:])) for name, row in read_table(form.sheet, "Funder").items()}
+        assert listed.pop("Total") == [sum(column) for column in zip(*listed.values())]
+        assert list(listed) == sorted(asked)
     for name, other in others.items():
-        assert listed[name] == [other.total, sum(note.others.get(name, 0) for note in form.notes.values())]
+        toward = sum(note.others.get(name, 0) for note in form.notes.values())
+        if name in asked:
+            assert listed[name] == [other.total, toward]
+        other_funding_seen.add((bool(asked), bool(other.total), bool(toward)))
 
     for item in (item for item in items if item.label in form.notes):
         note = form.notes[item.label]
@@ -394,6 +402,11 @@ for seed in range(30):
     assert 0 <= most_coverable(items, funders) - audit(f"usual-{seed}", items, funders) < 3 * len(funders)
     assert "might cover" not in read_sheet(f"usual-{seed}/private/gaps")[1][0], "the search was cut short"
 assert len(reasons_seen) == 6, "the budgets have to meet every kind of reason"
+
+# With few costs, funders are often asked for nothing, or for nothing that another can pay for.
+for seed in range(60):
+    audit(f"few-{seed}", *invent(random.Random(seed), item_count=8, funder_count=2 + seed % 3, month_count=30))
+assert len(other_funding_seen) == 4, "the budgets have to meet every kind of other funding"
 
 audit("many-costs", *invent(random.Random(0), item_count=3000, funder_count=5, month_count=72))
 audit("many-funders", *invent(random.Random(0), item_count=200, funder_count=15, month_count=36))
