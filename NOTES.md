@@ -5,8 +5,6 @@
   afresh. The rules below hold among the applications of one run, and not between two runs. In the
   example, send Alder's page, lower its ceiling to 5,000 and run again: the Lottery is now asked for
   months of salary that Alder was asked for. The alternative is a way to mark a request as sent.
-- **Should a funder that's asked for nothing be named to the others?** It's listed under "Other funding
-  applied for" with 0.00, though its page probably won't be sent. The alternative is to leave it out.
 
 ## Rules that must always hold
 1. Nothing is requested twice: the shares of a cost never add up to more than the cost, to the cent.
@@ -19,6 +17,8 @@
 7. I never end up with a mix of old and new applications, or lose a file of my own.
 8. When I list my categories or projects, no cost gets in under one that isn't listed.
 9. A list never changes a figure: a budget that's accepted with it gives the same files without it.
+10. Each application names exactly the other funders that are asked for something, with exactly what
+    they're asked for.
 
 ## Other rules
 - Covering the most comes first. Among plans that cover as much, funders that are listed earlier are
@@ -57,6 +57,8 @@
   lists the other funders alphabetically, so as not to show the order of preference.
 - "Requested" is another funder's whole request. "Asked of others", "Toward the costs above" and the
   note on each cost leave out the costs and months that this application's funder can't pay for.
-- A funder that's asked for nothing still gets a page, and the private sheet points it out.
+- A funder that's asked for nothing still gets a page, and the private sheet points it out. One that's
+  asked for something is on the others' pages even with 0.00 toward their costs. A page with no other
+  funder to name says "We aren't applying to any other funder."
 - A funder's files are named after it, with a number added if two names would clash.
 - The output folder may already exist if it's empty. Only its owner can read what's written.

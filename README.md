@@ -76,6 +76,7 @@ misspelled exclusion can't go unnoticed. Two names that differ only in spacing, 
 are refused too.
 
 Where there's a choice, funders that are listed earlier are asked for more, so list the likeliest first.
+One that's asked for nothing still gets a page, but isn't named on anyone else's.
 
 ## How far it can be trusted
 **Checked on every run,** before anything is written. The run stops if one of these fails.
@@ -94,7 +95,7 @@ The checks are proved to let no breach through. That the search always passes th
 | If you list your categories or projects, every cost's are on those lists. The lists play no part in reading the costs and funders, so they can refuse a budget but can't change a figure. | The line and name in the message are only tested, as is getting the same files with and without the lists. |
 | A cost goes under the heading that names it, or else its category, or else its project. It's overhead exactly when that's an overhead heading. No name is under two headings. | |
 | Each year's cell in a budget table is the funder's shares for that heading and financial year. The table adds up across and down, to the request. "Full cost" is that of the costs that the funder can pay for. | The names of the columns and years are only tested. |
-| "Requested" is exactly what the other funder's own table adds up to. "Toward the costs above" is that, less what's for costs that this funder can't pay for. "Asked of others" is the others' shares of the costs under that heading. | |
+| "Other funding applied for" lists exactly the other funders that are asked for something, once each. "Requested" is exactly what the other funder's own table adds up to. "Toward the costs above" is that, less what's for costs that this funder can't pay for. "Asked of others" is the others' shares of the costs under that heading. | That no other name appears elsewhere on the page is only tested, as is the sentence for when there's no other funder. |
 | Each cost that a funder can pay for has one set of figures for its note, even if another project has a cost of the same name. The amount beside another funder's name is that funder's own figure for the cost, less any months that this funder can't pay for. | Putting the notes together from those figures is only tested. |
 | Every cent is either requested or uncovered. The private sheet's gaps add up to the uncovered total by cost, by month and by reason. Each uncovered month of each cost has a true reason for each funder. | How much of that total is on each row is only tested, as are the rest of the sheet and putting it together. |
 | A run changes no file except by saving one folder, and never asks to replace one that has anything in it. | Saving it is left to Stet's library, and is tested as below. |

@@ -287,14 +287,19 @@ fn list_other_funding(whole: Plan, funder_at: Size, lines: [Line]) -> List<Other
     other.toward_these_costs == lines.sum(line => line.shares.get(other.funder_at) else 0)
   }
 
-  List.filled_by(whole.funders.size - 1, at => {
-    other_at = if at < funder_at { at } else { at + 1 }
-    OtherFunding {
+  var others = List<OtherFunding>()
+  for other_at in 0..whole.funders.size {
+    if other_at == funder_at { continue }
+    requested = whole.request(other_at).total
+    if requested == 0 { continue }
+    others.push(OtherFunding {
       funder_at: other_at,
-      requested: whole.request(other_at).total,
+      requested,
       toward_these_costs: lines.sum(line => line.shares[other_at]),
-    }
-  })
+    })
+  }
+
+  others
 }
 
 pub fn Application.new(whole: Plan, funder_at: Size) -> Application {

@@ -64,3 +64,15 @@ test "other funding has the whole request, and the part that's for the same cost
   expect Application(sample_plan(), 1).other_funding
     == [OtherFunding { funder_at: 0, requested: 125, toward_these_costs: 120 }]
 }
+
+test "a funder that's asked for a cent is listed, even with nothing toward these costs" {
+  whole = Budget {
+    charity: "Riverside",
+    costs: [cost("pay", 100), cost("van", 60)],
+    funders: [funder(500, "pay"), funder(500, "pay"), funder(500, "van")],
+  }
+
+  shared = Plan.checked(whole, [[100, 0, 0], [0, 0, 0.01]]) else panic("it's valid")
+  expect Application(shared, 0).other_funding
+    == [OtherFunding { funder_at: 2, requested: 0.01, toward_these_costs: 0 }]
+}

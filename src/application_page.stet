@@ -72,7 +72,7 @@ spec fn shows_funder(row: Row, other: OtherFunding, funders: [Funder]) -> Bool {
     and row.amounts == [other.requested, other.toward_these_costs]
 }
 
-// Each other funder has a row, with its own figures beside its name.
+// Each funder in the other funding has a row, with its own figures beside its name.
 spec fn shows_other_funding(block: Block, form: Application, funders: [Funder]) -> Bool {
   :grid(grid) = block else return form.other_funding.size == 0
   grid.rows.size == form.other_funding.size + 1
