@@ -55,6 +55,16 @@ test "never replaces earlier applications, or any other file" with scenarios {
   })
 }
 
+test "--out . is refused with advice to name a new folder" with scenarios {
+  with_tool(() => {
+    write_file("rent", rent_budget([("Alder", 600), ("Birch", 5000), ("Cedar", 5000)]))
+    refused = run_command("rent --out .")
+    expect refused.exit_code == 3 and refused.stdout == ""
+    expect refused.stderr.ends_with("so name a new folder.\n")
+    expect read_file("private/gaps.txt") is none
+  })
+}
+
 test "a budget that's wrong or missing writes nothing" with scenarios {
   with_tool(() => {
     write_file("bad", small + "\nexcludes: rnet")
