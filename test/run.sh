@@ -50,6 +50,24 @@ expect_exit 3 "$PROGRAM" budget.txt --out round-1
 expect_text err 'name a new folder'
 diff -r round-1 round-2
 
+# However the path ends, the folder is saved whole, or else the message says what to do.
+top=$PWD
+for start in '' ./ ../here/ "$top/paths/here/"; do
+  for end in . .. ../here/. ../full ../full/.. ../file ../empty new "$(printf %0300d 0)"; do
+    for path in "$start$end" "$start$end/"; do
+      rm -rf paths
+      mkdir -p paths/here paths/empty paths/full/mine
+      touch paths/file
+      code=0
+      (cd paths/here && "$PROGRAM" "$top/budget.txt" --out "$path") > out 2> err || code=$?
+      case $end in
+        new | ../empty) [ "$code" = 0 ]; diff -r round-1 "paths/here/$end" ;;
+        *) [ "$code" = 3 ]; expect_text err 'name a new folder'; [ -z "$(ls -A paths/here)" ] ;;
+      esac
+    done
+  done
+done
+
 # The example has both lists.
 sed 's/category: Salaries/category: Salarys/' budget.txt > typo.txt
 expect_exit 1 "$PROGRAM" typo.txt
