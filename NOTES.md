@@ -61,4 +61,5 @@
   asked for something is on the others' pages even with 0.00 toward their costs. A page with no other
   funder to name says "We aren't applying to any other funder."
 - A funder's files are named after it, with a number added if two names would clash.
-- The output folder may already exist if it's empty. Only its owner can read what's written.
+- The output folder may already exist if it's empty and is given by name. Only its owner can read what's
+  written.

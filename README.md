@@ -11,6 +11,8 @@ In that folder, `applications/` has a page for each funder, with its budget tabl
 applied for, and notes. `private/` has the gaps, and why each remains. Every page comes as `.txt` to
 read and `.csv` for a spreadsheet. Nothing is ever replaced, so name a new folder each time, and
 **send applications from one folder only**: a change to the budget can move shares between funders.
+The folder needs a name of its own: `--out .`, or any path that ends in `.` or `..`, is refused even if
+it's empty.
 
 **A funder can work out your gaps by subtracting.** No application lists them, but each gives the full
 cost of what its funder can pay for, and what's requested toward that. In the example, Alder's page

@@ -51,10 +51,10 @@ fn save(folder: Path, files: [outputs.File]) {
     for name in outputs.folders { tree.add_folder(name) }
     for file in files { tree.add_file(file.path, fill: add => add(file.contents)) }
   }) catch e {
-    advice = if e.code == "exists" {
-      " Nothing is ever replaced, so name a new folder."
-    } else {
-      ""
+    advice = match e.code {
+      "exists" => " Nothing is ever replaced, so name a new folder."
+      "invalid" => " That path can't be used even if nothing is in it, so name a new folder."
+      else => ""
     }
 
     fail Failure { exit_code: 3, message: "couldn't write the folder: {e.detail()}.{advice}" }

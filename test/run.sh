@@ -60,9 +60,14 @@ for start in '' ./ ../here/ "$top/paths/here/"; do
       touch paths/file
       code=0
       (cd paths/here && "$PROGRAM" "$top/budget.txt" --out "$path") > out 2> err || code=$?
-      case $end in
-        new | ../empty) [ "$code" = 0 ]; diff -r round-1 "paths/here/$end" ;;
-        *) [ "$code" = 3 ]; expect_text err 'name a new folder'; [ -z "$(ls -A paths/here)" ] ;;
+      case $path in
+        *new | *new/ | *empty | *empty/ | *here/./)
+          [ "$code" = 0 ]
+          diff -r round-1 "paths/here/$end" ;;
+        *)
+          [ "$code" = 3 ]
+          expect_text err 'name a new folder'
+          [ -z "$(ls -A paths/here)" ] ;;
       esac
     done
   done
