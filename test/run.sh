@@ -73,6 +73,11 @@ for start in '' ./ ../here/ "$top/paths/here/"; do
   done
 done
 
+# The folder is saved before the summary is printed, so it's whole even if that fails.
+expect_exit 3 sh -c '"$PROGRAM" budget.txt --out unprinted > /dev/full'
+diff -r round-1 unprinted
+expect_text err 'the folder was saved in full'
+
 # The example has both lists.
 sed 's/category: Salaries/category: Salarys/' budget.txt > typo.txt
 expect_exit 1 "$PROGRAM" typo.txt
