@@ -78,6 +78,21 @@ expect_exit 3 sh -c '"$PROGRAM" budget.txt --out unprinted > /dev/full'
 diff -r round-1 unprinted
 expect_text err 'the folder was saved in full'
 
+# However printing fails, the message says that the folder was saved exactly when it was.
+for redirection in '> /dev/full' '>&-' '1< budget.txt'; do
+  for option in '--out unprinted' '--out mine' ''; do
+    rm -rf unprinted
+    expect_exit 3 sh -c "\"\$PROGRAM\" budget.txt $option $redirection"
+    case $option in
+      *unprinted) diff -r round-1 unprinted; expected='saved in full' ;;
+      *mine) expected="couldn't write" ;;
+      '') expected='incomplete' ;;
+    esac
+    said=$(grep -oE "saved in full|couldn't write|incomplete" err)
+    [ "$said" = "$expected" ] || { echo "expected only '$expected', but got: $(cat err)"; exit 1; }
+  done
+done
+
 # The example has both lists.
 sed 's/category: Salaries/category: Salarys/' budget.txt > typo.txt
 expect_exit 1 "$PROGRAM" typo.txt
