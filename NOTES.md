@@ -63,3 +63,4 @@
 - A funder's files are named after it, with a number added if two names would clash.
 - The output folder may already exist if it's empty and is given by name. Only its owner can read what's
   written.
+- If its output is piped to a reader that has gone away, the run ends quietly with 141, after any save.

@@ -19,7 +19,7 @@ cost of what its funder can pay for, and what's requested toward that. In the ex
 gives away the whole gap of 8,828.00.
 
 It exits with 1 for a mistake in the budget, 2 for a wrong option or an unreadable budget, and 3 if it
-can't write.
+can't write. If only the summary couldn't be printed, it says that the folder was saved in full.
 
 ## The budget file
 It's plain UTF-8 text. [example/budget.txt](example/budget.txt) has five funders.

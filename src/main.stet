@@ -61,9 +61,9 @@ fn save(folder: Path, files: [outputs.File]) {
   }
 }
 
-fn print(text: Str) {
+fn print(text: Str, if_lost: Str) {
   io.with_stdout(add => add(text)) catch e {
-    fail Failure { exit_code: 3, message: "the output is incomplete: {e}" }
+    fail Failure { exit_code: 3, message: "{if_lost}: {e}" }
   }
 }
 
@@ -72,9 +72,12 @@ fn run(options: Options) {
   outcome = sharing.share_out(whole)
   if options.out is some(folder) {
     save(folder.path(), outputs.files(whole, outcome))
-    print("{gaps_page.summary(outcome)}\n")
+    print(
+      "{gaps_page.summary(outcome)}\n",
+      if_lost: "the folder was saved in full, but the summary couldn't be printed",
+    )
   } else {
-    print(document.as_text(gaps_page.page(whole, outcome)))
+    print(document.as_text(gaps_page.page(whole, outcome)), if_lost: "the output is incomplete")
   }
 }
 

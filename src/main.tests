@@ -203,3 +203,12 @@ test "a reader that goes away ends the tool with 141" with scenarios {
     expect process.wait_for_exit(1m) == 141
   })
 }
+
+test "a reader that goes away doesn't stop the folder from being saved" with scenarios {
+  with_tool(() => {
+    process = start_command("in --out new")
+    process.close_output()
+    expect process.wait_for_exit(1m) == 141
+    expect read_file("new/private/gaps.txt") == run_command("in").stdout
+  })
+}
