@@ -94,7 +94,7 @@ The checks are proved to let no breach through. That the search always passes th
 | What | Where the proof stops |
 |-|-|
 | Reading skips no line but blanks and comments. A funder has every exclusion and project that its lines list, and its period, ceiling, limit and headings. If it limits overhead, none of its overhead headings is empty. Each month that's read for a cost is in the budget exactly once. An amount "in total" is spread without gaining or losing a cent. | Making out a line's label, title, amount or months is only tested. So are reading a cost's details and its amount for each month, what a heading with no list covers, and which spellings are the same name or are refused. |
-| If you list your categories or projects, every cost's are on those lists. The lists play no part in reading the costs and funders, so they can refuse a budget but can't change a figure. | The line and name in the message are only tested, as is getting the same files with and without the lists. |
+| If you list your categories or projects, no cost gets in under one that isn't listed. The lists play no part in reading the costs and funders, so they can refuse a budget but can't change a figure. | Reading a cost's category and project, and which spellings are the same name, are only tested. So are the message, and getting the same files with and without the lists. |
 | A cost goes under the heading that names it, or else its category, or else its project. It's overhead exactly when that's an overhead heading. No name is under two headings. | |
 | Each year's cell in a budget table is the funder's shares for that heading and financial year. The table adds up across and down, to the request. "Full cost" is that of the costs that the funder can pay for. | The names of the columns and years are only tested. |
 | "Other funding applied for" lists exactly the other funders that are asked for something, once each. "Requested" is exactly what the other funder's own table adds up to. "Toward the costs above" is that, less what's for costs that this funder can't pay for. "Asked of others" is the others' shares of the costs under that heading. | That no other name appears elsewhere on the page is only tested, as is the sentence for when there's no other funder. |
