@@ -1,24 +1,30 @@
 # Notes
 
 ## Open questions about the spec
-- **What about an application that has already been sent?** Every run plans all of the applications
-  afresh. The rules below hold among the applications of one run, and not between two runs. In the
-  example, send Alder's page, lower its ceiling to 5,000 and run again: the Lottery is now asked for
-  months of salary that Alder was asked for. The alternative is a way to mark a request as sent.
+- **Which reason does a gap get when a pending or awarded funder is also at its ceiling or its limit on
+  overhead?** It gets "has been sent its application" or "has made its award", since raising the
+  ceiling wouldn't help. Exclusions, projects, headings and the period still come first.
+- **Is an odd cent of a part award placed by today's overhead headings, or by those when it was sent?**
+  By those when it was sent, so that a later edit never moves a fixed cent.
 
 ## Rules that must always hold
-1. Nothing is requested twice: the shares of a cost never add up to more than the cost, to the cent.
+1. Nothing is requested twice: the awarded, pending and planned shares of a cost together never add up
+   to more than the cost in any month, to the cent.
 2. No funder is charged for something that it excludes, or for a month outside its grant.
-3. What one application says I've asked of another funder is exactly what that application asks for.
+3. What one page says I've asked of another funder is exactly what that funder's page in the same
+   folder asks for, or says was awarded.
 4. No funder is asked for more than its ceiling, or for more overhead than it allows.
 5. Every budget table adds up, across its years and down its headings.
-6. No money is left on the table: as little is uncovered as the funders' terms allow, and the
-   private sheet accounts for every cent of the rest.
+6. No money is left on the table: as little is uncovered as the funders' terms and the fixed shares
+   allow, and the private sheet accounts for every cent of the rest.
 7. I never end up with a mix of old and new applications, or lose a file of my own.
 8. When I list my categories or projects, no cost gets in under one that isn't listed.
 9. A list never changes a figure: a budget that's accepted with it gives the same files without it.
 10. Each application names exactly the other funders that are asked for something, with exactly what
-    they're asked for.
+    they're asked for. An awarded funder's figure is its award, and one that declined is never named.
+11. A pending funder's shares are exactly those that I sent. An award's add up to exactly the award, and
+    none exceeds what I sent. A fixed share that no longer fits is refused, and never trimmed.
+12. A funder that declined has no shares.
 
 ## Other rules
 - Covering the most comes first. Among plans that cover as much, funders that are listed earlier are
@@ -57,10 +63,25 @@
   lists the other funders alphabetically, so as not to show the order of preference.
 - "Requested" is another funder's whole request. "Asked of others", "Toward the costs above" and the
   note on each cost leave out the costs and months that this application's funder can't pay for.
-- A funder that's asked for nothing still gets a page, and the private sheet points it out. One that's
-  asked for something is on the others' pages even with 0.00 toward their costs. A page with no other
-  funder to name says "We aren't applying to any other funder."
-- A funder's files are named after it, with a number added if two names would clash.
+- A planned funder that's asked for nothing still gets a page, and the private sheet points it out. One
+  that's asked for something is on the others' pages even with 0.00 toward their costs. A page with no
+  other funder to name says "We aren't applying to any other funder."
+- A funder's files are named after it, with a number added if two names would clash, whatever
+  their status. A folder has `sent/` only if there's a page to put in it.
 - The output folder may already exist if it's empty and is given by name. Only its owner can read what's
   written.
 - If its output is piped to a reader that has gone away, the run ends quietly with 141, after any save.
+- `sent` may lead out of the budget's folder, with `..`, a link or a full path. As on any line, a run of
+  spaces in it counts as one. Nothing in that folder is changed, though `--out` may name a new one in it.
+- A record has every funder's shares in that run, fixed ones included. So `sent` may name a later folder,
+  whose page in `sent/` I've passed on. For a funder that was awarded there, the request is that award.
+- A record that has been changed in any way, or that can't be read, is refused like a missing one.
+- `awarded` and `declined` may be in any case. `declined` doesn't need `sent`, and that funder's terms
+  still have to be valid.
+- A funder's present terms apply to its fixed shares, so to an award and not to the request behind it.
+- Only the first refusal is reported: mistakes in the budget file, then records and awards, then shares
+  that exceed a cost, then terms.
+- On an award's page, the column "Asked of you" is "Awarded by you". "Asked of others" and "Requested"
+  include awards, as does "Requested" on the private sheet.
+- "Funders to update" is in the budget's order, with funders that I've since removed last. A change of
+  status alone isn't listed.
