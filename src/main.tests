@@ -42,6 +42,14 @@ test "writes each application in both formats" with scenarios {
   })
 }
 
+test "a saved folder keeps a private record of the shares" with scenarios {
+  with_tool(() => {
+    expect run_command("in --out new").exit_code == 0
+    expect read_file("new/private/shares.jsonl") is some(text)
+      and text.contains(`"months":[["2027-01",100.00],["2027-02",50.00]]`)
+  })
+}
+
 test "never replaces earlier applications, or any other file" with scenarios {
   with_tool(() => {
     expect run_command("in --out new").exit_code == 0

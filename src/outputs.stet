@@ -4,6 +4,7 @@ import ./application_page
 import ./budget { Budget, Funder }
 import ./document { Block }
 import ./gaps_page
+import ./record { Record }
 import ./sharing { Outcome }
 
 pub data File { path: Text, contents: Text }
@@ -45,6 +46,7 @@ fn in_both_formats(path: Str, page: [Block]) -> List<File> {
 
 pub fn files(whole: Budget, outcome: Outcome) -> List<File> {
   var all = in_both_formats("private/gaps", gaps_page.page(whole, outcome))
+  all.push(File { path: record.path, contents: Record(outcome.plan).encode() })
   for at, name in distinct_stems(whole.funders) {
     all += in_both_formats("applications/{name}", application_page.page(whole, outcome.plan, at))
   }

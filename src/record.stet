@@ -1,0 +1,68 @@
+// The private record that a saved folder keeps of its shares, for later runs to plan around.
+import codec
+import json { Json }
+import sha256
+import time { YearMonth }
+import ./budget { Amount }
+import ./plan { Plan }
+
+pub const path = "private/shares.jsonl"
+
+pub data Record { funders: List<Entry> }
+pub Record is Json { is_saved = true }
+
+// A funder's shares, in the order of the costs. Those of zero are left out.
+pub data Entry { name: Text, items: List<ItemShares> }
+
+pub data ItemShares {
+  name: Text,
+  project: Text,
+  is_overhead: Bool,
+  months: List<(YearMonth, Amount)>,
+}
+
+fn entry_for(shared: Plan, funder_at: Size) -> Entry {
+  funder = shared.funders[funder_at]
+  var items = List<ItemShares>()
+  for split in shared.splits {
+    if split.share(funder_at) == 0 { continue }
+    item = split.cost.item
+    is_begun = items.last() is some(last)
+      and last.name == item.name.text
+      and last.project == item.project.text
+    if not is_begun {
+      items.push(ItemShares {
+        name: item.name.text,
+        project: item.project.text,
+        is_overhead: funder.counts_as_overhead(split.cost),
+        months: [],
+      })
+    }
+
+    items[items.size - 1].months.push((split.cost.month, split.share(funder_at)))
+  }
+
+  Entry { name: funder.name.text, items }
+}
+
+pub fn Record.new(shared: Plan) -> Record {
+  Record { funders: List.filled_by(shared.funders.size, at => entry_for(shared, at)) }
+}
+
+// A changed digit would still be valid JSON, so a second line has a checksum of the first.
+fn checksum_line(contents: [u8]) -> Text {
+  "\{\"sha256\":\"{codec.hex(sha256.sha256(contents))}\"}\n"
+}
+
+pub fn Record.encode(self) -> Text {
+  var text = json.encode(self)
+  text.add("\n{checksum_line(text)}")
+  text
+}
+
+// Returns none if the record is damaged.
+pub fn decode(saved: [u8]) -> Record? {
+  (contents, some(rest)) = saved.cut('\n') else return none
+  if rest != checksum_line(contents).bytes { return none }
+  json.decode_saved<Record>(contents) catch _ { none }
+}
