@@ -79,6 +79,14 @@ pub type OverheadLimit =
   | of_direct(BasisPoints)   // a share of the direct costs that are requested
   | of_request(BasisPoints)  // a share of the whole request, including the overhead
 
+// How far a funder's application has got.
+pub type Status = planned | declined
+
+pub table Status.label(self) -> Str {
+  :planned  => "Planned"
+  :declined => "Declined"
+}
+
 pub data Funder {
   name: Name,
   period: Period,
@@ -88,6 +96,7 @@ pub data Funder {
   headings: List<Heading>,
   projects: List<Text> = [],    // the keys of the only projects that it funds, if it's restricted
   exclusions: List<Text> = [],  // the keys of items, categories and projects
+  status: Status = :planned,
 }
 
 pub data Budget { charity: Text, currency: Text? = none, costs: List<Cost>, funders: List<Funder> }

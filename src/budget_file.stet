@@ -2,7 +2,7 @@
 // format.
 import time { YearMonth }
 import unicode
-import ./budget { Amount, Budget, Cost, Funder, Heading, Item, Money, Name, OverheadLimit }
+import ./budget { Amount, Budget, Cost, Funder, Heading, Item, Money, Name, OverheadLimit, Status }
 import ./values
 
 // `line` is none for something that's missing from the whole file.
@@ -506,6 +506,13 @@ fn read_overhead_limit(section: Section, headings: [Heading]) -> OverheadLimit {
   entry.read(values.overhead_limit)
 }
 
+fn read_status(section: Section) -> Status {
+  decision = find_once(section.entries, "decision") else return :planned
+  match decision.read(values.decision) {
+    :declined => :declined
+  }
+}
+
 // The check on a plan can't see a term that was lost in reading, so every line has to take effect.
 spec fn keeps_terms(funder: Funder, section: Section) -> Bool {
   has_every_list(funder.exclusions, section.entries, "excludes")
@@ -519,6 +526,7 @@ spec fn keeps_terms(funder: Funder, section: Section) -> Bool {
           values.month_of_year(entry.value) returns month and funder.year_start == month
         "overhead limit" =>
           values.overhead_limit(entry.value) returns limit and funder.overhead_limit == limit
+        "decision" => funder.status is :declined
         "excludes" | "projects" | "heading" | "overhead heading" => true
         else => false
       }
@@ -533,7 +541,7 @@ fn read_funder(section: Section, known: KnownNames) -> Funder {
     section.entries,
     [
       "period", "year starts", "ceiling", "heading", "overhead heading", "overhead limit",
-      "projects", "excludes",
+      "projects", "excludes", "decision",
     ],
     "in a funder",
   )
@@ -549,8 +557,19 @@ fn read_funder(section: Section, known: KnownNames) -> Funder {
   ceiling = section.required("ceiling").read(values.amount)
   headings = read_headings(section, known)
   overhead_limit = read_overhead_limit(section, headings)
+  status = read_status(section)
   name = Name(section.head.value)
-  Funder { name, period, year_start, ceiling, overhead_limit, headings, projects, exclusions }
+  Funder {
+    name,
+    period,
+    year_start,
+    ceiling,
+    overhead_limit,
+    headings,
+    projects,
+    exclusions,
+    status,
+  }
 }
 
 spec fn keeps_all_terms(funders: [Funder], sections: [Section]) -> Bool {

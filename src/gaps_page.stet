@@ -1,6 +1,6 @@
 // The charity's private sheet: what's still uncovered, when, and why no funder is asked for it.
 import time { YearMonth }
-import ./budget { Budget, Cost, Funder, Item, Money }
+import ./budget { Budget, Cost, Funder, Item, Money, Status }
 import ./document { Block, Row, Table, money }
 import ./plan { Plan, Request, Split }
 import ./sharing { Outcome }
@@ -13,9 +13,11 @@ table Obstacle  | wording: Str {
   outside_grant | "doesn't fund this period"
   at_ceiling    | "is at its ceiling"
   at_limit      | "is at its limit on overhead"
+  declined      | "declined"
 }
 
-// Each of these means that one more cent of this cost would break the funder's terms.
+// Each of these means that one more cent of this cost would break the funder's terms, or else that
+// the funder can pay for the cost but can no longer be asked.
 spec fn stands_in_the_way(reason: Obstacle, funder: Funder, request: Request, cost: Cost) -> Bool {
   match reason {
     :excluded => budget.is_excluded(funder, cost.item)
@@ -29,6 +31,7 @@ spec fn stands_in_the_way(reason: Obstacle, funder: Funder, request: Request, co
         request.overhead.units + 1,
         request.total.units + 1,
       )
+    :declined => funder.can_pay(cost) and funder.status is :declined
   }
 }
 
@@ -40,6 +43,7 @@ fn obstacle(funder: Funder, request: Request, cost: Cost) -> Obstacle {
     :refused(:other_project) => :other_project
     :refused(:no_heading) => :no_heading
     :refused(:outside_grant) => :outside_grant
+    :under(_) if funder.status is :declined => :declined
     :under(at) => {
       if request.total == funder.ceiling { return :at_ceiling }
       has_room = funder.overhead_limit.allows(request.overhead + 0.01, request.direct())
@@ -116,10 +120,30 @@ fn Gap.describe(self, funders: [Funder]) -> Text {
   "{document.item_name(@item)}: {money(@amount)} in {document.month_runs(@months)}. {reasons.join(" ")}"
 }
 
+// What the funders that have some status are asked for, all together.
+fn total_where(shared: Plan, has_status: fn(Status) -> Bool) -> Money {
+  var total: Money = 0
+  for at, funder in shared.funders {
+    if has_status(funder.status) { total += shared.request(at).total }
+  }
+
+  total
+}
+
+fn describe_covered(shared: Plan, covered: Money) -> Text {
+  if shared.funders.all(funder => funder.status is :planned) {
+    return "{money(covered)} is requested"
+  }
+
+  planned = total_where(shared, status => status is :planned)
+  "0.00 is awarded, 0.00 is pending, {money(planned)} is still to request"
+}
+
 pub fn summary(outcome: Outcome) -> Text {
   costs = outcome.plan.splits.sum(split => Money(split.cost.amount))
   uncovered = outcome.plan.uncovered()
-  totals = "Of {money(costs)} in costs, {money(costs - uncovered)} is requested and {money(uncovered)} is uncovered."
+  covered = describe_covered(outcome.plan, costs - uncovered)
+  totals = "Of {money(costs)} in costs, {covered} and {money(uncovered)} is uncovered."
   if uncovered == 0 { return totals }
   if outcome.doubt == 0 { return "{totals} No other division covers more." }
   "{totals} Another division might cover up to {money(outcome.doubt)} more."
@@ -130,13 +154,13 @@ fn requests_table(funders: [Funder], requests: [Request]) -> Table {
     ceiling = funders[at].ceiling
     request = requests[at]
     Row {
-      labels: [funders[at].name.text],
+      labels: [funders[at].name.text, funders[at].status.label()],
       amounts: [ceiling, request.total, request.overhead, ceiling - request.total],
     }
   })
 
-  header: List<Text> = ["Funder", "Ceiling", "Requested", "Of which overhead", "Unused"]
-  Table { header, label_columns: 1, rows }.with_total()
+  header: List<Text> = ["Funder", "Status", "Ceiling", "Requested", "Of which overhead", "Unused"]
+  Table { header, label_columns: 2, rows }.with_total()
 }
 
 fn coverage_row(take label: Text, splits: [Split]) -> Row {
@@ -207,7 +231,7 @@ pub fn page(whole: Budget, outcome: Outcome) -> List<Block> {
   ]
 
   for at, funder in shared.funders {
-    if requests[at].total > 0 { continue }
+    if funder.status is not :planned or requests[at].total > 0 { continue }
     blocks.push(
       :paragraph(
         "{funder.name.text} is asked for nothing. Check its terms, list it earlier, or remove it."

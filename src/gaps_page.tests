@@ -25,11 +25,11 @@ test "the sheet accounts for each gap, by cost, by month and by reason" {
     Of 280.00 in costs, 130.00 is requested and 150.00 is uncovered. No other division covers
     more.
 
-    Funder  Ceiling  Requested  Of which overhead  Unused
-    Ash      500.00     110.00              10.00  390.00
-    Elm       20.00      20.00               0.00    0.00
-    Oak       20.00       0.00               0.00   20.00
-    Total    540.00     130.00              10.00  410.00
+    Funder  Status   Ceiling  Requested  Of which overhead  Unused
+    Ash     Planned   500.00     110.00              10.00  390.00
+    Elm     Planned    20.00      20.00               0.00    0.00
+    Oak     Planned    20.00       0.00               0.00   20.00
+    Total             540.00     130.00              10.00  410.00
 
     Oak is asked for nothing. Check its terms, list it earlier, or remove it.
 
@@ -101,4 +101,15 @@ test "a search that stopped early isn't called the best, and its gaps still have
   hasty = sharing.share_out(whole, max_cuts: 0)
   expect summary(hasty).ends_with("Another division might cover up to {hasty.doubt} more.")
   expect document.as_text(page(whole, hasty)).contains("Why each gap remains")
+}
+
+test "a funder that declined is the reason only for gaps that it could have paid for" {
+  declined = Funder { ..funder(500, "pay"), status: :declined }
+  text = page_text([cost("pay", 100), cost("van", 30)], [declined])
+  expect text.contains("Fund    Declined   500.00       0.00") and not text.contains("for nothing")
+  expect text.ends_with("""
+    - pay (Club): 100.00 in Jun 2027. Fund declined.
+    - van (Club): 30.00 in Jun 2027. Fund has no heading for it.
+
+    """)
 }

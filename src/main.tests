@@ -196,6 +196,21 @@ test "if the others are all asked for nothing, a page says that there's no other
   })
 }
 
+test "a funder that declined has no share and no page, and isn't on the others'" with scenarios {
+  with_tool(() => {
+    text = rent_budget([("Alder", 600), ("Birch", 700)])
+    write_file("rent", text.replace("Alder", "Alder\ndecision: Declined"))
+    expect run_command("rent --out round") == CommandResult {
+      stdout: "Of 1,000.00 in costs, 0.00 is awarded, 0.00 is pending, 700.00 is still to request and 300.00 is uncovered. No other division covers more.\n",
+    }
+
+    for format in ["txt", "csv"] {
+      expect read_file("round/applications/alder.{format}") is none
+      expect not page_of("birch", format).contains("Alder")
+    }
+  })
+}
+
 test "whatever fails, there's a whole set of applications or none" with scenarios {
   with_tool(() => check_all_or_nothing("in --out new"))
 }

@@ -48,6 +48,7 @@ pub fn files(whole: Budget, outcome: Outcome) -> List<File> {
   var all = in_both_formats("private/gaps", gaps_page.page(whole, outcome))
   all.push(File { path: record.path, contents: Record(outcome.plan).encode() })
   for at, name in distinct_stems(whole.funders) {
+    if whole.funders[at].status is :declined { continue }
     all += in_both_formats("applications/{name}", application_page.page(whole, outcome.plan, at))
   }
 

@@ -25,7 +25,7 @@ fn overhead_outlet(funder_at: Size) -> Size { 2 * funder_at + 1 }
 fn supply_of(cost: Cost, funders: [Funder]) -> Supply {
   var outlets = List<Size>()
   for at, funder in funders {
-    if not funder.can_pay(cost) { continue }
+    if funder.status is not :planned or not funder.can_pay(cost) { continue }
     outlets.push(
       if funder.counts_as_overhead(cost) { overhead_outlet(at) } else { direct_outlet(at) }
     )

@@ -111,6 +111,13 @@ pub fn overhead_limit(text: Str) -> OverheadLimit {
   }
 }
 
+pub type Decision = declined
+
+pub fn decision(text: Str) -> Decision {
+  if text.equals_no_case_ascii("declined") { return :declined }
+  fail BadValue { message: "expected \"declined\", but found \"{text}\"" }
+}
+
 // Reads a name that lists can refer to, so it can't have one of their separators.
 pub fn name(text: Str) -> Name {
   if text.has(',') or text.has('=') {

@@ -331,8 +331,9 @@ def audit_item_gaps(item, explained, funders, forms):
 
 def audit_gaps(sheet, items, funders, forms):
     """Checks that the private sheet has every uncovered cent by cost, by month and by reason."""
-    by_funder, by_cost, by_month = ({label: list(map(cents, row)) for label, row in read_table(sheet, corner).items()}
-                                    for corner in ["Funder", "Cost", "Month"])
+    by_funder, by_cost, by_month = (
+        {label: list(map(cents, row[start:])) for label, row in read_table(sheet, corner).items()}
+        for corner, start in [("Funder", 1), ("Cost", 0), ("Month", 0)])
     costs, requested = sum(sum(item.cents.values()) for item in items), sum(form.total for form in forms.values())
     assert sheet[1][0].startswith(
         f"Of {money(costs)} in costs, {money(requested)} is requested and {money(costs - requested)} is uncovered.")
@@ -341,6 +342,7 @@ def audit_gaps(sheet, items, funders, forms):
         assert table.pop("Total") == [sum(column) for column in zip(*table.values())]
     for funder in funders:
         form = forms[funder.name]
+        assert read_table(sheet, "Funder")[funder.name][0] == "Planned"
         assert by_funder[funder.name] == [funder.ceiling, form.total, form.overhead, funder.ceiling - form.total]
 
     explained, monthly, least, most = read_reasons(sheet), Counter(), Counter(), Counter()
