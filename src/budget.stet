@@ -79,12 +79,24 @@ pub type OverheadLimit =
   | of_direct(BasisPoints)   // a share of the direct costs that are requested
   | of_request(BasisPoints)  // a share of the whole request, including the overhead
 
+// The folder that an application was sent from, and the line of the budget file that names it.
+pub data Sent { folder: Text, line: Int }
+
 // How far a funder's application has got.
-pub type Status = planned | declined
+pub type Status = planned | pending(Sent) | declined
 
 pub table Status.label(self) -> Str {
-  :planned  => "Planned"
-  :declined => "Declined"
+  :planned    => "Planned"
+  :pending(_) => "Pending"
+  :declined   => "Declined"
+}
+
+// Returns none unless the funder has fixed shares.
+pub fn Status.sent(self) -> Sent? {
+  match self {
+    :pending(sent) => sent
+    :planned | :declined => none
+  }
 }
 
 pub data Funder {

@@ -2,7 +2,9 @@
 // format.
 import time { YearMonth }
 import unicode
-import ./budget { Amount, Budget, Cost, Funder, Heading, Item, Money, Name, OverheadLimit, Status }
+import ./budget {
+  Amount, Budget, Cost, Funder, Heading, Item, Money, Name, OverheadLimit, Sent, Status,
+}
 import ./values
 
 // `line` is none for something that's missing from the whole file.
@@ -507,7 +509,10 @@ fn read_overhead_limit(section: Section, headings: [Heading]) -> OverheadLimit {
 }
 
 fn read_status(section: Section) -> Status {
-  decision = find_once(section.entries, "decision") else return :planned
+  sent =
+    find_once(section.entries, "sent").map(entry => Sent { folder: entry.value, line: entry.line })
+  decision = find_once(section.entries, "decision")
+    else return if sent is some(from) { :pending(from) } else { :planned }
   match decision.read(values.decision) {
     :declined => :declined
   }
@@ -526,6 +531,7 @@ spec fn keeps_terms(funder: Funder, section: Section) -> Bool {
           values.month_of_year(entry.value) returns month and funder.year_start == month
         "overhead limit" =>
           values.overhead_limit(entry.value) returns limit and funder.overhead_limit == limit
+        "sent" => funder.status is :declined or funder.status.sent()?.folder == entry.value
         "decision" => funder.status is :declined
         "excludes" | "projects" | "heading" | "overhead heading" => true
         else => false
@@ -541,7 +547,7 @@ fn read_funder(section: Section, known: KnownNames) -> Funder {
     section.entries,
     [
       "period", "year starts", "ceiling", "heading", "overhead heading", "overhead limit",
-      "projects", "excludes", "decision",
+      "projects", "excludes", "sent", "decision",
     ],
     "in a funder",
   )

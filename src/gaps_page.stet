@@ -13,6 +13,7 @@ table Obstacle  | wording: Str {
   outside_grant | "doesn't fund this period"
   at_ceiling    | "is at its ceiling"
   at_limit      | "is at its limit on overhead"
+  sent          | "has been sent its application"
   declined      | "declined"
 }
 
@@ -31,6 +32,7 @@ spec fn stands_in_the_way(reason: Obstacle, funder: Funder, request: Request, co
         request.overhead.units + 1,
         request.total.units + 1,
       )
+    :sent => funder.can_pay(cost) and funder.status is :pending(_)
     :declined => funder.can_pay(cost) and funder.status is :declined
   }
 }
@@ -43,6 +45,7 @@ fn obstacle(funder: Funder, request: Request, cost: Cost) -> Obstacle {
     :refused(:other_project) => :other_project
     :refused(:no_heading) => :no_heading
     :refused(:outside_grant) => :outside_grant
+    :under(_) if funder.status is :pending(_) => :sent
     :under(_) if funder.status is :declined => :declined
     :under(at) => {
       if request.total == funder.ceiling { return :at_ceiling }
@@ -135,8 +138,9 @@ fn describe_covered(shared: Plan, covered: Money) -> Text {
     return "{money(covered)} is requested"
   }
 
+  pending = total_where(shared, status => status is :pending(_))
   planned = total_where(shared, status => status is :planned)
-  "0.00 is awarded, 0.00 is pending, {money(planned)} is still to request"
+  "0.00 is awarded, {money(pending)} is pending, {money(planned)} is still to request"
 }
 
 pub fn summary(outcome: Outcome) -> Text {

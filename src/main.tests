@@ -235,3 +235,104 @@ test "a reader that goes away doesn't stop the folder from being saved" with sce
     expect read_file("new/private/gaps.txt") == run_command("in").stdout
   })
 }
+
+const oak_costs = """
+  charity: Oak
+  cost: Rent
+    project: Club
+    2027-04: 300
+  cost: Worker
+    project: Club
+    2027-04 to 2027-05: 600 a month
+
+  """
+
+const alder_terms = """
+  funder: Alder
+    period: 2027-04 to 2027-05
+    ceiling: 900
+    heading: Staff = Worker
+    overhead heading: Premises = Rent
+    overhead limit: 50% of direct costs
+
+  """
+
+const birch_terms = "funder: Birch\nperiod: 2027-05\nceiling: 600\nheading: Worker\n"
+const cedar_terms = "funder: Cedar\nperiod: 2027-04\nceiling: 1,000\nheading: Worker\n"
+const from_first = "sent: round-1\n"
+
+fn run_round(number: Int, parts: [Str]) -> CommandResult {
+  write_file("budget.txt", parts.join(""))
+  run_command("budget.txt --out round-{number}")
+}
+
+// Alder is asked for April's rent and worker, and Birch for May's worker.
+fn after_first_round(scene: fn()) {
+  with_tool(() => {
+    expect run_round(1, [oak_costs, alder_terms, birch_terms])
+      == printed("Of 1,500.00 in costs, 1,500.00 is requested and 0.00 is uncovered.")
+    scene()
+  })
+}
+
+fn printed(line: Str) -> CommandResult { CommandResult { stdout: "{line}\n" } }
+
+fn saved_text(path: Str) -> Text { read_file(path) else panic("the file was saved") }
+
+test "a pending funder keeps what it was sent, though another is now free" with scenarios {
+  after_first_round(() => {
+    declined = "decision: declined\n"
+    expect run_round(2, [
+      oak_costs,
+      alder_terms,
+      from_first,
+      birch_terms,
+      from_first,
+      declined,
+      cedar_terms,
+    ])
+      == printed(
+        "Of 1,500.00 in costs, 0.00 is awarded, 900.00 is pending, 0.00 is still to request and 600.00 is uncovered. No other division covers more."
+      )
+    expect saved_text("round-2/sent/alder.txt").contains("We request 900.00")
+    expect read_file("round-2/applications/alder.txt") is none
+    expect saved_text("round-2/applications/cedar.txt").contains("We request 0.00")
+    expect saved_text("round-2/private/gaps.csv").contains(
+      "600.00 in May 2027. Alder has been sent its application. Birch declined. Cedar doesn't fund"
+    )
+  })
+}
+
+test "shares that overlap, or that outlast a cut, are refused" with scenarios {
+  after_first_round(() => {
+    expect run_round(2, [oak_costs, cedar_terms]).exit_code == 0
+    expect run_round(3, [oak_costs, alder_terms, from_first, cedar_terms, "sent: round-2"])
+      == refusal(
+        "Worker (Club) costs 600.00 in 2027-04, but its fixed shares come to 1,200.00: 600.00 from Alder and 600.00 from Cedar"
+      )
+    expect run_round(3, [oak_costs.replace("300", "250"), alder_terms, from_first, birch_terms])
+      == refusal(
+        "Rent (Club) costs 250.00 in 2027-04, but its fixed shares come to 300.00: 300.00 from Alder"
+      )
+    expect read_file("round-3/private/gaps.txt") is none
+  })
+}
+
+test "a record that's missing or damaged, or asks nothing of the funder, is refused"
+    with scenarios {
+  after_first_round(() => {
+    expect run_round(2, [oak_costs, alder_terms, birch_terms, cedar_terms, from_first])
+      == refusal(`line 22: the record in "round-1" asks nothing of Cedar`)
+    missing = run_round(2, [oak_costs, alder_terms, "sent: round-0"])
+    expect missing.exit_code == 1
+      and missing.stderr.starts_with(`recast: line 14: the record in "round-0" is missing: `)
+    path = "round-1/private/shares.jsonl"
+    write_file(path, saved_text(path).replace("300.00", "200.00"))
+    expect run_round(2, [oak_costs, alder_terms, from_first])
+      == refusal(`line 14: the record in "round-1" is damaged`)
+    expect read_file("round-2/private/gaps.txt") is none
+
+    // The folder of a funder that declined isn't read.
+    expect run_round(2, [oak_costs, alder_terms, from_first, "decision: declined"]).exit_code == 0
+  })
+}

@@ -9,7 +9,23 @@ import ./sharing { Outcome }
 
 pub data File { path: Text, contents: Text }
 
-pub const folders: List<Text> = ["applications", "private"]
+// The folder that has the funder's page, if it gets one.
+fn folder_for(funder: Funder) -> Str? {
+  match funder.status {
+    :planned => "applications"
+    :pending(_) => "sent"
+    :declined => none
+  }
+}
+
+pub fn folders(funders: [Funder]) -> List<Text> {
+  var all: List<Text> = ["applications", "private"]
+  for funder in funders {
+    if folder_for(funder) is some(name) { all.push_unique(name) }
+  }
+
+  all
+}
 
 // File systems allow 255 bytes, and some of them store an accent in more bytes than we do.
 const max_stem_bytes = 80
@@ -48,8 +64,8 @@ pub fn files(whole: Budget, outcome: Outcome) -> List<File> {
   var all = in_both_formats("private/gaps", gaps_page.page(whole, outcome))
   all.push(File { path: record.path, contents: Record(outcome.plan).encode() })
   for at, name in distinct_stems(whole.funders) {
-    if whole.funders[at].status is :declined { continue }
-    all += in_both_formats("applications/{name}", application_page.page(whole, outcome.plan, at))
+    folder = folder_for(whole.funders[at]) else continue
+    all += in_both_formats("{folder}/{name}", application_page.page(whole, outcome.plan, at))
   }
 
   all

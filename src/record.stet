@@ -3,7 +3,7 @@ import codec
 import json { Json }
 import sha256
 import time { YearMonth }
-import ./budget { Amount }
+import ./budget { Amount, Money, Name }
 import ./plan { Plan }
 
 pub const path = "private/shares.jsonl"
@@ -65,4 +65,39 @@ pub fn decode(saved: [u8]) -> Record? {
   (contents, some(rest)) = saved.cut('\n') else return none
   if rest != checksum_line(contents).bytes { return none }
   json.decode_saved<Record>(contents) catch _ { none }
+}
+
+// The record of each folder that an application was sent from, by the name that the budget gives
+// it.
+pub type Records = Map<Text, Record>
+
+pub fn of_folder(records: Records, folder: Str) -> read Record {
+  records.get(folder) else panic("every folder that's sent from has been read")
+}
+
+// An item as it was when a share of it was recorded.
+pub data SentItem { name: Name, project: Name, is_overhead: Bool }
+
+pub fn SentItem.key(self) -> (Text, Text) { (@name.key, @project.key) }
+
+pub data Share { item: Frozen<SentItem>, month: YearMonth, amount: Amount }
+
+pub fn Share.is_for(self, name: Name, project: Name, month: YearMonth) -> Bool {
+  @item.name.key == name.key and @item.project.key == project.key and @month == month
+}
+
+pub fn total(shares: [Share]) -> Money { shares.sum(share => Money(share.amount)) }
+
+// Returns a funder's shares in the order of the costs, or no shares if it isn't in the record.
+pub fn Record.shares_of(self, funder: Name) -> List<Share> {
+  entry = @funders.first_where(each => Name(each.name).key == funder.key) else return []
+  entry.items.flat_map(saved => {
+    item = Frozen.of(SentItem {
+      name: Name(saved.name),
+      project: Name(saved.project),
+      is_overhead: saved.is_overhead,
+    })
+
+    saved.months.map(((month, amount)) => Share { item, month, amount })
+  })
 }

@@ -1,4 +1,5 @@
-// Divides the costs among the funders, so as to cover as much as their terms allow.
+// Divides what the fixed shares leave of the costs among the planned funders, so as to cover as
+// much as their terms allow.
 //
 // A flow alone can't do that, since the overhead that a funder allows grows with its direct costs.
 // So a simplex proposes how much of each kind to request from each funder, and a routing tries to
@@ -6,7 +7,9 @@
 //
 // Amounts here are in cents. Nothing here is trusted: its answer has to pass `Plan.checked`.
 import ./budget { Amount, Budget, Cost, Funder, Money, OverheadLimit }
+import ./fixed_shares { FixedShares }
 import ./plan { Plan }
+import ./record { Records }
 import ./routing { Supply }
 import ./simplex { Constraint, Simplex, Term }
 
@@ -22,7 +25,7 @@ const default_max_cuts = 5_000
 fn direct_outlet(funder_at: Size) -> Size { 2 * funder_at }
 fn overhead_outlet(funder_at: Size) -> Size { 2 * funder_at + 1 }
 
-fn supply_of(cost: Cost, funders: [Funder]) -> Supply {
+fn supply_of(cost: Cost, taken: Money, funders: [Funder]) -> Supply {
   var outlets = List<Size>()
   for at, funder in funders {
     if funder.status is not :planned or not funder.can_pay(cost) { continue }
@@ -31,7 +34,7 @@ fn supply_of(cost: Cost, funders: [Funder]) -> Supply {
     )
   }
 
-  Supply { amount: cost.amount.units, outlets }
+  Supply { amount: (cost.amount - taken).units, outlets }
 }
 
 // Costs that have the same outlets are interchangeable, so the search routes them as one.
@@ -76,9 +79,9 @@ fn scaled(terms: [Term], by: Int) -> List<Term> {
   terms.map(term => Term { ..term, factor: term.factor * by })
 }
 
-fn Model.new(funders: [Funder], all_costs: Int) -> Model {
+fn Model.new(funders: [Funder], all_left: Int) -> Model {
   ceilings = funders.map(funder => funder.ceiling.units)
-  var solver = Simplex([all_costs] + ceilings + ceilings)
+  var solver = Simplex([all_left] + ceilings + ceilings)
   var outlet_terms = List<List<Term>>(), covered_less_requests: List<Term> = [covered]
   for at, funder in funders {
     request = [Term { variable: 1 + at, factor: 1 }]
@@ -130,13 +133,13 @@ fn top_up(edit flows: List<List<Int>>, supplies: [Supply], outlet: Size, room: I
   added
 }
 
-// Returns each funder's share of each cost. If the search stopped early, `amounts` were rounded
+// Returns each outlet's share of each supply. If the search stopped early, `amounts` were rounded
 // down, which can break a limit on overhead by a cent, and can leave a few cents of room to fill.
 fn fill_requests(
   supplies: [Supply],
   funders: [Funder],
   take amounts: List<Int>,
-) -> List<List<Amount>> {
+) -> List<List<Int>> {
   for at, funder in funders {
     most = most_overhead(funder, amounts[direct_outlet(at)])
     amounts[overhead_outlet(at)] = min(amounts[overhead_outlet(at)], most)
@@ -155,31 +158,52 @@ fn fill_requests(
     _ = top_up(edit flows, supplies, overhead_outlet(at), most_overhead(funder, direct) - overhead)
   }
 
-  flows.map(row => {
-    List.filled_by<Amount>(
-      funders.size,
-      at => Money.units(row[direct_outlet(at)] + row[overhead_outlet(at)]),
-    )
+  flows
+}
+
+// Returns each funder's share of each cost. The search only decides those of planned funders.
+fn all_shares(funders: [Funder], flows: [List<Int>], fixed: FixedShares) -> List<List<Amount>> {
+  List.filled_by(flows.size, cost_at => {
+    row = flows[cost_at]
+    List.filled_by<Amount>(funders.size, at => if funders[at].status is :planned {
+      Money.units(row[direct_outlet(at)] + row[overhead_outlet(at)])
+    } else {
+      fixed.share(at, cost_at)
+    })
   })
 }
 
-pub fn share_out(whole: Budget, max_cuts: Int = default_max_cuts) -> Outcome {
-  // The plan is for these funders, and has each of these costs once.
-  claim result.plan.funders == whole.funders and result.plan.splits.size == whole.costs.size
-  claim every at, split in result.plan.splits { split.cost == whole.costs[at] }
+pub fn share_out(
+  whole: Budget,
+  records: Records = Map(),
+  max_cuts: Int = default_max_cuts,
+) -> Outcome {
+  // Only fixed shares are ever refused.
+  claim if every funder in whole.funders { funder.status.sent() is none } { succeeds }
 
-  supplies = whole.costs.map(cost => supply_of(cost, whole.funders))
+  // The plan is for these funders, and has each of these costs once.
+  claim if succeeds {
+    result.plan.funders == whole.funders
+      and result.plan.splits.size == whole.costs.size
+      and every at, split in result.plan.splits { split.cost == whole.costs[at] }
+  }
+
+  fixed = FixedShares(whole, records)
+  supplies = List.filled_by(
+    whole.costs.size,
+    at => supply_of(whole.costs[at], fixed.taken(at), whole.funders),
+  )
   pools = pooled(supplies)
-  all_costs = pools.sum(pool => pool.amount)
-  var model = Model(whole.funders, all_costs), amounts = model.propose(pools), cuts = 0
+  all_left = pools.sum(pool => pool.amount)
+  var model = Model(whole.funders, all_left), amounts = model.propose(pools), cuts = 0
   while cuts < max_cuts and model.simplex.cut_off_fraction() {
     amounts = model.propose(pools)
     cuts += 1
   }
 
-  found = Plan.checked(whole, fill_requests(supplies, whole.funders, amounts))
-    else panic("the search keeps to every funder's terms")
-  least_uncovered = Money.units(all_costs - model.simplex.rounded_down([covered]))
+  shares = all_shares(whole.funders, fill_requests(supplies, whole.funders, amounts), fixed)
+  found = Plan.checked(whole, shares) else panic("the search keeps to every funder's terms")
+  least_uncovered = Money.units(all_left - model.simplex.rounded_down([covered]))
   doubt = found.uncovered() - least_uncovered
   Outcome { plan: found, doubt }
 }

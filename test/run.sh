@@ -93,6 +93,26 @@ for redirection in '> /dev/full' '>&-' '1< budget.txt'; do
   done
 done
 
+# A sent folder is found from the budget file, wherever the run starts, and is only read.
+mkdir plans
+ln -s ../round-1 plans/linked
+for folder in ../round-1 ../round-1/ linked "$top/round-1"; do
+  sed "s|^funder: Alder.*|&\\n  sent: $folder|; s/ceiling: 20,000/ceiling: 25,000/" budget.txt > plans/next.txt
+  rm -rf later
+  expect_exit 0 "$PROGRAM" plans/next.txt --out later
+  expect_text out '25,000.00 is pending'
+  expect_text later/sent/alder-foundation.txt 'We request 25,000.00'
+  (cd plans && "$PROGRAM" next.txt) | diff - later/private/gaps.txt
+done
+diff -r round-1 round-2
+
+for folder in round-1 next.txt ../mine; do
+  sed "s|^funder: Alder.*|&\\n  sent: $folder|" budget.txt > plans/next.txt
+  expect_exit 1 "$PROGRAM" plans/next.txt --out refused
+  expect_text err "the record in \"$folder\""
+  [ ! -e refused ]
+done
+
 # The example has both lists.
 sed 's/category: Salaries/category: Salarys/' budget.txt > typo.txt
 expect_exit 1 "$PROGRAM" typo.txt

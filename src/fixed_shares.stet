@@ -1,0 +1,136 @@
+// Works out the shares that can no longer move, from the records of the folders that applications
+// were sent from. One that doesn't fit today's budget is refused, and never trimmed.
+import time { YearMonth }
+import ./budget { Budget, Cost, Funder, Money, Name }
+import ./budget_file { Mistake }
+import ./document { money }
+import ./record { Records, Share }
+
+// For each funder that has been sent its application, its share of each of the budget's costs.
+pub data FixedShares { columns: List<List<Money>?> }
+
+pub fn FixedShares.share(self, funder_at: Size, cost_at: Size) -> Money {
+  column = @columns[funder_at] else return 0
+  column[cost_at]
+}
+
+pub fn FixedShares.taken(self, cost_at: Size) -> Money {
+  @columns.sum(each => if each is some(column) { column[cost_at] } else { Money(0) })
+}
+
+// Returns the shares that a funder is held to, or none if it has no application outstanding.
+pub fn promised(funder: Funder, records: Records) -> List<Share>? {
+  sent = funder.status.sent() else return none
+  shares = record.of_folder(records, sent.folder).shares_of(funder.name)
+  if record.total(shares) == 0 {
+    fail Mistake {
+      line: sent.line,
+      message: "the record in \"{sent.folder}\" asks nothing of {funder.name.text}",
+    }
+  }
+
+  shares
+}
+
+// Returns the share of each cost. A share of something that's no longer a cost is left out.
+fn line_up(shares: [Share], costs: [Cost]) -> List<Money> {
+  var by_item = Map<(Text, Text), Map<YearMonth, Money>>()
+  for share in shares {
+    by_item.get_or_insert(share.item.key(), Map()).get_or_insert(share.month, 0) += share.amount
+  }
+
+  costs.map(cost => by_item.get(cost.item.key())?.get(cost.month) else Money(0))
+}
+
+// What some funders' fixed shares come to more than.
+type Excess { name: Name, project: Name, month: YearMonth, cost: Money }
+
+fn Excess.mistake(self, funders: [Funder], records: Records) -> Mistake {
+  var holders = List<Text>(), total: Money = 0
+  for funder in funders {
+    shares = promised(funder, records) else continue
+    held = record.total(shares.filter(share => share.is_for(@name, @project, @month)))
+    if held > 0 { holders.push("{money(held)} from {funder.name.text}") }
+    total += held
+  }
+
+  Mistake {
+    line: none,
+    message: "{@name.text} ({@project.text}) costs {money(@cost)} in {@month}, but its fixed shares come to {money(total)}: {holders.join(" and ")}",
+  }
+}
+
+fn first_removed(shares: [Share], costs: [Cost]) -> Excess {
+  var months = Map<(Text, Text), Set<YearMonth>>()
+  for cost in costs { months.get_or_insert(cost.item.key(), Set()).add(cost.month) }
+  lost = shares.first_where(share => {
+    share.amount > 0 and not (months.get(share.item.key()) is some(kept) and kept.has(share.month))
+  }) else panic("a share was left out")
+
+  Excess { name: lost.item.name, project: lost.item.project, month: lost.month, cost: 0 }
+}
+
+table broken_term(refusal: budget.Refusal) -> Str {
+  :excluded      => "now excludes it"
+  :other_project => "that isn't one of its projects"
+  :no_heading    => "has no heading for it"
+  :outside_grant => "that's outside its period"
+}
+
+fn refuse_broken_terms(funder: Funder, column: [Money], costs: [Cost]) {
+  line = funder.status.sent()?.line
+  name = funder.name.text
+  var overhead: Money = 0
+  for at, cost in costs {
+    if column[at] == 0 { continue }
+    if funder.place(cost) is :refused(refusal) {
+      fail Mistake {
+        line,
+        message: "{name} has a fixed share of {document.item_name(cost.item)} in {cost.month}, but {broken_term(refusal)}",
+      }
+    }
+
+    if funder.counts_as_overhead(cost) { overhead += column[at] }
+  }
+
+  total = column.sum()
+  if total > funder.ceiling {
+    fail Mistake {
+      line,
+      message: "{name} has fixed shares of {money(total)}, which is over its ceiling of {money(funder.ceiling)}",
+    }
+  }
+
+  if not funder.overhead_limit.allows(overhead, total - overhead) {
+    fail Mistake {
+      line,
+      message: "{name} has fixed shares of {money(overhead)} in overhead and {money(total - overhead)} in direct costs, which is over its overhead limit",
+    }
+  }
+}
+
+fn column_for(funder: Funder, whole: Budget, records: Records) -> List<Money>? {
+  shares = try promised(funder, records)
+  column = line_up(shares, whole.costs)
+  if column.sum() != record.total(shares) {
+    fail first_removed(shares, whole.costs).mistake(whole.funders, records)
+  }
+
+  column
+}
+
+pub fn FixedShares.new(whole: Budget, records: Records) -> FixedShares {
+  fixed = FixedShares { columns: whole.funders.map(funder => column_for(funder, whole, records)) }
+  for at, cost in whole.costs {
+    if fixed.taken(at) <= cost.amount { continue }
+    item = cost.item
+    excess = Excess { name: item.name, project: item.project, month: cost.month, cost: cost.amount }
+    fail excess.mistake(whole.funders, records)
+  }
+
+  for at, funder in whole.funders {
+    if fixed.columns[at] is some(column) { refuse_broken_terms(funder, column, whole.costs) }
+  }
+
+  fixed
+}
