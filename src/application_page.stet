@@ -69,10 +69,11 @@ fn in_name_order(form: Application, funders: [Funder]) -> List<OtherFunding> {
 spec fn shows_funder(row: Row, other: OtherFunding, funders: [Funder]) -> Bool {
   other.funder_at < funders.size
     and row.labels.first() == funders[other.funder_at].name.text
+    and row.labels.get(2) == funders[other.funder_at].status.label()
     and row.amounts == [other.requested, other.toward_these_costs]
 }
 
-// Each funder in the other funding has a row, with its own figures beside its name.
+// Each funder in the other funding has a row, with its status and figures beside its name.
 spec fn shows_other_funding(block: Block, form: Application, funders: [Funder]) -> Bool {
   :grid(grid) = block else return form.other_funding.size == 0
   grid.rows.size == form.other_funding.size + 1
@@ -89,13 +90,13 @@ fn other_funding(form: Application, funders: [Funder]) -> Block {
   rows = in_name_order(form, funders).map(other => {
     funder = funders[other.funder_at]
     Row {
-      labels: [funder.name.text, document.period_name(funder.period)],
+      labels: [funder.name.text, document.period_name(funder.period), funder.status.label()],
       amounts: [other.requested, other.toward_these_costs],
     }
   })
 
-  header: List<Text> = ["Funder", "Grant period", "Requested", "Toward the costs above"]
-  :grid(Table { header, label_columns: 2, rows }.with_total())
+  header: List<Text> = ["Funder", "Grant period", "Status", "Requested", "Toward the costs above"]
+  :grid(Table { header, label_columns: 3, rows }.with_total())
 }
 
 fn own_share(line: Line, share: Money) -> Text {

@@ -49,9 +49,9 @@ test "a funder's page has its table, the other funding and notes" {
 
     Other funding applied for
     -------------------------
-    Funder  Grant period          Requested  Toward the costs above
-    Birch   Jan 2027 to Dec 2027   2,000.00                1,000.00
-    Total                          2,000.00                1,000.00
+    Funder  Grant period          Status   Requested  Toward the costs above
+    Birch   Jan 2027 to Dec 2027  Planned   2,000.00                1,000.00
+    Total                                   2,000.00                1,000.00
 
     Notes
     -----

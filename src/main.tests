@@ -176,11 +176,11 @@ test "a funder that's asked for nothing isn't named to the others" with scenario
         and sheet.contains("Cedar is asked for nothing.")
     }
 
-    alder = "Alder,Apr 2027,600.00,600.00\r\n"
-    birch = "Birch,Apr 2027,400.00,400.00\r\n"
-    expect page_of("alder", "csv").contains("above\r\n{birch}Total,,400.00,400.00")
-    expect page_of("birch", "csv").contains("above\r\n{alder}Total,,600.00,600.00")
-    expect page_of("cedar", "csv").contains("above\r\n{alder}{birch}Total,,1000.00,1000.00")
+    alder = "Alder,Apr 2027,Planned,600.00,600.00\r\n"
+    birch = "Birch,Apr 2027,Planned,400.00,400.00\r\n"
+    expect page_of("alder", "csv").contains("above\r\n{birch}Total,,,400.00,400.00")
+    expect page_of("birch", "csv").contains("above\r\n{alder}Total,,,600.00,600.00")
+    expect page_of("cedar", "csv").contains("above\r\n{alder}{birch}Total,,,1000.00,1000.00")
   })
 }
 
@@ -296,7 +296,8 @@ test "a pending funder keeps what it was sent, though another is now free" with 
       )
     expect saved_text("round-2/sent/alder.txt").contains("We request 900.00")
     expect read_file("round-2/applications/alder.txt") is none
-    expect saved_text("round-2/applications/cedar.txt").contains("We request 0.00")
+    expect saved_text("round-2/applications/cedar.csv")
+      .contains("above\r\nAlder,Apr 2027 to May 2027,Pending,900.00,600.00\r\nTotal")
     expect saved_text("round-2/private/gaps.csv").contains(
       "600.00 in May 2027. Alder has been sent its application. Birch declined. Cedar doesn't fund"
     )

@@ -264,13 +264,14 @@ def audit_other_funding(form, others, items):
     assert named == asked, "a page names exactly the others that are asked for something"
     assert (["We aren't applying to any other funder."] in form.sheet) == (not asked)
     if asked:
-        listed = {name: list(map(cents, row[1:])) for name, row in read_table(form.sheet, "Funder").items()}
+        rows = read_table(form.sheet, "Funder")
+        listed = {name: list(map(cents, row[2:])) for name, row in rows.items()}
         assert listed.pop("Total") == [sum(column) for column in zip(*listed.values())]
         assert list(listed) == sorted(asked)
     for name, other in others.items():
         toward = sum(note.others.get(name, 0) for note in form.notes.values())
         if name in asked:
-            assert listed[name] == [other.total, toward]
+            assert listed[name] == [other.total, toward] and rows[name][1] == "Planned"
         other_funding_seen.add((bool(asked), bool(other.total), bool(toward)))
 
     for item in (item for item in items if item.label in form.notes):
