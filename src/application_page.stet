@@ -13,9 +13,19 @@ fn percent(rate: budget.BasisPoints) -> Text {
   "{Money.units(rate).text().without_trailing_zeros()}%"
 }
 
+// How a page speaks of its own funder's shares. That of an award mustn't request it again.
+table Voice | opening: Str       | column: Str      | noun: Str | of_share: Str      | of_exclusions: Str {
+  asking    | "We request"       | "Asked of you"   | "request" | "We ask you for"   | "we ask for nothing"
+  awarded   | "You have awarded" | "Awarded by you" | "award"   | "You have awarded" | "nothing goes"
+}
+
+fn voice(funder: Funder) -> Voice {
+  if funder.status.is_awarded() { :awarded } else { :asking }
+}
+
 fn introduction(form: Application, funder: Funder, currency: Text?) -> Text {
   unit = if currency is some(name) { " Amounts are in {name}." } else { "" }
-  "We request {money(form.request.total)} for {document.period_name(funder.period)}.{unit}"
+  "{voice(funder).opening} {money(form.request.total)} for {document.period_name(funder.period)}.{unit}"
     + " Financial years (FY) begin in {values.month_names[funder.year_start - 1]}."
 }
 
@@ -54,7 +64,7 @@ fn budget_table(form: Application, funder: Funder) -> Table {
     })
   }
 
-  header: List<Text> = ["Heading", "Full cost", "Asked of others", "Asked of you"]
+  header: List<Text> = ["Heading", "Full cost", "Asked of others", voice(funder).column]
   Table { header: header + years, label_columns: 1, rows }.with_total()
 }
 
@@ -100,34 +110,51 @@ fn other_funding(form: Application, funders: [Funder]) -> Block {
 }
 
 fn own_share(line: Line, share: Money) -> Text {
-  if share == 0 { return "We ask you for none of it." }
-  if share == line.cost { return "We ask you for all of it." }
-  if line.charged_months == line.months { return "We ask you for {money(share)}." }
-  "We ask you for {money(share)}, toward {document.month_runs(line.charged_months)}."
+  if share == 0 { return "none of it" }
+  if share == line.cost { return "all of it" }
+  if line.charged_months == line.months { return money(share) }
+  "{money(share)}, toward {document.month_runs(line.charged_months)}"
 }
 
-fn asked_of(funder: Funder, share: Money) -> Text { "{funder.name.text} for {money(share)}" }
+spec fn has_awarded(funders: [Funder], other: OtherFunding) -> Bool {
+  funders.get(other.funder_at) is some(funder) and funder.status is :awarded(_, _)
+}
 
-// Names each other funder that has a share of this line, with that share, and no one else.
-fn others_asked(line: Line, form: Application, funders: [Funder]) -> List<Text> {
-  claim result.size
-    == form.other_funding.count(other => (line.shares.get(other.funder_at) else 0) > 0)
+fn share_of(funder: Funder, share: Money) -> Text {
+  verb = if funder.status.is_awarded() { "has awarded" } else { "for" }
+  "{funder.name.text} {verb} {money(share)}"
+}
+
+// Names each other funder that has a share of this line, with that share, and no one else. It takes
+// either those that have made an award, or the rest.
+fn others_sharing(line: Line, form: Application, funders: [Funder], awarded: Bool) -> List<Text> {
+  claim result.size == form.other_funding.count(other => {
+    (line.shares.get(other.funder_at) else 0) > 0 and has_awarded(funders, other) == awarded
+  })
+
   claim every other in form.other_funding {
     share = line.shares.get(other.funder_at) else 0
-    if share > 0 { result.has(asked_of(funders[other.funder_at], share)) }
+    if share > 0 and has_awarded(funders, other) == awarded {
+      result.has(share_of(funders[other.funder_at], share))
+    }
   }
 
   in_name_order(form, funders)
-    .filter(other => line.shares[other.funder_at] > 0)
-    .map(other => asked_of(funders[other.funder_at], line.shares[other.funder_at]))
+    .filter(
+      other => line.shares[other.funder_at] > 0
+        and funders[other.funder_at].status.is_awarded() == awarded
+    )
+    .map(other => share_of(funders[other.funder_at], line.shares[other.funder_at]))
 }
 
 fn line_note(line: Line, form: Application, funders: [Funder]) -> Text {
   var note =
     "{document.item_name(line.item)}: {money(line.cost)} for {document.month_runs(line.months)}."
-  note.add(" {own_share(line, line.shares[form.funder_at])}")
-  others = others_asked(line, form, funders)
-  if not others.is_empty() { note.add(" We're asking {others.join(" and ")}.") }
+  own = own_share(line, line.shares[form.funder_at])
+  note.add(" {voice(funders[form.funder_at]).of_share} {own}.")
+  for award in others_sharing(line, form, funders, awarded: true) { note.add(" {award}.") }
+  asked = others_sharing(line, form, funders, awarded: false)
+  if not asked.is_empty() { note.add(" We're asking {asked.join(" and ")}.") }
   if not line.item.note.is_empty() { note.add(" {line.item.note}") }
   note
 }
@@ -140,7 +167,7 @@ fn overhead_note(form: Application, funder: Funder) -> Text? {
     :fixed(most) => ", within your limit of {money(most)}"
     :of_direct(rate) =>
       ", within your limit of {percent(rate)} of direct costs ({money(form.request.direct())})"
-    :of_request(rate) => ", within your limit of {percent(rate)} of the request"
+    :of_request(rate) => ", within your limit of {percent(rate)} of the {voice(funder).noun}"
   }
 
   "Overhead ({titles.join(", ")}) comes to {money(form.request.overhead)}{limit}."
@@ -150,7 +177,7 @@ fn exclusion_note(funder: Funder, whole: Budget) -> Text? {
   if funder.exclusions.is_empty() { return none }
   names = whole.costs.flat_map(cost => [cost.item.name, cost.item.category, cost.item.project])
   excluded = funder.exclusions.filter_map(key => names.first_where(name => name.key == key)?.text)
-  "As your terms require, we ask for nothing toward: {excluded.join(", ")}."
+  "As your terms require, {voice(funder).of_exclusions} toward: {excluded.join(", ")}."
 }
 
 fn notes(form: Application, whole: Budget) -> List<Block> {
@@ -160,7 +187,7 @@ fn notes(form: Application, whole: Budget) -> List<Block> {
     :bullet(
       "The table has the costs that you can fund, in the months of the grant. No part of a cost is requested from more than one funder."
     ),
-    :bullet("The request is within your ceiling of {money(funder.ceiling)}."),
+    :bullet("The {voice(funder).noun} is within your ceiling of {money(funder.ceiling)}."),
   ]
 
   if overhead_note(form, funder) is some(note) { blocks.push(:bullet(note)) }

@@ -82,22 +82,30 @@ pub type OverheadLimit =
 // The folder that an application was sent from, and the line of the budget file that names it.
 pub data Sent { folder: Text, line: Int }
 
+pub type AwardedAmount = Amount where it > 0
+
+// `amount` is none for an award in full. `line` is that of the decision.
+pub data Award { amount: AwardedAmount?, line: Int }
+
 // How far a funder's application has got.
-pub type Status = planned | pending(Sent) | declined
+pub type Status = planned | pending(Sent) | awarded(Sent, Award) | declined
 
 pub table Status.label(self) -> Str {
-  :planned    => "Planned"
-  :pending(_) => "Pending"
-  :declined   => "Declined"
+  :planned       => "Planned"
+  :pending(_)    => "Pending"
+  :awarded(_, _) => "Awarded"
+  :declined      => "Declined"
 }
 
 // Returns none unless the funder has fixed shares.
 pub fn Status.sent(self) -> Sent? {
   match self {
-    :pending(sent) => sent
+    :pending(sent) | :awarded(sent, _) => sent
     :planned | :declined => none
   }
 }
+
+pub fn Status.is_awarded(self) -> Bool { self is :awarded(_, _) }
 
 pub data Funder {
   name: Name,

@@ -3,7 +3,7 @@
 import time { YearMonth }
 import unicode
 import ./budget {
-  Amount, Budget, Cost, Funder, Heading, Item, Money, Name, OverheadLimit, Sent, Status,
+  Amount, Award, Budget, Cost, Funder, Heading, Item, Money, Name, OverheadLimit, Sent, Status,
 }
 import ./values
 
@@ -508,13 +508,46 @@ fn read_overhead_limit(section: Section, headings: [Heading]) -> OverheadLimit {
   entry.read(values.overhead_limit)
 }
 
+spec fn has_label(entries: [Entry], label: Str) -> Bool {
+  any entry in entries { entry.label == label }
+}
+
+spec fn is_decided(status: Status, decision: values.Decision) -> Bool {
+  match decision {
+    :declined => status is :declined
+    :awarded(amount) => status is :awarded(_, award) and award.amount == amount
+  }
+}
+
+// A funder is planned exactly when it has neither line, and each of those that it has takes effect.
+spec fn keeps_status(status: Status, entries: [Entry]) -> Bool {
+  (status is :planned or status is :pending(_)) == (not has_label(entries, "decision"))
+    and (status is :declined or (status is :planned) == (not has_label(entries, "sent")))
+    and every entry in entries {
+      match entry.label {
+        "sent" =>
+          status is :declined or (status.sent() is some(sent) and sent.folder == entry.value)
+        "decision" => values.decision(entry.value) returns decision and is_decided(status, decision)
+        else => true
+      }
+    }
+}
+
 fn read_status(section: Section) -> Status {
+  claim if succeeds { keeps_status(result, section.entries) }
+
   sent =
     find_once(section.entries, "sent").map(entry => Sent { folder: entry.value, line: entry.line })
   decision = find_once(section.entries, "decision")
     else return if sent is some(from) { :pending(from) } else { :planned }
   match decision.read(values.decision) {
     :declined => :declined
+    :awarded(amount) => {
+      from = sent else fail decision.mistake(
+        "an award needs a \"sent:\" line, naming the folder that its application was sent from"
+      )
+      :awarded(from, Award { amount, line: decision.line })
+    }
   }
 }
 
@@ -523,6 +556,7 @@ spec fn keeps_terms(funder: Funder, section: Section) -> Bool {
   has_every_list(funder.exclusions, section.entries, "excludes")
     and has_every_list(funder.projects, section.entries, "projects")
     and keeps_headings(funder.headings, section.entries.filter(entry => entry.is_heading()))
+    and keeps_status(funder.status, section.entries)
     and every entry in section.entries {
       match entry.label {
         "period" => values.period(entry.value) returns period and funder.period == period
@@ -531,8 +565,7 @@ spec fn keeps_terms(funder: Funder, section: Section) -> Bool {
           values.month_of_year(entry.value) returns month and funder.year_start == month
         "overhead limit" =>
           values.overhead_limit(entry.value) returns limit and funder.overhead_limit == limit
-        "sent" => funder.status is :declined or funder.status.sent()?.folder == entry.value
-        "decision" => funder.status is :declined
+        "sent" | "decision" => true  // `keeps_status` covers these.
         "excludes" | "projects" | "heading" | "overhead heading" => true
         else => false
       }

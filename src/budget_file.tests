@@ -372,3 +372,31 @@ test "a damaged file is read or refused, and never causes a panic" (position: u1
   if new_byte is some(byte) { bytes[at] = byte } else { bytes.truncate(at) }
   _ = read(bytes.utf8_lossy()) catch _ { return }
 }
+
+fn status_after(lines: Str) -> Status {
+  read(sample.replace("  ceiling", "{lines}\nceiling")).funders[0].status
+}
+
+test "sent and decision give a funder's status" {
+  sent = Sent { folder: "../Round 1", line: 11 }
+  expect status_after("") == :planned
+  expect status_after("sent: ../Round 1") == :pending(sent)
+  expect status_after("Sent: ../Round 1\ndecision: awarded")
+    == :awarded(sent, Award { amount: none, line: 12 })
+  expect status_after("sent: ../Round 1\ndecision: Awarded  9,000.5")
+    == :awarded(sent, Award { amount: 9000.50, line: 12 })
+  expect status_after(each("decision: declined", "decision: DECLINED\nsent: gone")) == :declined
+}
+
+test "a decision that's unclear, repeated, zero or never sent is refused at its line" {
+  (lines, start) = each(
+    ("sent: a\ndecision: won", `expected "awarded", "awarded 9,000" or "declined"`),
+    ("sent: a\ndecision: declined 500", `expected "awarded"`),
+    ("sent: a\ndecision: awarded -5", "expected an amount"),
+    ("sent: a\ndecision: awarded 0.00", "an award can't be zero"),
+    ("\ndecision: awarded{each("", " 5")}", `an award needs a "sent:" line`),
+    ("sent: a\nsent: b\ndecision: declined", `"sent" was already given on line 11`),
+    ("decision: declined\ndecision: declined", `"decision" was already given on line 11`),
+  )
+  expect mistake_after("  ceiling", "{lines}\nceiling").starts_with("12: {start}")
+}

@@ -1,6 +1,7 @@
 // Works out the shares that can no longer move, from the records of the folders that applications
 // were sent from. One that doesn't fit today's budget is refused, and never trimmed.
 import time { YearMonth }
+import ./award
 import ./budget { Budget, Cost, Funder, Money, Name }
 import ./budget_file { Mistake }
 import ./document { money }
@@ -18,18 +19,28 @@ pub fn FixedShares.taken(self, cost_at: Size) -> Money {
   @columns.sum(each => if each is some(column) { column[cost_at] } else { Money(0) })
 }
 
-// Returns the shares that a funder is held to, or none if it has no application outstanding.
+// Returns the shares that a funder is held to, or none if it's planned or has declined.
 pub fn promised(funder: Funder, records: Records) -> List<Share>? {
   sent = funder.status.sent() else return none
   shares = record.of_folder(records, sent.folder).shares_of(funder.name)
-  if record.total(shares) == 0 {
+  request = record.total(shares)
+  if request == 0 {
     fail Mistake {
       line: sent.line,
       message: "the record in \"{sent.folder}\" asks nothing of {funder.name.text}",
     }
   }
 
-  shares
+  :awarded(_, decision) = funder.status else return shares
+  amount = decision.amount else return shares
+  if amount > request {
+    fail Mistake {
+      line: decision.line,
+      message: "the award of {money(amount)} is more than the {money(request)} that \"{sent.folder}\" asks of {funder.name.text}",
+    }
+  }
+
+  award.scale(shares, amount)
 }
 
 // Returns the share of each cost. A share of something that's no longer a cost is left out.

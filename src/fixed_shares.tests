@@ -91,3 +91,21 @@ test "terms that the fixed shares just meet, or that only touch other costs, are
   expect refusal_after("50% of direct costs", each("25% of the request", "300")) == "no refusal"
   expect refusal_after("heading: Worker", "heading: Worker\nexcludes: Garden") == "no refusal"
 }
+
+fn with_award(amount: Str) -> Text {
+  sample.replace("ceiling: 1,200", "decision: awarded {amount}\nceiling: 1,200")
+}
+
+test "an award fixes the scaled shares, which are all that have to fit" {
+  expect fix(with_award(each("", "1,200"))).columns[0] == [300, 600, 250, 50]
+  cut = with_award("100").replace("300", "25").replace("1,200", "100")
+  expect fix(cut).columns[0] == [25, 50, 20.84, 4.16]
+  expect fix(with_award("0.01").replace("Garden", "Allotment")).columns[0] == [0, 0.01, 0, 0]
+}
+
+test "the odd cents follow the order and the headings of when it was sent" {
+  club = "cost: Worker\n  project: Club\n  2027-04 to 2027-05: 600 a month\n"
+  moved = with_award("0.03").replace(club, "").replace("overhead limit: 50% of direct costs", "")
+  expect fix("{moved.replace("overhead heading", "heading")}\n{club}").columns[0]
+    == [0, 0, 0.02, 0.01]
+}

@@ -14,6 +14,7 @@ table Obstacle  | wording: Str {
   at_ceiling    | "is at its ceiling"
   at_limit      | "is at its limit on overhead"
   sent          | "has been sent its application"
+  awarded       | "has made its award"
   declined      | "declined"
 }
 
@@ -33,6 +34,7 @@ spec fn stands_in_the_way(reason: Obstacle, funder: Funder, request: Request, co
         request.total.units + 1,
       )
     :sent => funder.can_pay(cost) and funder.status is :pending(_)
+    :awarded => funder.can_pay(cost) and funder.status is :awarded(_, _)
     :declined => funder.can_pay(cost) and funder.status is :declined
   }
 }
@@ -45,9 +47,14 @@ fn obstacle(funder: Funder, request: Request, cost: Cost) -> Obstacle {
     :refused(:other_project) => :other_project
     :refused(:no_heading) => :no_heading
     :refused(:outside_grant) => :outside_grant
-    :under(_) if funder.status is :pending(_) => :sent
-    :under(_) if funder.status is :declined => :declined
     :under(at) => {
+      match funder.status {
+        :pending(_) => return :sent
+        :awarded(_, _) => return :awarded
+        :declined => return :declined
+        :planned => {}
+      }
+
       if request.total == funder.ceiling { return :at_ceiling }
       has_room = funder.overhead_limit.allows(request.overhead + 0.01, request.direct())
       if funder.headings[at].is_overhead and not has_room { return :at_limit }
@@ -138,9 +145,10 @@ fn describe_covered(shared: Plan, covered: Money) -> Text {
     return "{money(covered)} is requested"
   }
 
+  awarded = total_where(shared, status => status.is_awarded())
   pending = total_where(shared, status => status is :pending(_))
   planned = total_where(shared, status => status is :planned)
-  "0.00 is awarded, {money(pending)} is pending, {money(planned)} is still to request"
+  "{money(awarded)} is awarded, {money(pending)} is pending, {money(planned)} is still to request"
 }
 
 pub fn summary(outcome: Outcome) -> Text {

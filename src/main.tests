@@ -337,3 +337,80 @@ test "a record that's missing or damaged, or asks nothing of the funder, is refu
     expect run_round(2, [oak_costs, alder_terms, from_first, "decision: declined"]).exit_code == 0
   })
 }
+
+fn run_third_round() -> CommandResult {
+  award = "decision: awarded 100\n"
+  run_round(3, [oak_costs, alder_terms, from_first, award, birch_terms, from_first, cedar_terms])
+}
+
+test "a part award frees the rest for others, and is the figure on every page" with scenarios {
+  after_first_round(() => {
+    expect run_third_round() == printed(
+      "Of 1,500.00 in costs, 100.00 is awarded, 600.00 is pending, 533.33 is still to request and 266.67 is uncovered. No other division covers more."
+    )
+    cedar = saved_text("round-3/applications/cedar.csv")
+    expect cedar.contains("Alder,Apr 2027 to May 2027,Awarded,100.00,66.67\r\n")
+    expect cedar.contains("Birch,May 2027,Pending,600.00,0.00\r\n")
+    expect cedar.contains("We ask you for 533.33. Alder has awarded 66.67.")
+    expect saved_text("round-3/private/gaps.csv").contains("Apr 2027. Alder has made its award.")
+    expect saved_text("round-3/sent/alder.txt") == """
+      Oak: budget for Alder
+      ---------------------
+      You have awarded 100.00 for Apr 2027 to May 2027. Financial years (FY) begin in April.
+
+      Heading   Full cost  Asked of others  Awarded by you  FY 2027/28
+      Staff      1,200.00         1,133.33           66.67       66.67
+      Premises     300.00             0.00           33.33       33.33
+      Total      1,500.00         1,133.33          100.00      100.00
+
+      Other funding applied for
+      -------------------------
+      Funder  Grant period  Status   Requested  Toward the costs above
+      Birch   May 2027      Pending     600.00                  600.00
+      Cedar   Apr 2027      Planned     533.33                  533.33
+      Total                           1,133.33                1,133.33
+
+      Notes
+      -----
+      - The table has the costs that you can fund, in the months of the grant. No part of a cost
+        is requested from more than one funder.
+      - The award is within your ceiling of 900.00.
+      - Overhead (Premises) comes to 33.33, within your limit of 50% of direct costs (66.67).
+
+      Staff:
+      - Worker (Club): 1,200.00 for Apr 2027 to May 2027. You have awarded 66.67, toward Apr
+        2027. We're asking Birch for 600.00 and Cedar for 533.33.
+
+      Premises:
+      - Rent (Club): 300.00 for Apr 2027. You have awarded 33.33.
+
+      """
+
+    // Cedar's share is only free because the award was in part.
+    expect run_round(5, [
+      oak_costs,
+      alder_terms,
+      from_first,
+      birch_terms,
+      from_first,
+      cedar_terms,
+      "sent: round-3",
+    ])
+      == refusal(
+        "Worker (Club) costs 600.00 in 2027-04, but its fixed shares come to 1,133.33: 600.00 from Alder and 533.33 from Cedar"
+      )
+  })
+}
+
+test "an award is for what was sent, though costs and its ceiling have risen" with scenarios {
+  after_first_round(() => {
+    costs = "charity: Oak\ncost: Worker\nproject: Club\n2027-04 to 2027-05: 700 a month\ncost: Rent\nproject: Club\n2027-04: 300\n"
+    alder = alder_terms.replace("900", "5,000") + from_first
+    expect run_round(4, [costs, birch_terms, from_first, alder, "decision: awarded"]) == printed(
+      "Of 1,700.00 in costs, 900.00 is awarded, 600.00 is pending, 0.00 is still to request and 200.00 is uncovered. No other division covers more."
+    )
+    expect run_round(5, [oak_costs, alder, "decision: awarded 900.01\n", birch_terms]) == refusal(
+      `line 15: the award of 900.01 is more than the 900.00 that "round-1" asks of Alder`
+    )
+  })
+}

@@ -13,7 +13,7 @@ pub data File { path: Text, contents: Text }
 fn folder_for(funder: Funder) -> Str? {
   match funder.status {
     :planned => "applications"
-    :pending(_) => "sent"
+    :pending(_) | :awarded(_, _) => "sent"
     :declined => none
   }
 }

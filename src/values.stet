@@ -1,6 +1,6 @@
 // Reads the values in a budget file. Anything that could be read in two ways is refused.
 import time { YearMonth }
-import ./budget { Amount, BasisPoints, Money, Name, OverheadLimit, Period }
+import ./budget { Amount, AwardedAmount, BasisPoints, Money, Name, OverheadLimit, Period }
 
 pub data BadValue { message: Text }
 
@@ -111,11 +111,24 @@ pub fn overhead_limit(text: Str) -> OverheadLimit {
   }
 }
 
-pub type Decision = declined
+// An award with no amount is in full.
+pub type Decision = awarded(AwardedAmount?) | declined
 
 pub fn decision(text: Str) -> Decision {
   if text.equals_no_case_ascii("declined") { return :declined }
-  fail BadValue { message: "expected \"declined\", but found \"{text}\"" }
+  (word, rest) = text.cut(' ')
+  if not word.equals_no_case_ascii("awarded") {
+    fail BadValue {
+      message: "expected \"awarded\", \"awarded 9,000\" or \"declined\", but found \"{text}\"",
+    }
+  }
+
+  part = amount(rest else return :awarded(none))
+  if part == 0 {
+    fail BadValue { message: "an award can't be zero, so write \"declined\"" }
+  }
+
+  :awarded(part)
 }
 
 // Reads a name that lists can refer to, so it can't have one of their separators.
