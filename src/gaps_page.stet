@@ -3,7 +3,9 @@ import time { YearMonth }
 import ./budget { Budget, Cost, Funder, Item, Money, Status }
 import ./document { Block, Row, Table, money }
 import ./plan { Plan, Request, Split }
+import ./record { Records, Total }
 import ./sharing { Outcome }
+import ./updates
 
 // Why a funder isn't asked for any more of a cost that has a gap.
 table Obstacle  | wording: Str {
@@ -232,7 +234,30 @@ fn by_month(shared: Plan) -> Table {
   )
 }
 
-pub fn page(whole: Budget, outcome: Outcome) -> List<Block> {
+fn funders_to_update(funders: [Funder], requests: [Request], records: Records) -> List<Block> {
+  today = List.filled_by(funders.size, at => Total {
+    funder: funders[at].name,
+    amount: requests[at].total,
+  })
+
+  var bullets = List<Block>()
+  for funder in funders {
+    sent = funder.status.sent() else continue
+    before = record.of_folder(records, sent.folder).totals()
+    for change in updates.changes(funder.name, before, today) {
+      bullets.push(
+        :bullet(
+          "Tell {funder.name.text} that {change.funder.text} has gone from {money(change.was)} to {money(change.now)}."
+        )
+      )
+    }
+  }
+
+  if not bullets.is_empty() { bullets.insert(0, :title("Funders to update")) }
+  bullets
+}
+
+pub fn page(whole: Budget, outcome: Outcome, records: Records) -> List<Block> {
   shared = outcome.plan
   requests = List.filled_by(shared.funders.size, at => shared.request(at))
   unit = if whole.currency is some(name) { " Amounts are in {name}." } else { "" }
@@ -251,6 +276,7 @@ pub fn page(whole: Budget, outcome: Outcome) -> List<Block> {
     )
   }
 
+  blocks += funders_to_update(shared.funders, requests, records)
   blocks += [:title("By cost"), :grid(by_item(shared)), :title("By month"), :grid(by_month(shared))]
   gaps = find_gaps(shared, requests)
   if not gaps.is_empty() { blocks.push(:title("Why each gap remains")) }

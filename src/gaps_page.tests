@@ -3,7 +3,7 @@ import ./budget { Name }
 
 fn page_text(costs: [Cost], funders: [Funder]) -> Text {
   whole = Budget { charity: "Riverside", costs: copy costs, funders: copy funders }
-  document.as_text(page(whole, sharing.share_out(whole)))
+  document.as_text(page(whole, sharing.share_out(whole), Map()))
 }
 
 test "the sheet accounts for each gap, by cost, by month and by reason" {
@@ -100,7 +100,7 @@ test "a search that stopped early isn't called the best, and its gaps still have
 
   hasty = sharing.share_out(whole, max_cuts: 0)
   expect summary(hasty).ends_with("Another division might cover up to {hasty.doubt} more.")
-  expect document.as_text(page(whole, hasty)).contains("Why each gap remains")
+  expect document.as_text(page(whole, hasty, Map())).contains("Why each gap remains")
 }
 
 test "a funder that declined is the reason only for gaps that it could have paid for" {

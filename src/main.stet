@@ -102,13 +102,16 @@ fn run(options: Options) {
   records = read_records(options.budget, whole)
   outcome = sharing.share_out(whole, records)
   if options.out is some(folder) {
-    save(folder.path(), outputs.folders(whole.funders), outputs.files(whole, outcome))
+    save(folder.path(), outputs.folders(whole.funders), outputs.files(whole, outcome, records))
     print(
       "{gaps_page.summary(outcome)}\n",
       if_lost: "the folder was saved in full, but the summary couldn't be printed",
     )
   } else {
-    print(document.as_text(gaps_page.page(whole, outcome)), if_lost: "the output is incomplete")
+    print(
+      document.as_text(gaps_page.page(whole, outcome, records)),
+      if_lost: "the output is incomplete",
+    )
   }
 }
 

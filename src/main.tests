@@ -414,3 +414,29 @@ test "an award is for what was sent, though costs and its ceiling have risen" wi
     )
   })
 }
+
+test "the private sheet says what each funder hasn't been told" with scenarios {
+  after_first_round(() => {
+    expect run_round(2, [oak_costs, alder_terms, from_first, birch_terms, from_first]).exit_code
+      == 0
+    expect not saved_text("round-2/private/gaps.txt").contains("Funders to update")
+    expect run_third_round().exit_code == 0
+    expect saved_text("round-3/private/gaps.txt").contains("""
+      Funders to update
+      -----------------
+      - Tell Alder that Cedar has gone from 0.00 to 533.33.
+      - Tell Birch that Alder has gone from 900.00 to 100.00.
+      - Tell Birch that Cedar has gone from 0.00 to 533.33.
+
+      By cost
+      """)
+
+    // Each is compared with its own folder, so sending Birch its new page clears its updates.
+    write_file(
+      "budget.txt",
+      saved_text("budget.txt").replace("round-1\nfunder: Cedar", "round-3\nfunder: Cedar"),
+    )
+    sheet = run_command("budget.txt").stdout
+    expect sheet.contains("Tell Alder that Cedar") and not sheet.contains("Tell Birch")
+  })
+}

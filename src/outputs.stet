@@ -4,7 +4,7 @@ import ./application_page
 import ./budget { Budget, Funder }
 import ./document { Block }
 import ./gaps_page
-import ./record { Record }
+import ./record { Record, Records }
 import ./sharing { Outcome }
 
 pub data File { path: Text, contents: Text }
@@ -60,8 +60,8 @@ fn in_both_formats(path: Str, page: [Block]) -> List<File> {
   ]
 }
 
-pub fn files(whole: Budget, outcome: Outcome) -> List<File> {
-  var all = in_both_formats("private/gaps", gaps_page.page(whole, outcome))
+pub fn files(whole: Budget, outcome: Outcome, records: Records) -> List<File> {
+  var all = in_both_formats("private/gaps", gaps_page.page(whole, outcome, records))
   all.push(File { path: record.path, contents: Record(outcome.plan).encode() })
   for at, name in distinct_stems(whole.funders) {
     folder = folder_for(whole.funders[at]) else continue

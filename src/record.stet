@@ -101,3 +101,13 @@ pub fn Record.shares_of(self, funder: Name) -> List<Share> {
     saved.months.map(((month, amount)) => Share { item, month, amount })
   })
 }
+
+// All that a funder was asked for, or had awarded.
+pub data Total { funder: Name, amount: Money }
+
+pub fn Record.totals(self) -> List<Total> {
+  @funders.map(entry => Total {
+    funder: Name(entry.name),
+    amount: entry.items.sum(item => item.months.sum(((_, amount)) => Money(amount))),
+  })
+}
