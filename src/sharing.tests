@@ -1,3 +1,6 @@
+import arrays
+import ./budget { Name, Sent }
+import ./record { Record }
 import ./samples { cost, funder }
 
 fn shares(costs: [Cost], funders: [Funder]) -> List<List<Amount>> {
@@ -103,12 +106,7 @@ fn best_by_trying_all(left: [Int; 3], terms: [Terms]) -> List<Int> {
 }
 
 test "finds the same requests as trying every plan" (cents: [CostCents; 3], terms: [Terms; 3]) {
-  whole = Budget {
-    charity: "Riverside",
-    costs: [0, 1, 2].map(at => cost(names[at], Money.units(cents[at]))),
-    funders: terms.map(each => each.as_funder()),
-  }
-
+  whole = tiny_budget(cents, terms)
   best = best_by_trying_all([cents[0], cents[1], cents[2]], terms)
   outcome = share_out(whole)
   expect outcome.doubt == 0
@@ -117,6 +115,41 @@ test "finds the same requests as trying every plan" (cents: [CostCents; 3], term
   // A search that stops early never understates what it may have missed.
   hasty = share_out(whole, max_cuts: 0)
   expect hasty.plan.uncovered() - hasty.doubt <= outcome.plan.uncovered()
+}
+
+fn tiny_budget(cents: [CostCents; 3], terms: [Terms; 3]) -> Budget {
+  Budget {
+    charity: "Riverside",
+    costs: [0, 1, 2].map(at => cost(names[at], Money.units(cents[at]))),
+    funders: [0, 1, 2].map(at => Funder { ..terms[at].as_funder(), name: Name(names[at]) }),
+  }
+}
+
+// The first funder is sent its application. Then any cost may change, and so may anyone's terms.
+test "a later round refuses just what doesn't fit, or is the best that keeps what was sent" (
+  cents: [CostCents; 3],
+  terms: [Terms; 3],
+  new_cents: [CostCents?; 3],
+  new_terms: [Terms?; 3],
+) {
+  first = share_out(tiny_budget(cents, terms)).plan
+  sent = arrays.map([0, 1, 2], at => first.splits[at].share(0).units)
+  later_cents = arrays.map([0, 1, 2], at => new_cents[at] else cents[at])
+  later_terms = arrays.map([0, 1, 2], at => new_terms[at] else terms[at])
+  var later = tiny_budget(later_cents, later_terms)
+  later.funders[0].status = :pending(Sent { folder: "one", line: 1 })
+
+  left = arrays.map([0, 1, 2], at => later_cents[at] - sent[at])
+  fits = sent.sum() > 0 and left.all(each => each >= 0) and later_terms[0].accepts(sent)
+  outcome = share_out(later, Map.of_pairs([("one", Record(first))])) catch _ {
+    expect not fits
+    return
+  }
+
+  expect fits and outcome.doubt == 0
+  expect [0, 1, 2].all(at => outcome.plan.splits[at].share(0).units == sent[at])
+  expect [1, 2].map(at => outcome.plan.request(at).total.units)
+    == best_by_trying_all(left, later_terms[1..])[1..]
 }
 
 test "a search that stops early keeps the rules, and says how close it is" {

@@ -3,7 +3,9 @@
 
 It shares no code or method with the program. The best coverage comes from a textbook simplex.
 """
+import copy
 import csv
+import json
 import os
 import random
 import re
@@ -17,8 +19,9 @@ CATEGORIES = [f"category {n}" for n in range(8)]
 PROJECTS = [f"project {n}" for n in range(4)]
 MONTHS = "January February March April May June July August September October November December".split()
 OVERHEAD = ["Overhead", "Admin"]
-NOTE = re.compile(r"(.*): (\S+) for (.*?)\. We ask you for (all of it|none of it|\S+\d)(?:, toward (.*?))?\."
-                  r"(?: We're asking (.*)\.)?")
+NOTE = (r"(.*): (\S+) for (.*?)\. {} (all of it|none of it|\S+\d)(?:, toward (.*?))?\."
+        r"((?: \w+ has awarded \S+\.)*)(?: We're asking (.*)\.)?")
+CLOSED = {"Pending": "has been sent its application", "Awarded": "has made its award", "Declined": "declined"}
 reasons_seen, other_funding_seen = set(), set()
 
 
@@ -62,7 +65,7 @@ def invent_item(rng, n, month_count):
 def invent_funder(rng, n, items, fair_share, month_count):
     item_names = sorted({item.name for item in items})
     funder = SimpleNamespace(name=f"fund{n}", months=invent_period(rng, 6, month_count),
-                             ceiling=int(fair_share * rng.uniform(0.3, 3)))
+                             ceiling=int(fair_share * rng.uniform(0.3, 3)), status="Planned", progress=[])
     funder.lines = [f"period: {month(funder.months[0])} to {month(funder.months[-1])}",
                     f"ceiling: {money(funder.ceiling)}"]
     funder.year_start = funder.months[0] % 12
@@ -118,7 +121,7 @@ def budget_file(items, funders, opening=()):
     for item in items:
         lines += [f"cost: {item.name}"] + item.lines
     for funder in funders:
-        lines += [f"funder: {funder.name}"] + funder.lines
+        lines += [f"funder: {funder.name}"] + funder.lines + funder.progress
     return "\n".join(lines)
 
 
@@ -196,21 +199,23 @@ def read_months(text):
     return months
 
 
-def read_notes(sheet):
+def read_notes(sheet, is_award):
     """Returns an application's note on each item. `charged` has the months that it asks for."""
     notes, title = {}, None
     for text, *_ in sheet[sheet.index(["Notes"]):]:
         if text.endswith(":"):
             title = text[:-1]
         elif text.startswith("item"):
-            label, cost, months, share, charged, others = NOTE.fullmatch(text).groups()
+            pattern = NOTE.format("You have awarded" if is_award else "We ask you for")
+            label, cost, months, share, charged, awards, others = re.fullmatch(pattern, text).groups()
+            awards = re.findall(r"(\w+) has awarded (\S+)\.", awards)
             assert label not in notes
             share = cents({"all of it": cost, "none of it": "0"}.get(share, share))
             others = [other.split(" for ") for other in others.split(" and ")] if others else []
             notes[label] = SimpleNamespace(
                 title=title, cost=cents(cost), months=read_months(months), share=share,
                 charged=read_months(charged or months) if share else [],
-                others={name: cents(amount) for name, amount in others})
+                others={name: cents(amount) for name, amount in others + awards}, awarded=dict(awards).keys())
     return notes
 
 
@@ -224,7 +229,9 @@ def audit_application(funder, items, sheet):
     overhead = sum(table[title][2] for title in OVERHEAD)
     assert total == [sum(column) for column in zip(*table.values())]
     assert total[2] <= funder.ceiling and allows(funder, overhead, total[2] - overhead)
-    assert sheet[1][0].startswith(f"We request {money(total[2])} for ")
+    is_award = funder.status == "Awarded"
+    assert sheet[1][0].startswith(f"{'You have awarded' if is_award else 'We request'} {money(total[2])} for ")
+    assert not (is_award and re.search("We request|[Ww]e ask |Asked of you|[Tt]he request", str(sheet)))
     assert any(re.match(rf"Overhead \(.*\) comes to {money(overhead)}\b", row[0]) for row in sheet)
     promised = [row[0].split(": ")[1][:-1] for row in sheet if row[0].startswith("As your terms require")]
     assert [name for names in promised for name in sorted(names.split(", "))] == sorted(funder.excludes)
@@ -232,7 +239,7 @@ def audit_application(funder, items, sheet):
     years = sorted({(when - funder.year_start) // 12 for when in funder.months})
     header = next(row for row in sheet if row[0] == "Heading")
     assert header[4:] == [f"FY {year}" + f"/{(year + 1) % 100}" * (funder.year_start > 0) for year in years]
-    notes, eligible, charged = read_notes(sheet), Counter(), Counter()
+    notes, eligible, charged = read_notes(sheet, is_award), Counter(), Counter()
     for item in items:
         months = [when for when in sorted(item.cents) if heading(funder, item, when)]
         if not months:
@@ -254,7 +261,7 @@ def audit_application(funder, items, sheet):
         assert asked == sum(by_year) == sum(note.share for note in under)
         for year, amount in zip(years, by_year):
             assert bool(charged[title, year]) <= amount <= charged[title, year]
-    return SimpleNamespace(sheet=sheet, notes=notes, total=total[2], overhead=overhead)
+    return SimpleNamespace(sheet=sheet, notes=notes, total=total[2], overhead=overhead, status=funder.status)
 
 
 def audit_other_funding(form, others, items):
@@ -271,12 +278,13 @@ def audit_other_funding(form, others, items):
     for name, other in others.items():
         toward = sum(note.others.get(name, 0) for note in form.notes.values())
         if name in asked:
-            assert listed[name] == [other.total, toward] and rows[name][1] == "Planned"
+            assert listed[name] == [other.total, toward] and rows[name][1] == other.status
         other_funding_seen.add((bool(asked), bool(other.total), bool(toward)))
 
     for item in (item for item in items if item.label in form.notes):
         note = form.notes[item.label]
         assert note.others.keys() <= others.keys()
+        assert note.awarded == {name for name in note.others if others[name].status == "Awarded"}
         for name, other in others.items():
             theirs = other.notes.get(item.label, SimpleNamespace(share=0, charged=[]))
             inside, outside = set(theirs.charged) & set(note.months), set(theirs.charged) - set(note.months)
@@ -297,6 +305,8 @@ def reason(funder, form, item, when):
         return "has no heading for it"
     if when not in funder.months:
         return "doesn't fund this period"
+    if funder.status in CLOSED:
+        return CLOSED[funder.status]
     if form.total == funder.ceiling:
         return "is at its ceiling"
     if heading(funder, item, when) in OVERHEAD and not allows(funder, form.overhead + 1, form.total - form.overhead):
@@ -336,14 +346,18 @@ def audit_gaps(sheet, items, funders, forms):
         {label: list(map(cents, row[start:])) for label, row in read_table(sheet, corner).items()}
         for corner, start in [("Funder", 1), ("Cost", 0), ("Month", 0)])
     costs, requested = sum(sum(item.cents.values()) for item in items), sum(form.total for form in forms.values())
-    assert sheet[1][0].startswith(
-        f"Of {money(costs)} in costs, {money(requested)} is requested and {money(costs - requested)} is uncovered.")
+    covered = f"{money(requested)} is requested"
+    if any(funder.status != "Planned" for funder in funders):
+        covered = "{} is awarded, {} is pending, {} is still to request".format(*(
+            money(sum(form.total for form in forms.values() if form.status == status))
+            for status in ["Awarded", "Pending", "Planned"]))
+    assert sheet[1][0].startswith(f"Of {money(costs)} in costs, {covered} and {money(costs - requested)} is uncovered.")
     assert by_cost["Total"] == by_month["Total"] == [costs, requested, costs - requested]
     for table in by_funder, by_cost, by_month:
         assert table.pop("Total") == [sum(column) for column in zip(*table.values())]
     for funder in funders:
         form = forms[funder.name]
-        assert read_table(sheet, "Funder")[funder.name][0] == "Planned"
+        assert read_table(sheet, "Funder")[funder.name][0] == funder.status
         assert by_funder[funder.name] == [funder.ceiling, form.total, form.overhead, funder.ceiling - form.total]
 
     explained, monthly, least, most = read_reasons(sheet), Counter(), Counter(), Counter()
@@ -387,16 +401,113 @@ def audit_lists(rng, folder, items, funders):
         assert text.split("\n")[line - 1] in [f"category: {name}", f"project: {name}", f"cost: {name}"]
 
 
+def read_record(folder):
+    """Returns each funder's shares, by item and month."""
+    with open(f"{folder}/private/shares.jsonl") as file:
+        record = json.loads(file.readline(), parse_float=cents)
+    return {funder["name"]: {(f"{item['name']} ({item['project']})", int(when[:4]) * 12 + int(when[5:]) - 1): share
+                             for item in funder["items"] for when, share in item["months"]}
+            for funder in record["funders"]}
+
+
+def audit_record(record, items, funders, forms):
+    """Checks that the record has the shares that the pages show, and that no month is overspent."""
+    assert list(record) == [funder.name for funder in funders]
+    by_label, spent = {item.label: item for item in items}, Counter()
+    for funder in funders:
+        form, by_item, by_cell = forms[funder.name], defaultdict(dict), Counter()
+        for (label, when), share in record[funder.name].items():
+            by_item[label][when] = share
+            by_cell[heading(funder, by_label[label], when), (when - funder.year_start) // 12] += share
+            spent[label, when] += share
+        assert {label: (sum(shares.values()), list(shares)) for label, shares in by_item.items()} == {
+            label: (note.share, note.charged) for label, note in form.notes.items() if note.share}
+        first_year = (funder.months[0] - funder.year_start) // 12
+        for title in funder.headings if form.sheet else []:
+            for year, cell in enumerate(read_table(form.sheet, "Heading")[title][3:], first_year):
+                assert cents(cell) == by_cell[title, year]
+    assert all(share <= by_label[label].cents[when] for (label, when), share in spent.items())
+
+
 def audit(folder, items, funders):
     result = run(folder, budget_file(items, funders))
     assert result.returncode == 0, result.stderr
-    forms = {f.name: audit_application(f, items, read_sheet(f"{folder}/applications/{f.name}"))
+    pages = {f.name: f"{folder}/{'applications' if f.status == 'Planned' else 'sent'}/{f.name}"
+             for f in funders if f.status != "Declined"}
+    assert {str(path) for path in Path(folder).glob("*/fund*.txt")} == {f"{path}.txt" for path in pages.values()}
+    no_form = SimpleNamespace(sheet=None, notes={}, total=0, overhead=0, status="Declined")
+    forms = {f.name: audit_application(f, items, read_sheet(pages[f.name])) if f.name in pages else no_form
              for f in funders}
-    for name, form in forms.items():
-        audit_other_funding(form, {other: forms[other] for other in forms if other != name}, items)
+    for name in pages:
+        audit_other_funding(forms[name], {other: forms[other] for other in forms if other != name}, items)
+    audit_record(read_record(folder), items, funders, forms)
     audit_gaps(read_sheet(f"{folder}/private/gaps"), items, funders, forms)
     audit_lists(random.Random(folder), folder, items, funders)
     return sum(form.total for form in forms.values())
+
+
+def part_award(funder, award):
+    """Scales what a funder was sent, which is listed with its direct costs first."""
+    exact = {key: Fraction(share * award, sum(funder.sent.values())) for key, share in funder.sent.items()}
+    shares = {key: int(share) for key, share in exact.items()}
+    for key in [key for key in exact if exact[key] != shares[key]][:award - sum(shares.values())]:
+        shares[key] += 1
+    return {key: share for key, share in shares.items() if share}
+
+
+def move_on(rng, funder, items, folder):
+    """May send a funder its application from `folder`, and may have it decide."""
+    shares = read_record(folder).get(funder.name)
+    if funder.status == "Planned" and shares and rng.random() < 0.5:
+        order = [(heading(funder, item, when) in OVERHEAD, at, when, item.label)
+                 for at, item in enumerate(items) for when in item.cents if (item.label, when) in shares]
+        funder.sent = funder.fixed = {(label, when): shares[label, when] for *_, when, label in sorted(order)}
+        funder.status, funder.folder, funder.progress = "Pending", folder, [f"sent: {folder}"]
+    if funder.status == "Pending" and rng.random() < 0.6:
+        award = rng.randint(1, sum(funder.sent.values()))
+        funder.status, decision, funder.fixed = rng.choice([
+            ("Declined", "declined", {}), ("Awarded", "awarded", funder.sent),
+            ("Awarded", f"awarded {money(award)}", part_award(funder, award))])
+        funder.progress.append(f"decision: {decision}")
+
+
+def audit_updates(folder, funders):
+    now, expected = read_record(folder), set()
+    for funder in (funder for funder in funders if funder.status in ["Pending", "Awarded"]):
+        then = read_record(funder.folder)
+        for other in (then.keys() | now.keys()) - {funder.name}:
+            was, total = (money(sum(record.get(other, {}).values())) for record in [then, now])
+            if was != total:
+                expected.add(f"Tell {funder.name} that {other} has gone from {was} to {total}.")
+    sheet = read_sheet(f"{folder}/private/gaps")
+    assert sorted(row[0] for row in sheet if row[0].startswith("Tell ")) == sorted(expected)
+    assert (["Funders to update"] in sheet) == bool(expected)
+
+
+def audit_rounds(rng, name, items, funders):
+    """Between rounds, funders move on, come and go, ceilings rise, and everything is reordered."""
+    folder, spare = f"{name}-0", funders.pop()
+    audit(folder, items, funders)
+    for number in range(1, 4):
+        for funder in funders:
+            move_on(rng, funder, items, folder)
+            funder.ceiling += rng.choice([0, funder.ceiling // 3])
+            funder.lines = [f"ceiling: {money(funder.ceiling)}" if line.startswith("ceiling") else line
+                            for line in funder.lines]
+        rng.shuffle(items)
+        rng.shuffle(funders)
+        if number == 2:
+            funders[0] = spare
+        folder = f"{name}-{number}"
+        covered, record, left = audit(folder, items, funders), read_record(folder), copy.deepcopy(items)
+        for funder in (funder for funder in funders if funder.status != "Planned"):
+            assert record[funder.name] == funder.fixed
+            covered -= sum(funder.fixed.values())
+            for item in left:
+                item.cents = {when: cost - funder.fixed.get((item.label, when), 0) for when, cost in item.cents.items()}
+        planned = [funder for funder in funders if funder.status == "Planned"]
+        assert 0 <= most_coverable(left, planned) - covered < max(3 * len(planned), 1)
+        audit_updates(folder, funders)
 
 
 for seed in range(30):
@@ -411,5 +522,15 @@ for seed in range(60):
     audit(f"few-{seed}", *invent(random.Random(seed), item_count=8, funder_count=2 + seed % 3, month_count=30))
 assert len(other_funding_seen) == 4, "the budgets have to meet every kind of other funding"
 
-audit("many-costs", *invent(random.Random(0), item_count=3000, funder_count=5, month_count=72))
+for seed in range(20):
+    rng = random.Random(seed)
+    audit_rounds(rng, f"rounds-{seed}", *invent(rng, item_count=20, funder_count=6, month_count=30))
+assert len(reasons_seen) == 9, "the rounds have to meet every reason that a status gives"
+
+items, funders = invent(random.Random(0), item_count=3000, funder_count=5, month_count=72)
+audit("many-costs", items, funders)
+for funder in funders:
+    move_on(random.Random(funder.name), funder, items, "many-costs")
+assert any(funder.status in ["Pending", "Awarded"] for funder in funders)
+audit("many-costs-later", items, funders)
 audit("many-funders", *invent(random.Random(0), item_count=200, funder_count=15, month_count=36))
