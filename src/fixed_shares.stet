@@ -2,7 +2,7 @@
 // were sent from. One that doesn't fit today's budget is refused, and never trimmed.
 import time { YearMonth }
 import ./award
-import ./budget { Budget, Cost, Funder, Money, Name }
+import ./budget { Budget, Cost, Funder, Money, Name, Status }
 import ./budget_file { Mistake }
 import ./document { money }
 import ./record { Records, Share }
@@ -17,6 +17,35 @@ pub fn FixedShares.share(self, funder_at: Size, cost_at: Size) -> Money {
 
 pub fn FixedShares.taken(self, cost_at: Size) -> Money {
   @columns.sum(each => if each is some(column) { column[cost_at] } else { Money(0) })
+}
+
+// A pending funder's shares are exactly those that were sent, and so are those of an award in full.
+// A part award's add up to exactly the award, and none exceeds what was sent.
+pub spec fn keeps_to(column: [Money], costs: [Cost], sent: [Share], status: Status) -> Bool {
+  column.size == costs.size
+    and if status is :awarded(_, decision) and decision.amount is some(part) {
+      column.sum() == part and every at, cost in costs { column[at] <= record.share_of(sent, cost) }
+    } else {
+      column.sum() == record.sum_of(sent)
+        and every at, cost in costs { column[at] == record.share_of(sent, cost) }
+    }
+}
+
+// Whether the column keeps to the funder's shares in the record of its own folder.
+pub spec fn keeps_to_record(
+  column: [Money],
+  funder: Funder,
+  costs: [Cost],
+  records: Records,
+) -> Bool {
+  funder.status.sent() is some(from)
+    and records.get(from.folder) is some(saved)
+    and keeps_to(column, costs, saved.shares_of(funder.name), funder.status)
+}
+
+spec fn is_column_of(found: List<Money>?, funder: Funder, costs: [Cost], records: Records) -> Bool {
+  column = found else return funder.status.sent() is none
+  keeps_to_record(column, funder, costs, records)
 }
 
 // Returns the shares that a funder is held to, or none if it's planned or has declined.
@@ -45,8 +74,20 @@ pub fn promised(funder: Funder, records: Records) -> List<Share>? {
 
 // Returns the share of each cost. A share of something that's no longer a cost is left out.
 fn line_up(shares: [Share], costs: [Cost]) -> List<Money> {
+  claim result.size == costs.size
+  claim every at, cost in costs { result[at] == record.share_of(shares, cost) }
+
   var by_item = Map<(Text, Text), Map<YearMonth, Money>>()
-  for share in shares {
+  for done, share in shares {
+    invariant every name: Text {
+      every project: Text {
+        every month: YearMonth {
+          (by_item.get((name, project))?.get(month) else Money(0))
+            == record.sum_for(shares[..done], name, project, month)
+        }
+      }
+    }
+
     by_item.get_or_insert(share.item.key(), Map()).get_or_insert(share.month, 0) += share.amount
   }
 
@@ -121,6 +162,8 @@ fn refuse_broken_terms(funder: Funder, column: [Money], costs: [Cost]) {
 }
 
 fn column_for(funder: Funder, whole: Budget, records: Records) -> List<Money>? {
+  claim if succeeds { is_column_of(result, funder, whole.costs, records) }
+
   shares = try promised(funder, records)
   column = line_up(shares, whole.costs)
   if column.sum() != record.total(shares) {
@@ -131,6 +174,13 @@ fn column_for(funder: Funder, whole: Budget, records: Records) -> List<Money>? {
 }
 
 pub fn FixedShares.new(whole: Budget, records: Records) -> FixedShares {
+  claim if every funder in whole.funders { funder.status.sent() is none } { succeeds }
+  claim if succeeds {
+    result.columns.size == whole.funders.size and every at, funder in whole.funders {
+      is_column_of(result.columns[at], funder, whole.costs, records)
+    }
+  }
+
   fixed = FixedShares { columns: whole.funders.map(funder => column_for(funder, whole, records)) }
   for at, cost in whole.costs {
     if fixed.taken(at) <= cost.amount { continue }

@@ -13,6 +13,10 @@ pub spec fn total_of(splits: [Split], funder_at: Int) -> Money {
   splits.sum(split => split.shares.get(funder_at) else 0)
 }
 
+pub spec fn column_of(splits: [Split], funder_at: Int) -> [Money] {
+  splits.map(split => Money(split.shares.get(funder_at) else 0))
+}
+
 pub spec fn gap_of(splits: [Split]) -> Money {
   splits.sum(split => split.cost.amount - split.shares.sum())
 }

@@ -3,7 +3,7 @@ import codec
 import json { Json }
 import sha256
 import time { YearMonth }
-import ./budget { Amount, Money, Name }
+import ./budget { Amount, Cost, Money, Name }
 import ./plan { Plan }
 
 pub const path = "private/shares.jsonl"
@@ -86,7 +86,26 @@ pub fn Share.is_for(self, name: Name, project: Name, month: YearMonth) -> Bool {
   @item.name.key == name.key and @item.project.key == project.key and @month == month
 }
 
-pub fn total(shares: [Share]) -> Money { shares.sum(share => Money(share.amount)) }
+pub spec fn sum_of(shares: [Share]) -> Money { shares.sum(share => share.amount) }
+
+// What the shares come to for one item, by its name and project, in one month.
+pub spec fn sum_for(shares: [Share], name: Text, project: Text, month: YearMonth) -> Money {
+  shares.sum(share => {
+    is_match =
+      share.item.name.key == name and share.item.project.key == project and share.month == month
+    if is_match { share.amount } else { 0 }
+  })
+}
+
+pub spec fn share_of(shares: [Share], cost: Cost) -> Money {
+  sum_for(shares, cost.item.name.key, cost.item.project.key, cost.month)
+}
+
+pub fn total(shares: [Share]) -> Money {
+  claim result == sum_of(shares)
+
+  shares.sum(share => Money(share.amount))
+}
 
 // Returns a funder's shares in the order of the costs, or no shares if it isn't in the record.
 pub fn Record.shares_of(self, funder: Name) -> List<Share> {

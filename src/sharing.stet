@@ -161,16 +161,44 @@ fn fill_requests(
   flows
 }
 
-// Returns each funder's share of each cost. The search only decides those of planned funders.
-fn all_shares(funders: [Funder], flows: [List<Int>], fixed: FixedShares) -> List<List<Amount>> {
-  List.filled_by(flows.size, cost_at => {
+// The plan is for these funders, and has each of these costs once.
+spec fn is_plan_for(found: Plan, whole: Budget) -> Bool {
+  found.funders == whole.funders
+    and found.splits.size == whole.costs.size
+    and every at, split in found.splits { split.cost == whole.costs[at] }
+}
+
+// Whether these are the funder's fixed shares, or all zero if it has none.
+spec fn is_held_to(column: [Money], fixed: List<Money>?) -> Bool {
+  if fixed is some(shares) {
+    column == shares
+  } else {
+    every share in column { share == 0 }
+  }
+}
+
+// The search only decides the shares of planned funders.
+fn assemble(whole: Budget, flows: [List<Int>], fixed: FixedShares) -> Plan {
+  proved require fixed.columns.size == whole.funders.size
+  proved require every each in fixed.columns {
+    if each is some(column) { column.size == whole.costs.size }
+  }
+
+  claim is_plan_for(result, whole)
+  claim every at, funder in whole.funders {
+    funder.status is :planned or is_held_to(plan.column_of(result.splits, at), fixed.columns[at])
+  }
+
+  shares = List.filled_by(flows.size, cost_at => {
     row = flows[cost_at]
-    List.filled_by<Amount>(funders.size, at => if funders[at].status is :planned {
+    List.filled_by<Amount>(whole.funders.size, at => if whole.funders[at].status is :planned {
       Money.units(row[direct_outlet(at)] + row[overhead_outlet(at)])
     } else {
       fixed.share(at, cost_at)
     })
   })
+
+  Plan.checked(whole, shares) else panic("the search keeps to every funder's terms")
 }
 
 pub fn share_out(
@@ -181,11 +209,20 @@ pub fn share_out(
   // Only fixed shares are ever refused.
   claim if every funder in whole.funders { funder.status.sent() is none } { succeeds }
 
-  // The plan is for these funders, and has each of these costs once.
+  claim if succeeds { is_plan_for(result.plan, whole) }
+
+  // The search never moves a share that was sent or awarded, or gives one to a funder that
+  // declined.
   claim if succeeds {
-    result.plan.funders == whole.funders
-      and result.plan.splits.size == whole.costs.size
-      and every at, split in result.plan.splits { split.cost == whole.costs[at] }
+    every at, funder in whole.funders {
+      column = plan.column_of(result.plan.splits, at)
+      match funder.status {
+        :planned => true
+        :pending(_) | :awarded(_, _) =>
+          fixed_shares.keeps_to_record(column, funder, whole.costs, records)
+        :declined => every share in column { share == 0 }
+      }
+    }
   }
 
   fixed = FixedShares(whole, records)
@@ -201,8 +238,7 @@ pub fn share_out(
     cuts += 1
   }
 
-  shares = all_shares(whole.funders, fill_requests(supplies, whole.funders, amounts), fixed)
-  found = Plan.checked(whole, shares) else panic("the search keeps to every funder's terms")
+  found = assemble(whole, fill_requests(supplies, whole.funders, amounts), fixed)
   least_uncovered = Money.units(all_left - model.simplex.rounded_down([covered]))
   doubt = found.uncovered() - least_uncovered
   Outcome { plan: found, doubt }
