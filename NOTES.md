@@ -72,7 +72,7 @@
   written.
 - If its output is piped to a reader that has gone away, the run ends quietly with 141, after any save.
 - `sent` may lead out of the budget's folder, with `..`, a link or a full path. As on any line, a run of
-  spaces in it counts as one. Nothing in that folder is changed, though `--out` may name a new one in it.
+  spaces in it counts as one. An `--out` inside a pending or awarded funder's folder exits with 3.
 - A record has every funder's shares in that run, fixed ones included. So `sent` may name a later folder,
   whose page in `sent/` I've passed on. For a funder that was awarded there, the request is that award.
 - A record that has been changed in any way, or that can't be read, is refused like a missing one.

@@ -24,6 +24,7 @@ Options is cli.Cli { budget as "BUDGET", out as "-o --out FOLDER" }
 
 // A run changes no file except by saving one folder, which may not take the place of a full one.
 claim never uses files except [
+  io.is_within,
   io.read,
   io.read_text,
   file_trees.save_tree_with,
@@ -48,14 +49,14 @@ fn read_budget(path: Path) -> Budget {
 }
 
 // The budget is the user's own file, and she may keep her earlier rounds anywhere.
-fn record_path(budget_path: cli.File, folder: Str) -> Path {
-  start = if folder.starts_with("/") { "" } else { "{budget_path.setting().parent_folder()}/" }
-  system.any_path("{start}{folder}/{record.path}")
+fn beside_budget(budget_path: cli.File, name: Str) -> Path {
+  start = if name.starts_with("/") { "" } else { "{budget_path.setting().parent_folder()}/" }
+  system.any_path("{start}{name}")
 }
 
 fn read_record(budget_path: cli.File, sent: Sent) -> Record {
   subject = "the record in \"{sent.folder}\""
-  saved = io.read(record_path(budget_path, sent.folder)) catch e {
+  saved = io.read(beside_budget(budget_path, "{sent.folder}/{record.path}")) catch e {
     problem = if e.reason is :missing { "is missing" } else { "can't be read" }
     fail Mistake { line: sent.line, message: "{subject} {problem}: {e}" }
   }
@@ -71,6 +72,22 @@ fn read_records(budget_path: cli.File, whole: Budget) -> Records {
   }
 
   records
+}
+
+// A folder that an application was sent from is only read, so nothing may be saved inside it.
+fn refuse_inside_sent(out: Path, budget_path: cli.File, records: Records) {
+  for folder, _ in records {
+    is_inside = io.is_within(out, beside_budget(budget_path, folder)) catch e {
+      fail Failure { exit_code: 3, message: "couldn't write the folder: {e}" }
+    }
+
+    if is_inside {
+      fail Failure {
+        exit_code: 3,
+        message: "an application was sent from \"{folder}\", so name a new folder outside it.",
+      }
+    }
+  }
 }
 
 // The folder appears whole or not at all, and never replaces one that has anything in it. So two
@@ -102,6 +119,7 @@ fn run(options: Options) {
   records = read_records(options.budget, whole)
   outcome = sharing.share_out(whole, records)
   if options.out is some(folder) {
+    refuse_inside_sent(folder.path(), options.budget, records)
     save(folder.path(), outputs.folders(whole.funders), outputs.files(whole, outcome, records))
     print(
       "{gaps_page.summary(outcome)}\n",

@@ -103,6 +103,10 @@ for folder in ../round-1 ../round-1/ linked "$top/round-1"; do
   expect_text out '25,000.00 is pending'
   expect_text later/sent/alder-foundation.txt 'We request 25,000.00'
   (cd plans && "$PROGRAM" next.txt) | diff - later/private/gaps.txt
+  for inside in round-1 round-1/more plans/linked/applications/more; do
+    expect_exit 3 "$PROGRAM" plans/next.txt --out "$inside"
+    expect_text err 'name a new folder outside it'
+  done
 done
 diff -r round-1 round-2
 
