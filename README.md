@@ -7,10 +7,12 @@ out so that nothing is requested twice, and as little as possible is left uncove
     tmp/recast example/budget.txt                     # prints the private sheet of gaps
     tmp/recast example/budget.txt --out tmp/round-1   # writes everything to a new folder
 
-In that folder, `applications/` has a page for each funder, with its budget table, the other funding
-applied for, and notes. `private/` has the gaps, and why each remains. Every page comes as `.txt` to
-read and `.csv` for a spreadsheet. Nothing is ever replaced, so name a new folder each time, and
-**send applications from one folder only**: a change to the budget can move shares between funders.
+In that folder, `applications/` has a page for each funder that you've yet to apply to, with its budget
+table, the other funding applied for, and notes. `sent/` has the pages of those that are pending or have
+made an award. `private/` has the gaps, why each remains, and a record of the shares. Every page comes as
+`.txt` to read and `.csv` for a spreadsheet. Nothing is ever replaced, so name a new folder each time.
+**When you send an application, add a `sent` line to its funder, and keep that folder.** Otherwise a
+change to the budget can move its shares to another funder, and they'd be requested twice.
 The folder needs a name of its own: `--out .`, or any path that ends in `.` or `..`, is refused even if
 it's empty.
 
@@ -18,8 +20,9 @@ it's empty.
 cost of what its funder can pay for, and what's requested toward that. In the example, Alder's page
 gives away the whole gap of 8,828.00.
 
-It exits with 1 for a mistake in the budget, 2 for a wrong option or an unreadable budget, and 3 if it
-can't write. If only the summary couldn't be printed, it says that the folder was saved in full.
+It exits with 1 for a mistake in the budget or in what was sent, 2 for a wrong option or an unreadable
+budget, and 3 if it can't write. If only the summary couldn't be printed, it says that the folder was
+saved in full.
 
 ## The budget file
 It's plain UTF-8 text. [example/budget.txt](example/budget.txt) has five funders.
@@ -72,6 +75,8 @@ A funder that excludes Salaries can then be charged for it.
 | `projects` | The only projects that it funds. Without this, it funds any. |
 | `overhead limit` | `15% of direct costs`, `15% of the request`, or an amount. Without this, there's no limit. |
 | `year starts` | The first month of its financial year. Without this, it's the grant's first month. |
+| `sent` | The folder that you sent its application from, relative to the budget file. It's only read. |
+| `decision` | `awarded`, or `awarded 9,000` for a part, both of which need `sent`. Or `declined`. |
 
 A name in a funder's list that matches no cost is refused, even if you listed it at the top, so a
 misspelled exclusion can't go unnoticed. Two names that differ only in spacing, punctuation or accents
@@ -80,38 +85,92 @@ are refused too.
 Where there's a choice, funders that are listed earlier are asked for more, so list the likeliest first.
 One that's asked for nothing still gets a page, but isn't named on anyone else's.
 
+## From one round to the next
+| A funder with | Is | Its shares | Its page |
+|-|-|-|-|
+| neither line | planned | come from what the others leave | `applications/` |
+| `sent` | pending | are exactly those that you sent, even if costs or its ceiling rise | `sent/` |
+| `sent` and `decision: awarded` | awarded | are those that you sent, scaled down for a part award | `sent/` |
+| `decision: declined` | declined | are free for others | none |
+
+A part award scales each share by award ÷ request, rounded down. The odd cents go one each to shares that
+were rounded: direct costs before overhead, then in the costs' order when sent, earliest month first.
+
+**Round 1.** Copy the example to `budget.txt`, and run `recast budget.txt --out round-1`. Send
+`round-1/applications/alder-foundation.txt`, which requests 25,000.00, and say so in the budget:
+
+    funder: Alder Foundation
+      sent: round-1
+
+**Round 2.** Raise the Lottery's ceiling to 25,000, and run `recast budget.txt --out round-2`:
+
+    Of 74,328.00 in costs, 0.00 is awarded, 25,000.00 is pending, 44,696.68 is still to request and
+    4,631.32 is uncovered. No other division covers more.
+
+Alder's shares haven't moved, so none of them is requested again. Send the Lottery its page from
+`round-2/applications/`, and give it `sent: round-2`. Under "Funders to update", the private sheet has
+what Alder hasn't heard, such as "Tell Alder Foundation that Community Lottery has gone from 20,000.00 to
+25,000.00." Alder's page in `round-2/sent/` has the new figures. If you pass that on, change its line to
+`sent: round-2`, and its updates start again from there.
+
+When Alder awards 9,000, add `decision: awarded 9,000` and run again. The other 16,000 is then free for
+the funders that are still planned.
+
+### If it's refused
+It exits with 1 and writes nothing. A share is never trimmed to fit.
+
+| The message says | To put it right |
+|-|-|
+| The record is missing, can't be read or is damaged | Check the folder's name, which starts from the budget file's folder. Restore `private/shares.jsonl` from a backup, and never edit it. If you can't, or the folder is from before there were records, run the budget as it was then into a new folder. Check that its page has the figures that you sent, and name that folder. |
+| The record asks nothing of this funder | Name the folder that its application came from. If you've renamed the funder, change the name back. If you haven't applied, remove `sent`. |
+| An award is zero | Write `decision: declined`. |
+| An award is more than the request | Check the amount and the folder. If it really gave more, write `decision: awarded`. The extra isn't toward anything that you requested. |
+| An award needs `sent` | Add the folder that you applied from. |
+| Fixed shares come to more than a cost | If you cut, moved, renamed or removed the cost, put it back as it was for that month. If it really has fallen, or you sent from folders that overlap, agree a new application with one of the funders named, as below. |
+| A fixed share breaks a term | If you changed the term by mistake, change it back. If the funder changed it, agree a new application, as below. |
+
+To redo an application, remove that funder's `sent` and `decision`, run into a new folder, send the new
+page in place of the old one, and name the new folder in `sent`. For an award, first lower its ceiling to
+what it gave, and put the decision back once it has agreed. To withdraw one, write `decision: declined`.
+
 ## How far it can be trusted
 **Checked on every run,** before anything is written. The run stops if one of these fails.
-- The shares of a cost never add up to more than the cost.
+- The awarded, pending and planned shares of a cost never add up to more than the cost, in any month.
 - No funder is charged for something it excludes, a project it doesn't fund, or a month outside its grant.
 - No request is over its ceiling or its limit on overhead.
-- No gap is left that a funder could simply be asked for.
+- No gap is left that a planned funder could simply be asked for.
 
-The checks are proved to let no breach through. That the search always passes them is only tested.
+The checks are proved to let no breach through. That the search always passes them is only tested. So is
+refusing just those fixed shares that don't fit, with a message that says why.
 
 **Proved,** for any run that finishes:
 
 | What | Where the proof stops |
 |-|-|
-| Reading skips no line but blanks and comments. A funder has every exclusion and project that its lines list, and its period, ceiling, limit and headings. If it limits overhead, none of its overhead headings is empty. Each month that's read for a cost is in the budget exactly once. An amount "in total" is spread without gaining or losing a cent. | Making out a line's label, title, amount or months is only tested. So are reading a cost's details and its amount for each month, what a heading with no list covers, and which spellings are the same name or are refused. |
+| Reading skips no line but blanks and comments. A funder has every exclusion and project that its lines list, and its period, ceiling, limit, headings, `sent` and `decision`. If it limits overhead, none of its overhead headings is empty. Each month that's read for a cost is in the budget exactly once. An amount "in total" is spread without gaining or losing a cent. | Making out a line's label, title, amount, months or decision is only tested. So are reading a cost's details and its amount for each month, what a heading with no list covers, and which spellings are the same name or are refused. |
 | If you list your categories or projects, no cost gets in under one that isn't listed. The lists play no part in reading the costs and funders, so they can refuse a budget but can't change a figure. | Reading a cost's category and project, and which spellings are the same name, are only tested. So are the message, and getting the same files with and without the lists. |
+| A pending funder's share of each cost in each month is exactly that in its folder's record, and none of those is dropped. So is that of an award in full. A part award's shares add up to exactly the award, and none exceeds the recorded one. A funder that declined has no shares. | Writing the record, finding its folder, reading it back, noticing damage and picking out the funder's shares are only tested. |
+| Scaling a part award leaves each share less than a cent from its exact proportion, and rounds none up after one that it rounded down. | The order in which it takes the shares, and that the plan has these very figures, are only tested. |
+| Given each funder's totals then and now, a funder's updates have exactly the others whose totals differ, with both. | Working out those totals, and writing "Funders to update", are only tested. |
 | A cost goes under the heading that names it, or else its category, or else its project. It's overhead exactly when that's an overhead heading. No name is under two headings. | |
 | Each year's cell in a budget table is the funder's shares for that heading and financial year. The table adds up across and down, to the request. "Full cost" is that of the costs that the funder can pay for. | The names of the columns and years are only tested. |
-| "Other funding applied for" lists exactly the other funders that are asked for something, once each. "Requested" is exactly what the other funder's own table adds up to. "Toward the costs above" is that, less what's for costs that this funder can't pay for. "Asked of others" is the others' shares of the costs under that heading. | That no other name appears elsewhere on the page is only tested, as is the sentence for when there's no other funder. |
+| "Other funding applied for" lists exactly the other funders that are asked for something, once each and with their status. "Requested" is exactly what the other funder's own table adds up to. "Toward the costs above" is that, less what's for costs that this funder can't pay for. "Asked of others" is the others' shares of the costs under that heading. | That no other name appears elsewhere on the page is only tested, as are the sentence for when there's no other funder, and the wording for an award. |
 | Each cost that a funder can pay for has one set of figures for its note, even if another project has a cost of the same name. The amount beside another funder's name is that funder's own figure for the cost, less any months that this funder can't pay for. | Putting the notes together from those figures is only tested. |
-| Every cent is either requested or uncovered. The private sheet's gaps add up to the uncovered total by cost, by month and by reason. Each uncovered month of each cost has a true reason for each funder. | How much of that total is on each row is only tested, as are the rest of the sheet and putting it together. |
+| Every cent is either awarded, requested or uncovered. The private sheet's gaps add up to the uncovered total by cost, by month and by reason. Each uncovered month of each cost has a true reason for each funder. | How much of that total is on each row is only tested, as are the summary, the rest of the sheet and putting it together. |
 | A run changes no file except by saving one folder, and never asks to replace one that has anything in it. | Saving it is left to Stet's library, and is tested as below. |
 
 **Only tested:**
-- That as little as possible is uncovered. Tiny budgets are compared with every possible plan, and
-  real-sized ones with a separate solver. The search for the last few cents is cut short if it runs
-  long, as it did for 6 of 2,000 random budgets with five funders. The private sheet then says how
-  much more might be covered, which was at most 0.02 in those.
-- Writing the pages as text and CSV, each to its funder's file. test/audit.py draws budgets, and
-  rechecks the rules from the written files alone. Those don't give each month's shares, so where it
-  can't work out a figure exactly, it checks the least and the most that the figure could be.
+- That as little as possible is uncovered, beside the fixed shares. Tiny budgets are compared with every
+  possible plan, and real-sized ones with a separate solver. The search for the last few cents is cut
+  short if it runs long, as it did for 6 of 2,000 random budgets with five funders. The private sheet
+  then says how much more might be covered, which was at most 0.02 in those.
+- Writing the pages as text and CSV, each to its funder's file. test/audit.py draws budgets, takes
+  some through four rounds, and rechecks the rules from the written files alone. It checks the record
+  against the pages. The pages don't give each month's shares, so for some of their figures it checks
+  the least and the most that the figure could be.
 - That the folder appears whole or not at all, despite a crash, a failing disk or a second run, and
   that only you can read what's in it.
 
 With five funders, 250 costs that are paid monthly for ten years take under a second, and 30,000 take about
-seven seconds and 1.3 GB. Thirty funders with tight limits on overhead can take over a minute.
+seven seconds and 1.3 GB, with a record of 60 MB. Planning around that record takes about a quarter longer.
+Thirty funders with tight limits on overhead can take over a minute.
