@@ -1,4 +1,3 @@
-import arrays
 import ./budget { Name, Sent }
 import ./record { Record }
 import ./samples { cost, funder }
@@ -117,6 +116,8 @@ test "finds the same requests as trying every plan" (cents: [CostCents; 3], term
   expect hasty.plan.uncovered() - hasty.doubt <= outcome.plan.uncovered()
 }
 
+fn three<T: Plain>(make: fn(Size) -> T) -> [T; 3] { [make(0), make(1), make(2)] }
+
 fn tiny_budget(cents: [CostCents; 3], terms: [Terms; 3]) -> Budget {
   Budget {
     charity: "Riverside",
@@ -133,13 +134,13 @@ test "a later round refuses just what doesn't fit, or is the best that keeps wha
   new_terms: [Terms?; 3],
 ) {
   first = share_out(tiny_budget(cents, terms)).plan
-  sent = arrays.map([0, 1, 2], at => first.splits[at].share(0).units)
-  later_cents = arrays.map([0, 1, 2], at => new_cents[at] else cents[at])
-  later_terms = arrays.map([0, 1, 2], at => new_terms[at] else terms[at])
+  sent = three(at => first.splits[at].share(0).units)
+  later_cents = three(at => new_cents[at] else cents[at])
+  later_terms = three(at => new_terms[at] else terms[at])
   var later = tiny_budget(later_cents, later_terms)
   later.funders[0].status = :pending(Sent { folder: "one", line: 1 })
 
-  left = arrays.map([0, 1, 2], at => later_cents[at] - sent[at])
+  left = three(at => later_cents[at] - sent[at])
   fits = sent.sum() > 0 and left.all(each => each >= 0) and later_terms[0].accepts(sent)
   outcome = share_out(later, Map.of_pairs([("one", Record(first))])) catch _ {
     expect not fits
