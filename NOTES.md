@@ -1,11 +1,13 @@
 # Notes
 
 ## Open questions about the spec
-- **Which reason does a gap get when a pending or awarded funder is also at its ceiling or its limit on
-  overhead?** It gets "has been sent its application" or "has made its award", since raising the
-  ceiling wouldn't help. Exclusions, projects, headings and the period still come first.
-- **Is an odd cent of a part award placed by today's overhead headings, or by those when it was sent?**
-  By those when it was sent, so that a later edit never moves a fixed cent.
+- **May an earlier funder be asked for less, so that a later one reaches its minimum?** Yes, if that
+  covers more, since rule 6 requires it. With 1,000 of rent, Alder's ceiling at 900 and Birch's minimum at
+  500, each is asked for 500. Dropping Birch, as its 100 "would come to less", would leave 100 uncovered.
+- **What if an application that's pending is below the funder's present minimum?** It's refused at the
+  `sent` line, like a fixed share that breaks any other term. Nothing else keeps both rules 11 and 13.
+- **Does a minimum apply to an award?** No. It limits what I ask for, and a funder may give less. An
+  award's page requests nothing, so it has no note on the minimum.
 
 ## Rules that must always hold
 1. Nothing is requested twice: the awarded, pending and planned shares of a cost together never add up
@@ -25,6 +27,8 @@
 11. A pending funder's shares are exactly those that I sent. An award's add up to exactly the award, and
     none exceeds what I sent. A fixed share that no longer fits is refused, and never trimmed.
 12. A funder that declined has no shares.
+13. No funder is asked for less than its minimum, unless it's asked for nothing.
+14. A budget with no minimum gives the same files as it did before there were minimums.
 
 ## Other rules
 - Covering the most comes first. Among plans that cover as much, funders that are listed earlier are
@@ -32,8 +36,15 @@
 - Among plans with the same requests, each funder in turn is asked for as much overhead as it allows.
   Then the costs that are listed first, and their earliest months, are covered first. A search that's
   cut short may miss these preferences.
-- A percentage of direct costs means those requested from that funder, over the whole grant. Ceilings
-  and limits are for the whole grant too, and not for each year.
+- A percentage of direct costs means those requested from that funder, over the whole grant. Ceilings,
+  minimums and limits are for the whole grant too, and not for each year.
+- A funder's reason for a gap is the first of these that applies: its exclusions, projects, headings,
+  period, status, ceiling, minimum and limit on overhead. The minimum, as in "Birch has a minimum of
+  500.00.", is only a reason for a funder that's asked for nothing.
+- A page that requests something from a funder with a minimum, even a pending one, says "The request
+  meets your minimum of 500.00." after the note on the ceiling.
+- A minimum above the ceiling, or a second minimum, is refused at that minimum's line, whatever the
+  funder's status. A minimum of 0 is the same as none, but still counts as one of two.
 - Grant periods are whole months, and include the first and the last.
 - An amount has at most two decimal places, and commas only between thousands. It can't be negative.
   An amount, and the sum of all costs, can be at most 999,999,999,999.99.
@@ -79,6 +90,8 @@
 - `awarded` and `declined` may be in any case. `declined` doesn't need `sent`, and that funder's terms
   still have to be valid.
 - A funder's present terms apply to its fixed shares, so to an award and not to the request behind it.
+  Its minimum applies to neither of those.
+- The odd cents of a part award follow the overhead headings as they were when it was sent.
 - Only the first refusal is reported: mistakes in the budget file, then records and awards, then shares
   that exceed a cost, then terms.
 - On an award's page, the column "Asked of you" is "Awarded by you". "Asked of others" and "Requested"
