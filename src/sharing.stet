@@ -104,7 +104,7 @@ fn Model.new(funders: [Funder], all_left: Int) -> Model {
 // Returns the best amount for each outlet, rounded down, that there are costs to fill.
 fn Model.propose(edit self, pools: [Supply]) -> List<Int> {
   loop {
-    @simplex.solve()
+    if not @simplex.solve() { panic("asking for nothing meets every constraint") }
     amounts = @outlet_terms.map(terms => @simplex.rounded_down(terms))
     var attempt = routing.route(pools, amounts), seen = Set<List<Size>>()
     for outlet in 0..amounts.size {

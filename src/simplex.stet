@@ -5,8 +5,8 @@ import big { Integer }
 
 pub data Term { variable: Size, factor: Int }
 
-// The terms add up to no more than `most`. Zero has to be a solution, so that there always is one.
-pub data Constraint { terms: List<Term>, most: Int } where most >= 0
+// The terms add up to no more than `most`.
+pub data Constraint { terms: List<Term>, most: Int }
 
 // The current point is `point / denominator`. No point that meets the constraints is greater: each
 // is this one less some multiple of each edge, and the first nonzero entry of an edge is positive.
@@ -43,8 +43,9 @@ fn value_at(terms: [Term], vector: [Integer]) -> Integer {
   sum
 }
 
-// Moves to the greatest point that meets every constraint, which may have fractions.
-pub fn Simplex.solve(edit self) {
+// Moves to the greatest point that meets every constraint, which may have fractions. Returns false
+// if no point does.
+pub fn Simplex.solve(edit self) -> Bool {
   loop {
     var worst: Size? = none, excess = Integer.from_int(0)
     for at, constraint in @constraints {
@@ -55,8 +56,10 @@ pub fn Simplex.solve(edit self) {
       }
     }
 
-    broken = worst else return
-    @pivot(excess, @edges.map(edge => value_at(@constraints[broken].terms, edge)))
+    broken = worst else return true
+    slopes = @edges.map(edge => value_at(@constraints[broken].terms, edge))
+    if slopes.all(slope => slope.sign() <= 0) { return false }
+    @pivot(excess, slopes)
   }
 }
 
@@ -67,6 +70,16 @@ fn divide(n: Integer, by: Integer) -> big.Division {
 // Returns the sum of these terms at the point that `solve` found, rounded down.
 pub fn Simplex.rounded_down(self, terms: [Term]) -> Int {
   divide(value_at(terms, @point), @denominator).quotient.to_int() else panic("the sum fits an Int")
+}
+
+// Whether the point that `solve` found is greater than this one.
+pub fn Simplex.is_above(self, other: [Int]) -> Bool {
+  for at, coordinate in other {
+    order = @point[at].compare(@denominator.mul_int(coordinate))
+    if order != 0 { return order > 0 }
+  }
+
+  false
 }
 
 // Rules out the current point if it has a fraction, without ruling out any whole point, and returns
@@ -105,7 +118,7 @@ fn Simplex.pivot(edit self, excess: Integer, slopes: [Integer]) {
     best = at
   }
 
-  chosen = best else panic("zero meets every constraint")
+  chosen = best else panic("some edge leads back to the constraint")
   step = Step { edge: @edges[chosen], slope: slopes[chosen], denominator: @denominator }
   step.apply(edit @point, excess)
   for at, slope in slopes {

@@ -9,17 +9,18 @@ fn coordinates(simplex: Simplex) -> List<Int> {
   ]))
 }
 
-fn whole_solution(edit simplex: Simplex) -> List<Int> {
-  simplex.solve()
-  while simplex.cut_off_fraction() { simplex.solve() }
-  coordinates(simplex)
+fn whole_solution(edit simplex: Simplex) -> List<Int>? {
+  while simplex.solve() {
+    if not simplex.cut_off_fraction() { return coordinates(simplex) }
+  }
+
+  none
 }
 
 test "the best whole point needn't be the best point rounded down" {
   var simplex = Simplex([9, 9])
   simplex.add(at_most([2, 3], 7))
-  simplex.solve()
-  expect coordinates(simplex) == [3, 0]
+  expect simplex.solve() and coordinates(simplex) == [3, 0]
   simplex.add(at_most([1, -2], 0))
   expect whole_solution(edit simplex) == [2, 1]
 }
@@ -30,12 +31,33 @@ test "is exact with numbers that a float would round" {
   expect whole_solution(edit simplex) == [Int.max_value() / 3, 1]
 }
 
+test "there may be a point with fractions but no whole one, or no point at all" {
+  var simplex = Simplex([9])
+  simplex.add(at_most([2], 7))
+  simplex.add(at_most([-2], -7))
+  expect simplex.solve() and whole_solution(edit simplex) is none
+
+  var beyond = Simplex([9])
+  beyond.add(at_most([-1], -10))
+  expect not beyond.solve()
+}
+
+test "points are compared by their first difference, even if that's a fraction" {
+  var simplex = Simplex([4, 9, 9])
+  simplex.add(at_most([0, 2, 2], 7))
+  expect simplex.solve() and simplex.is_above([3, 9, 9]) and simplex.is_above([4, 3, 9])
+  expect not simplex.is_above([4, 4, 0])
+  expect whole_solution(edit simplex) == [4, 3, 0] and not simplex.is_above([4, 3, 0])
+}
+
 type Factor = Int where -7 <= it <= 7
-type Most = Int where 0 <= it <= 20
+type Most = Int where -20 <= it <= 20
 type Rule { x: Factor, y: Factor, z: Factor, most: Most }
 
-test "finds the same point as trying them all" (rules: List<Rule>) {
-  var best: List<Int> = []
+test "finds the same point as trying them all" (drawn: List<Rule>) {
+  // With no negative limits, there's a point however many rules there are.
+  rules = each(copy drawn, drawn.map(rule => Rule { ..rule, most: rule.most.abs() }))
+  var best: List<Int>? = none
   for x in 0..=6 {
     for y in 0..=6 {
       for z in 0..=6 {
