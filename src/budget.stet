@@ -112,6 +112,7 @@ pub data Funder {
   period: Period,
   year_start: time.Month,
   ceiling: Amount,
+  minimum: Amount = 0,
   overhead_limit: OverheadLimit = :unlimited,
   headings: List<Heading>,
   projects: List<Text> = [],    // the keys of the only projects that it funds, if it's restricted
@@ -217,6 +218,11 @@ pub fn Funder.counts_as_overhead(self, cost: Cost) -> Bool {
   }
 
   @place(cost) is :under(at) and @headings[at].is_overhead
+}
+
+// A funder can always be asked for nothing. An award isn't a request, so it may be of any size.
+pub fn Funder.is_too_little(self, total: Money) -> Bool {
+  0 < total < @minimum and not @status.is_awarded()
 }
 
 // Returns the calendar year in which the funder's financial year that has this month begins.

@@ -153,6 +153,13 @@ fn refuse_broken_terms(funder: Funder, column: [Money], costs: [Cost]) {
     }
   }
 
+  if funder.is_too_little(total) {
+    fail Mistake {
+      line,
+      message: "{name} has fixed shares of {money(total)}, which is under its minimum of {money(funder.minimum)}",
+    }
+  }
+
   if not funder.overhead_limit.allows(overhead, total - overhead) {
     fail Mistake {
       line,

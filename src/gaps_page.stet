@@ -14,6 +14,7 @@ table Obstacle  | wording: Str {
   no_heading    | "has no heading for it"
   outside_grant | "doesn't fund this period"
   at_ceiling    | "is at its ceiling"
+  has_minimum   | "has a minimum of"
   at_limit      | "is at its limit on overhead"
   sent          | "has been sent its application"
   awarded       | "has made its award"
@@ -21,7 +22,8 @@ table Obstacle  | wording: Str {
 }
 
 // Each of these means that one more cent of this cost would break the funder's terms, or else that
-// the funder can pay for the cost but can no longer be asked.
+// the funder can pay for the cost, but has a minimum and is asked for nothing, or can no longer be
+// asked.
 spec fn stands_in_the_way(reason: Obstacle, funder: Funder, request: Request, cost: Cost) -> Bool {
   match reason {
     :excluded => budget.is_excluded(funder, cost.item)
@@ -29,6 +31,10 @@ spec fn stands_in_the_way(reason: Obstacle, funder: Funder, request: Request, co
     :no_heading => every heading in funder.headings { not budget.is_covered(heading, cost.item) }
     :outside_grant => not budget.is_in_grant(funder, cost.month)
     :at_ceiling => request.total == funder.ceiling
+    :has_minimum => funder.can_pay(cost)
+      and funder.status is :planned
+      and request.total == 0
+      and funder.minimum > 0
     :at_limit => budget.is_overhead(funder, cost.item)
       and not plan.is_within_limit(
         funder.overhead_limit,
@@ -58,6 +64,7 @@ fn obstacle(funder: Funder, request: Request, cost: Cost) -> Obstacle {
       }
 
       if request.total == funder.ceiling { return :at_ceiling }
+      if request.total == 0 and funder.minimum > 0 { return :has_minimum }
       has_room = funder.overhead_limit.allows(request.overhead + 0.01, request.direct())
       if funder.headings[at].is_overhead and not has_room { return :at_limit }
       panic("no gap is left that a funder has room for")
@@ -127,8 +134,13 @@ fn find_gaps(shared: Plan, requests: [Request]) -> List<Gap> {
   gaps.values()
 }
 
+fn Obstacle.sentence(self, funder: Funder) -> Text {
+  amount = if self is :has_minimum { " {money(funder.minimum)}" } else { "" }
+  "{funder.name.text} {@wording}{amount}."
+}
+
 fn Gap.describe(self, funders: [Funder]) -> Text {
-  reasons = List.filled_by(funders.size, at => "{funders[at].name.text} {@obstacles[at].wording}.")
+  reasons = List.filled_by(funders.size, at => @obstacles[at].sentence(funders[at]))
   "{document.item_name(@item)}: {money(@amount)} in {document.month_runs(@months)}. {reasons.join(" ")}"
 }
 

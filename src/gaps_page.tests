@@ -113,3 +113,18 @@ test "a funder that declined is the reason only for gaps that it could have paid
 
     """)
 }
+
+test "a minimum is the reason only for gaps that its funder could pay for, before its limit" {
+  costs = [cost("pay", 100), cost("rent", 50), cost("van", 30)]
+  short = Funder { ..funder(500, "pay", "rent", :of_direct(1000)), minimum: 110.01 }
+  text = page_text(costs, [short])
+  expect text.contains("Fund is asked for nothing.") and text.ends_with("""
+    - pay (Club): 100.00 in Jun 2027. Fund has a minimum of 110.01.
+    - rent (Club): 50.00 in Jun 2027. Fund has a minimum of 110.01.
+    - van (Club): 30.00 in Jun 2027. Fund has no heading for it.
+
+    """)
+  expect page_text(costs, [Funder { ..short, status: :declined }]).contains("Fund declined.")
+  expect page_text(costs, [Funder { ..short, minimum: 110 }])
+    == page_text(costs, [Funder { ..short, minimum: 0 }])
+}

@@ -42,6 +42,11 @@ spec fn is_affordable(splits: [Split], funder: Funder, funder_at: Int) -> Bool {
   total <= funder.ceiling and is_within_limit(funder.overhead_limit, overhead.units, total.units)
 }
 
+spec fn meets_minimum(splits: [Split], funder: Funder, funder_at: Int) -> Bool {
+  total = total_of(splits, funder_at)
+  total == 0 or total >= funder.minimum or funder.status is :awarded(_, _)
+}
+
 pub type Plan { pub readonly funders: List<Funder>, pub readonly splits: List<Split> }
   claim every split in @splits { split.shares.size == @funders.size }
 
@@ -62,6 +67,9 @@ pub type Plan { pub readonly funders: List<Funder>, pub readonly splits: List<Sp
 
   // No funder is asked for more than its ceiling, or for more overhead than it allows.
   claim every at, funder in @funders { is_affordable(@splits, funder, at) }
+
+  // No funder is asked for less than its minimum, unless it's asked for nothing.
+  claim every at, funder in @funders { meets_minimum(@splits, funder, at) }
 
 fn is_fair(split: Split, funders: [Funder]) -> Bool {
   claim result
@@ -102,12 +110,14 @@ fn add_up(splits: [Split], funder: Funder, funder_at: Size) -> Request {
   request
 }
 
-fn can_afford(splits: [Split], funder: Funder, funder_at: Size) -> Bool {
+fn can_be_asked(splits: [Split], funder: Funder, funder_at: Size) -> Bool {
   proved require only_charges_what_it_can_pay(splits, funder, funder_at)
-  claim result == is_affordable(splits, funder, funder_at)
+  claim result
+    == (is_affordable(splits, funder, funder_at) and meets_minimum(splits, funder, funder_at))
 
   request = add_up(splits, funder, funder_at)
   request.total <= funder.ceiling
+    and not funder.is_too_little(request.total)
     and funder.overhead_limit.allows(request.overhead, request.direct())
 }
 
@@ -125,7 +135,7 @@ pub fn Plan.checked(whole: Budget, shares: [List<Amount>]) -> Plan? {
   splits = List.filled_by(shares.size, at => Split { cost: whole.costs[at], shares: shares[at] })
   if not splits.all(split => is_fair(split, whole.funders)) { return none }
   for at, funder in whole.funders {
-    if not can_afford(splits, funder, at) { return none }
+    if not can_be_asked(splits, funder, at) { return none }
   }
 
   Plan { funders: whole.funders, splits }

@@ -29,3 +29,18 @@ test "refuses shares that leave out a cost or a funder" {
   expect not accepts([[70, 30], [7, 0]])
   expect not accepts([[70, 30], [7], [0, 0]])
 }
+
+test "refuses a request that's a cent short of its minimum, but not nothing or an award" {
+  share: Amount = each(0, 0.01, 49.99, 50)
+  sent = budget.Sent { folder: "one", line: 1 }
+  status: budget.Status =
+    each(:planned, :pending(sent), :awarded(sent, budget.Award { amount: none, line: 2 }))
+  whole = Budget {
+    charity: "Riverside",
+    costs: [cost("pay", 100)],
+    funders: [Funder { ..funder(80, "pay"), minimum: 50, status }],
+  }
+
+  expect (Plan.checked(whole, [[share]]) is not none)
+    == (share == 0 or share == 50 or status.is_awarded())
+}

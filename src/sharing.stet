@@ -4,6 +4,7 @@
 // A flow alone can't do that, since the overhead that a funder allows grows with its direct costs.
 // So a simplex proposes how much of each kind to request from each funder, and a routing tries to
 // find costs for those requests. Where it can't, the bottleneck becomes one more constraint.
+// Where a request is short of its minimum, the search tries both raising it and dropping it.
 //
 // Amounts here are in cents. Nothing here is trusted: its answer has to pass `Plan.checked`.
 import ./budget { Amount, Budget, Cost, Funder, Money, OverheadLimit }
@@ -20,6 +21,10 @@ pub data Outcome { plan: Plan, doubt: Money }
 // The last few cents are an integer program, which can take very long. Five funders typically need
 // a few dozen cuts.
 const default_max_cuts = 5_000
+
+// Choosing which minimums to meet is a knapsack problem, which can take very long too. This is
+// enough to try every choice among twelve funders that have one.
+const default_max_branches = 5_000
 
 // Each funder has two outlets.
 fn direct_outlet(funder_at: Size) -> Size { 2 * funder_at }
@@ -101,10 +106,25 @@ fn Model.new(funders: [Funder], all_left: Int) -> Model {
   Model { simplex: solver, outlet_terms }
 }
 
-// Returns the best amount for each outlet, rounded down, that there are costs to fill.
-fn Model.propose(edit self, pools: [Supply]) -> List<Int> {
+// Returns the values of the simplex's variables for these amounts at the outlets.
+fn as_point(amounts: [Int]) -> List<Int> {
+  by_funder = amounts.chunks(2).list()
+  [amounts.sum()] + by_funder.map(pair => pair.sum()) + by_funder.map(pair => pair[1])
+}
+
+fn Model.request(self, funder_at: Size) -> List<Term> {
+  @outlet_terms[direct_outlet(funder_at)] + @outlet_terms[overhead_outlet(funder_at)]
+}
+
+fn at_least(terms: [Term], least: Int) -> Constraint {
+  Constraint { terms: scaled(terms, -1), most: -least }
+}
+
+// Returns the best amount for each outlet, rounded down, that there are costs to fill. Returns none
+// if the requests that have been raised to their minimums can't all be made.
+fn Model.propose(edit self, pools: [Supply]) -> List<Int>? {
   loop {
-    if not @simplex.solve() { panic("asking for nothing meets every constraint") }
+    if not @simplex.solve() { return none }
     amounts = @outlet_terms.map(terms => @simplex.rounded_down(terms))
     var attempt = routing.route(pools, amounts), seen = Set<List<Size>>()
     for outlet in 0..amounts.size {
@@ -120,6 +140,76 @@ fn Model.propose(edit self, pools: [Supply]) -> List<Int> {
   }
 }
 
+// If the search stopped early, `amounts` were rounded down, which can break a limit on overhead by
+// a cent.
+fn within_limits(funders: [Funder], take amounts: List<Int>) -> List<Int> {
+  for at, funder in funders {
+    most = most_overhead(funder, amounts[direct_outlet(at)])
+    amounts[overhead_outlet(at)] = min(amounts[overhead_outlet(at)], most)
+  }
+
+  amounts
+}
+
+// Returns the first funder whose request is short of its minimum.
+fn find_short(funders: [Funder], request_of: fn(Size) -> Int) -> Size? {
+  for at, funder in funders {
+    if funder.is_too_little(Money.units(request_of(at))) { return at }
+  }
+
+  none
+}
+
+// The best amount for each outlet that was found, and the most that any plan could cover.
+type Found { amounts: List<Int>, most_covered: Int }
+
+// This is a branch and bound. Each open model has settled some of the minimums, one way or the
+// other, and is given up as soon as it can't beat the best amounts so far.
+fn search(pools: [Supply], funders: [Funder], max_cuts: Int, max_branches: Int) -> Found {
+  var best = Found { amounts: List.filled(2 * funders.size, 0), most_covered: 0 }
+  var open: List<Model> = [Model(funders, pools.sum(pool => pool.amount))], cuts = 0, branches = 0
+  loop {
+    var model = open.pop() else return best
+    proposed = model.propose(pools) else continue
+    if not model.simplex.is_above(as_point(best.amounts)) { continue }
+
+    short = find_short(funders, at => model.simplex.rounded_down(model.request(at)))
+    if short is some(at) and branches < max_branches {
+      branches += 1
+      var dropped = copy model
+      dropped.simplex.add(Constraint { terms: model.request(at), most: 0 })
+      model.simplex.add(at_least(model.request(at), funders[at].minimum.units))
+      open.push(dropped)
+      open.push(model)
+      continue
+    }
+
+    if short is none and cuts < max_cuts and model.simplex.cut_off_fraction() {
+      cuts += 1
+      open.push(model)
+      continue
+    }
+
+    best.most_covered = max(best.most_covered, model.simplex.rounded_down([covered]))
+    if short is not none { continue }
+    amounts = within_limits(funders, proposed)
+    if find_short(funders, at => amounts[direct_outlet(at)] + amounts[overhead_outlet(at)])
+        is some(at) {
+      model.round_up(at, amounts[direct_outlet(at)] + 1, funders[at].minimum.units)
+      open.push(model)
+    } else if as_point(amounts) > as_point(best.amounts) {
+      best.amounts = amounts
+    }
+  }
+}
+
+// With no cuts left, rounding down can take a request a cent or two below its minimum. This holds
+// both of its parts to whole amounts that reach it, so that can't happen to the same funder again.
+fn Model.round_up(edit self, funder_at: Size, direct: Int, minimum: Int) {
+  @simplex.add(at_least(@outlet_terms[direct_outlet(funder_at)], direct))
+  @simplex.add(at_least(@outlet_terms[overhead_outlet(funder_at)], minimum - direct))
+}
+
 // Gives an outlet up to `room` more, from whatever is still uncovered, and returns how much it got.
 fn top_up(edit flows: List<List<Int>>, supplies: [Supply], outlet: Size, room: Int) -> Int {
   var added = 0
@@ -133,21 +223,12 @@ fn top_up(edit flows: List<List<Int>>, supplies: [Supply], outlet: Size, room: I
   added
 }
 
-// Returns each outlet's share of each supply. If the search stopped early, `amounts` were rounded
-// down, which can break a limit on overhead by a cent, and can leave a few cents of room to fill.
-fn fill_requests(
-  supplies: [Supply],
-  funders: [Funder],
-  take amounts: List<Int>,
-) -> List<List<Int>> {
-  for at, funder in funders {
-    most = most_overhead(funder, amounts[direct_outlet(at)])
-    amounts[overhead_outlet(at)] = min(amounts[overhead_outlet(at)], most)
-  }
-
+// Returns each outlet's share of each supply. If the search stopped early, `amounts` can leave room
+// to fill.
+fn fill_requests(supplies: [Supply], funders: [Funder], amounts: [Int]) -> List<List<Int>> {
   var flows = routing.route(supplies, amounts).flows
   for at, funder in funders {
-    overhead = amounts[overhead_outlet(at)]
+    var overhead = amounts[overhead_outlet(at)]
     var direct = amounts[direct_outlet(at)]
     direct += top_up(
       edit flows,
@@ -155,7 +236,20 @@ fn fill_requests(
       direct_outlet(at),
       funder.ceiling.units - direct - overhead,
     )
-    _ = top_up(edit flows, supplies, overhead_outlet(at), most_overhead(funder, direct) - overhead)
+    overhead += top_up(
+      edit flows,
+      supplies,
+      overhead_outlet(at),
+      most_overhead(funder, direct) - overhead,
+    )
+
+    // It had nothing before, and what's left over doesn't reach its minimum.
+    if funder.is_too_little(Money.units(direct + overhead)) {
+      for edit row in flows {
+        row[direct_outlet(at)] = 0
+        row[overhead_outlet(at)] = 0
+      }
+    }
   }
 
   flows
@@ -205,6 +299,7 @@ pub fn share_out(
   whole: Budget,
   records: Records = Map(),
   max_cuts: Int = default_max_cuts,
+  max_branches: Int = default_max_branches,
 ) -> Outcome {
   // Only fixed shares are ever refused.
   claim if every funder in whole.funders { funder.status.sent() is none } { succeeds }
@@ -232,14 +327,9 @@ pub fn share_out(
   )
   pools = pooled(supplies)
   all_left = pools.sum(pool => pool.amount)
-  var model = Model(whole.funders, all_left), amounts = model.propose(pools), cuts = 0
-  while cuts < max_cuts and model.simplex.cut_off_fraction() {
-    amounts = model.propose(pools)
-    cuts += 1
-  }
-
-  found = assemble(whole, fill_requests(supplies, whole.funders, amounts), fixed)
-  least_uncovered = Money.units(all_left - model.simplex.rounded_down([covered]))
+  best = search(pools, whole.funders, max_cuts, max_branches)
+  found = assemble(whole, fill_requests(supplies, whole.funders, best.amounts), fixed)
+  least_uncovered = Money.units(all_left - best.most_covered)
   doubt = found.uncovered() - least_uncovered
   Outcome { plan: found, doubt }
 }

@@ -43,13 +43,35 @@ test "copes with nothing to share, and with the largest amounts" {
     == [[500_000_000_000], [499_950_000_000]]
 }
 
+fn from(minimum: Amount, terms: Funder) -> Funder { Funder { ..terms, minimum } }
+
+test "a funder that can't reach its minimum leaves its share to the others" {
+  costs = [cost("rent", 300)]
+  expect shares(costs, [from(300, funder(600, "rent")), funder(200, "rent")]) == [[300, 0]]
+  expect shares(costs, [from(300.01, funder(600, "rent")), funder(200, "rent")]) == [[0, 200]]
+}
+
+test "an earlier funder makes way for a later one's minimum only if that covers more" {
+  costs = [cost("rent", 1000)]
+  funders = [funder(900, "rent"), from(500, funder(600, "rent"))]
+  expect shares(costs, funders) == [[500, 500]]
+  expect shares(costs, funders + [funder(100, "rent")]) == [[900, 0, 100]]
+}
+
+test "of two minimums that can't both be met, the one that covers more is kept, or the earlier" {
+  costs = [cost("rent", 1000)]
+  first = from(600, funder(700, "rent"))
+  expect shares(costs, [first, from(600, funder(700.01, "rent"))]) == [[0, 700.01]]
+  expect shares(costs, [first, first]) == [[700, 0]]
+}
+
 // A world of three costs and three funders, with so few cents that every plan can be tried.
 type Role = refuses | direct | overhead
 type CostCents = Int where 0 <= it <= 5
 type CeilingCents = Int where 0 <= it <= 9
 type Rate = Int where 0 <= it <= 20  // in steps of 5%
 type Limit = no_limit | cents(CostCents) | on_direct(Rate) | on_all(Rate)
-type Terms { ceiling: CeilingCents, roles: [Role; 3], limit: Limit }
+type Terms { ceiling: CeilingCents, roles: [Role; 3], limit: Limit, minimum: CeilingCents = 0 }
 
 const names: List<Text> = ["a", "b", "c"]
 
@@ -65,7 +87,10 @@ fn Terms.as_funder(self) -> Funder {
     :on_all(rate) => :of_request(rate * 500)
   }
 
-  funder(Money.units(@ceiling), @names_with(:direct), @names_with(:overhead), limit)
+  from(
+    Money.units(@minimum),
+    funder(Money.units(@ceiling), @names_with(:direct), @names_with(:overhead), limit),
+  )
 }
 
 fn Terms.accepts(self, asked: [Int; 3]) -> Bool {
@@ -78,6 +103,7 @@ fn Terms.accepts(self, asked: [Int; 3]) -> Bool {
     }
   }
 
+  if 0 < direct + overhead < @minimum { return false }
   direct + overhead <= @ceiling and match @limit {
     :no_limit => true
     :cents(most) => overhead <= most
@@ -104,7 +130,14 @@ fn best_by_trying_all(left: [Int; 3], terms: [Terms]) -> List<Int> {
   best
 }
 
-test "finds the same requests as trying every plan" (cents: [CostCents; 3], terms: [Terms; 3]) {
+// Each draw is tried with no minimums, with small ones, and with those that were drawn.
+fn each_minimum(drawn: [Terms; 3]) -> [Terms; 3] {
+  most: CeilingCents = each(0, 3, 9)
+  three(at => Terms { ..drawn[at], minimum: min(drawn[at].minimum, min(most, drawn[at].ceiling)) })
+}
+
+test "finds the same requests as trying every plan" (cents: [CostCents; 3], drawn: [Terms; 3]) {
+  terms = each_minimum(drawn)
   whole = tiny_budget(cents, terms)
   best = best_by_trying_all([cents[0], cents[1], cents[2]], terms)
   outcome = share_out(whole)
@@ -112,8 +145,16 @@ test "finds the same requests as trying every plan" (cents: [CostCents; 3], term
   expect [0, 1, 2].map(at => outcome.plan.request(at).total.units) == best[1..]
 
   // A search that stops early never understates what it may have missed.
-  hasty = share_out(whole, max_cuts: 0)
-  expect hasty.plan.uncovered() - hasty.doubt <= outcome.plan.uncovered()
+  for max_branches in [0, 1, default_max_branches] {
+    hasty = share_out(whole, max_cuts: 0, max_branches: max_branches)
+    expect hasty.plan.uncovered() - hasty.doubt <= outcome.plan.uncovered()
+
+    // Nor does it pass over a funder whose minimum the gaps alone would meet.
+    gaps = three(at => hasty.plan.splits[at].gap().units)
+    for at, own in terms {
+      expect hasty.plan.request(at).total > 0 or best_by_trying_all(gaps, [own])[0] == 0
+    }
+  }
 }
 
 fn three<T: Plain>(make: fn(Size) -> T) -> [T; 3] { [make(0), make(1), make(2)] }
@@ -129,14 +170,15 @@ fn tiny_budget(cents: [CostCents; 3], terms: [Terms; 3]) -> Budget {
 // The first funder is sent its application. Then any cost may change, and so may anyone's terms.
 test "a later round refuses just what doesn't fit, or is the best that keeps what was sent" (
   cents: [CostCents; 3],
-  terms: [Terms; 3],
+  drawn: [Terms; 3],
   new_cents: [CostCents?; 3],
   new_terms: [Terms?; 3],
 ) {
+  terms = each_minimum(drawn)
   first = share_out(tiny_budget(cents, terms)).plan
   sent = three(at => first.splits[at].share(0).units)
   later_cents = three(at => new_cents[at] else cents[at])
-  later_terms = three(at => new_terms[at] else terms[at])
+  later_terms = each_minimum(three(at => new_terms[at] else terms[at]))
   var later = tiny_budget(later_cents, later_terms)
   later.funders[0].status = :pending(Sent { folder: "one", line: 1 })
 
@@ -207,4 +249,28 @@ test "a search that stops early leaves no cent that a funder has room for" {
     expect own.accepts([direct, overhead, 0]) and not own.accepts([direct, overhead + 1, 0])
     expect splits[0].gap() == 0 or not own.accepts([direct + 1, overhead, 0])
   }
+}
+
+test "a search that stops early doesn't lose a funder to rounding" {
+  // The second funder's 500.00 is 454.54 and a fraction of pay, and the rest in rent.
+  whole = Budget {
+    charity: "Riverside",
+    costs: [cost("pay", 1000), cost("rent", 1000)],
+    funders: [funder(900, "pay"), from(500, funder(500, "pay", "rent", :of_direct(1000)))],
+  }
+
+  hasty = share_out(whole, max_cuts: 0)
+  expect hasty.plan.splits.map(split => split.shares) == [[545.45, 454.55], [0, 45.45]]
+  expect hasty.doubt == 0
+}
+
+test "a search that runs out of branches keeps every minimum, and says what it may have missed" {
+  whole = Budget {
+    charity: "Riverside",
+    costs: [cost("rent", 1000)],
+    funders: [funder(900, "rent"), from(500, funder(600, "rent"))],
+  }
+
+  hasty = share_out(whole, max_branches: 0)
+  expect hasty.plan.splits[0].shares == [900, 0] and hasty.doubt == 100
 }
