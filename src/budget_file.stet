@@ -5,6 +5,7 @@ import unicode
 import ./budget {
   Amount, Award, Budget, Cost, Funder, Heading, Item, Money, Name, OverheadLimit, Sent, Status,
 }
+import ./document { money }
 import ./values
 
 // `line` is none for something that's missing from the whole file.
@@ -512,6 +513,28 @@ spec fn has_label(entries: [Entry], label: Str) -> Bool {
   any entry in entries { entry.label == label }
 }
 
+fn read_minimum(section: Section, ceiling: Amount) -> Amount {
+  claim if succeeds {
+    result <= ceiling and (result == 0 or has_label(section.entries, "minimum"))
+  }
+
+  claim if succeeds {
+    every entry in section.entries {
+      if entry.label == "minimum" {
+        values.amount(entry.value) returns minimum and result == minimum
+      }
+    }
+  }
+
+  entry = find_once(section.entries, "minimum") else return 0
+  minimum = entry.read(values.amount)
+  if minimum > ceiling {
+    fail entry.mistake("the minimum of {money(minimum)} is above the ceiling of {money(ceiling)}")
+  }
+
+  minimum
+}
+
 spec fn is_decided(status: Status, decision: values.Decision) -> Bool {
   match decision {
     :declined => status is :declined
@@ -561,6 +584,7 @@ spec fn keeps_terms(funder: Funder, section: Section) -> Bool {
       match entry.label {
         "period" => values.period(entry.value) returns period and funder.period == period
         "ceiling" => values.amount(entry.value) returns ceiling and funder.ceiling == ceiling
+        "minimum" => values.amount(entry.value) returns minimum and funder.minimum == minimum
         "year starts" =>
           values.month_of_year(entry.value) returns month and funder.year_start == month
         "overhead limit" =>
@@ -579,8 +603,8 @@ fn read_funder(section: Section, known: KnownNames) -> Funder {
   refuse_other_labels(
     section.entries,
     [
-      "period", "year starts", "ceiling", "heading", "overhead heading", "overhead limit",
-      "projects", "excludes", "sent", "decision",
+      "period", "year starts", "ceiling", "minimum", "heading", "overhead heading",
+      "overhead limit", "projects", "excludes", "sent", "decision",
     ],
     "in a funder",
   )
@@ -594,6 +618,7 @@ fn read_funder(section: Section, known: KnownNames) -> Funder {
   }
 
   ceiling = section.required("ceiling").read(values.amount)
+  minimum = read_minimum(section, ceiling)
   headings = read_headings(section, known)
   overhead_limit = read_overhead_limit(section, headings)
   status = read_status(section)
@@ -603,6 +628,7 @@ fn read_funder(section: Section, known: KnownNames) -> Funder {
     period,
     year_start,
     ceiling,
+    minimum,
     overhead_limit,
     headings,
     projects,

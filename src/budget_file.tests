@@ -400,3 +400,17 @@ test "a decision that's unclear, repeated, zero or never sent is refused at its 
   )
   expect mistake_after("  ceiling", "{lines}\nceiling").starts_with("12: {start}")
 }
+
+test "a minimum is an amount up to the ceiling, and 0 is the same as none" {
+  expect read(sample.replace("ceiling", "Minimum: 1,000\nceiling")).funders[0].minimum == 1000
+  expect read(sample.replace("ceiling", "minimum: 0\nceiling")) == read(sample)
+}
+
+test "a minimum that's too large, repeated or unclear is refused at its line" {
+  (lines, message) = each(
+    ("\nminimum: 1,000.01", "the minimum of 1,000.01 is above the ceiling of 1,000.00"),
+    ("minimum: 0\nminimum: 0", `"minimum" was already given on line 11`),
+    ("\nminimum: 5%", `expected an amount such as 1,250.50, but found "5%"`),
+  )
+  expect mistake_after("  ceiling", "{lines}\nceiling") == "12: {message}"
+}

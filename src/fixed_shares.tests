@@ -79,6 +79,11 @@ test "a fixed share that breaks a present term is refused" {
     ("period: 2027-04 to", "period:", "{rent} that's outside its period"),
     ("1,200", "1,199.99", "fixed shares of 1,200.00, which is over its ceiling of 1,199.99"),
     (
+      "1,200",
+      "2,000\nminimum: 1,200.01",
+      "fixed shares of 1,200.00, which is under its minimum of 1,200.01",
+    ),
+    (
       "50% of direct costs",
       each("33.33% of direct costs", "24.99% of the request", "299.99"),
       "fixed shares of 300.00 in overhead and 900.00 in direct costs, which is over its overhead limit",
@@ -89,6 +94,7 @@ test "a fixed share that breaks a present term is refused" {
 
 test "terms that the fixed shares just meet, or that only touch other costs, are accepted" {
   expect refusal_after("50% of direct costs", each("25% of the request", "300")) == "no refusal"
+  expect refusal_after("1,200", "1,200\nminimum: 1,200") == "no refusal"
   expect refusal_after("heading: Worker", "heading: Worker\nexcludes: Garden") == "no refusal"
 }
 
@@ -101,6 +107,11 @@ test "an award fixes the scaled shares, which are all that have to fit" {
   cut = with_award("100").replace("300", "25").replace("1,200", "100")
   expect fix(cut).columns[0] == [25, 50, 20.84, 4.16]
   expect fix(with_award("0.01").replace("Garden", "Allotment")).columns[0] == [0, 0.01, 0, 0]
+}
+
+test "an award stands, in full or in part, though it's below the minimum" {
+  award = with_award(each("", "100"))
+  expect fix(award.replace("1,200", "5,000\nminimum: 2,000")) == fix(award)
 }
 
 test "the odd cents follow the order and the headings of when it was sent" {

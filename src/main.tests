@@ -440,3 +440,94 @@ test "the private sheet says what each funder hasn't been told" with scenarios {
     expect sheet.contains("Tell Alder that Cedar") and not sheet.contains("Tell Birch")
   })
 }
+
+// Alder pays for the worker, and Birch for the rent. Birch's amounts begin on line 14.
+fn worker_and_rent(alder: Str, birch: Str) -> Text {
+  "{oak_costs}funder: Alder\nperiod: 2027-04 to 2027-05\n{alder}\nheading: Worker\n"
+    + "funder: Birch\nperiod: 2027-04\n{birch}\nheading: Rent\n"
+}
+
+fn with_gap(requested: Str, uncovered: Str) -> CommandResult {
+  printed(
+    "Of 1,500.00 in costs, {requested} is requested and {uncovered} is uncovered. No other division covers more."
+  )
+}
+
+test "a funder that can't be asked for its minimum has a page, but isn't on the others'"
+    with scenarios {
+  birch = each("ceiling: 600\nminimum: 500", "minimum: 300.01\nceiling: 600")
+  with_tool(() => {
+    expect run_round(1, [worker_and_rent("ceiling: 900", birch)]) == with_gap("900.00", "600.00")
+    expect saved_text("round-1/applications/birch.txt").contains("We request 0.00")
+    expect not saved_text("round-1/applications/alder.txt").contains("Birch")
+  })
+}
+
+test "exactly the minimum is enough" with scenarios {
+  with_tool(() => {
+    expect run_round(1, [worker_and_rent("ceiling: 900", "ceiling: 600\nminimum: 300")])
+      == with_gap("1,200.00", "300.00")
+    expect run_round(2, [
+      worker_and_rent("ceiling: 1,200\nminimum: 1,200", "ceiling: 600\nminimum: 0"),
+    ]) == printed("Of 1,500.00 in costs, 1,500.00 is requested and 0.00 is uncovered.")
+  })
+}
+
+test "overhead that's over the limit doesn't count toward the minimum" with scenarios {
+  with_tool(() => {
+    alder = alder_terms
+      .replace(" to 2027-05", "")
+      .replace("900", "5,000\nminimum: 700")
+      .replace("50%", "10%")
+    expect run_round(1, [oak_costs, alder]) == with_gap("0.00", "1,500.00")
+  })
+}
+
+test "the private sheet gives a minimum as the reason for a gap" with scenarios {
+  with_tool(() => {
+    write_file("budget.txt", worker_and_rent("ceiling: 1,200", "ceiling: 600\nminimum: 500"))
+    expect run_command("budget.txt") == printed("""
+      Oak: remaining gaps (private, not for funders)
+      ----------------------------------------------
+      Of 1,500.00 in costs, 1,200.00 is requested and 300.00 is uncovered. No other division
+      covers more.
+
+      Funder  Status    Ceiling  Requested  Of which overhead  Unused
+      Alder   Planned  1,200.00   1,200.00               0.00    0.00
+      Birch   Planned    600.00       0.00               0.00  600.00
+      Total            1,800.00   1,200.00               0.00  600.00
+
+      Birch is asked for nothing. Check its terms, list it earlier, or remove it.
+
+      By cost
+      -------
+      Cost           Full cost  Requested     Gap
+      Rent (Club)       300.00       0.00  300.00
+      Worker (Club)   1,200.00   1,200.00    0.00
+      Total           1,500.00   1,200.00  300.00
+
+      By month
+      --------
+      Month     Full cost  Requested     Gap
+      Apr 2027     900.00     600.00  300.00
+      May 2027     600.00     600.00    0.00
+      Total      1,500.00   1,200.00  300.00
+
+      Why each gap remains
+      --------------------
+      - Rent (Club): 300.00 in Apr 2027. Alder has no heading for it. Birch has a minimum of
+        500.00.
+      """)
+  })
+}
+
+test "a minimum above the ceiling, or a second one, writes nothing" with scenarios {
+  with_tool(() => {
+    expect run_round(1, [worker_and_rent("ceiling: 900", "minimum: 600.01\nceiling: 600")])
+      == refusal("line 14: the minimum of 600.01 is above the ceiling of 600.00")
+    expect run_round(1, [
+      worker_and_rent("ceiling: 900", "ceiling: 600\nminimum: 100\nminimum: 200"),
+    ]) == refusal(`line 16: "minimum" was already given on line 15`)
+    expect read_file("round-1/private/gaps.txt") is none
+  })
+}
