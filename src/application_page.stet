@@ -190,6 +190,10 @@ fn notes(form: Application, whole: Budget) -> List<Block> {
     :bullet("The {voice(funder).noun} is within your ceiling of {money(funder.ceiling)}."),
   ]
 
+  if funder.minimum > 0 and form.request.total > 0 and not funder.status.is_awarded() {
+    blocks.push(:bullet("The request meets your minimum of {money(funder.minimum)}."))
+  }
+
   if overhead_note(form, funder) is some(note) { blocks.push(:bullet(note)) }
   if exclusion_note(funder, whole) is some(note) { blocks.push(:bullet(note)) }
   for at, heading in funder.headings {

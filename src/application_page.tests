@@ -147,6 +147,14 @@ test "the note on the ceiling gives the ceiling, and not the request" {
   expect notes_of(sample, 1)[1] == "The request is within your ceiling of 9,000.00."
 }
 
+test "the note on the minimum follows that on the ceiling, if anything is requested" {
+  usual = notes_of(sample, 0)
+  expect notes_of(sample.replace("2,250", "2,250\nminimum: 1,000"), 0)
+    == usual[..2] + ["The request meets your minimum of 1,000.00."] + usual[2..]
+  short = page_text(sample.replace("9,000", "9,000\nminimum: 5,000"), 1)
+  expect short.contains("We request 0.00") and not short.contains("minimum")
+}
+
 test "other funders are in alphabetical order, whatever their case" {
   expect notes_of(three_funders.replace("Ash", "ash"), 0)
     .any(note => note.ends_with("We're asking ash for 150.00 and Oak for 250.00."))

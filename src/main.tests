@@ -531,3 +531,19 @@ test "a minimum above the ceiling, or a second one, writes nothing" with scenari
     expect read_file("round-1/private/gaps.txt") is none
   })
 }
+
+test "a pending request has to meet the minimum and says so, but an award does neither"
+    with scenarios {
+  after_first_round(() => {
+    birch = "{birch_terms}minimum: 500\n{from_first}"
+    expect run_round(2, [oak_costs, birch]).exit_code == 0
+    expect saved_text("round-2/sent/birch.txt")
+      .contains("The request meets your minimum of 500.00.")
+    expect run_round(3, [oak_costs, birch.replace("600", "900").replace("500", "700")])
+      == refusal("line 13: Birch has fixed shares of 600.00, which is under its minimum of 700.00")
+    for number, amount in ["", "100"] {
+      expect run_round(4 + number, [oak_costs, birch, "decision: awarded {amount}"]).exit_code == 0
+      expect not saved_text("round-{4 + number}/sent/birch.txt").contains("minimum")
+    }
+  })
+}
