@@ -5,6 +5,7 @@ It shares no code or method with the program. The best coverage comes from a tex
 """
 import copy
 import csv
+import itertools
 import json
 import os
 import random
@@ -65,7 +66,7 @@ def invent_item(rng, n, month_count):
 def invent_funder(rng, n, items, fair_share, month_count):
     item_names = sorted({item.name for item in items})
     funder = SimpleNamespace(name=f"fund{n}", months=invent_period(rng, 6, month_count),
-                             ceiling=int(fair_share * rng.uniform(0.3, 3)), status="Planned", progress=[])
+                             ceiling=int(fair_share * rng.uniform(0.3, 3)), minimum=0, status="Planned", progress=[])
     funder.lines = [f"period: {month(funder.months[0])} to {month(funder.months[-1])}",
                     f"ceiling: {money(funder.ceiling)}"]
     funder.year_start = funder.months[0] % 12
@@ -104,6 +105,14 @@ def invent(rng, item_count, funder_count, month_count):
     funders = [invent_funder(rng, n, items, fair_share, month_count) for n in range(funder_count)]
     for each in items + funders:
         rng.shuffle(each.lines)
+    return items, funders
+
+
+def with_minimums(rng, items, funders):
+    """Gives up to three funders a minimum, which may be as much as the ceiling."""
+    for funder in rng.sample(funders, min(3, len(funders))):
+        funder.minimum = rng.choice([funder.ceiling, rng.randrange(funder.ceiling), rng.randrange(funder.ceiling // 3)])
+        funder.lines.insert(rng.randrange(len(funder.lines)), f"minimum: {money(funder.minimum)}")
     return items, funders
 
 
@@ -148,7 +157,13 @@ def allows(funder, overhead, direct):
 
 
 def most_coverable(items, funders):
-    """Returns the most that could be covered if cents could be split."""
+    """Returns the most that could be covered if cents could be split, whichever minimums are met."""
+    choices = itertools.product(*([[funder], []] if funder.minimum else [[funder]] for funder in funders))
+    return max(most_coverable_by_all(items, sum(choice, [])) for choice in choices)
+
+
+def most_coverable_by_all(items, funders):
+    """The same, if each of these funders has to be asked for its minimum. It's 0 if they can't be."""
     pools = Counter()
     for item in items:
         for when, amount in item.cents.items():
@@ -160,10 +175,17 @@ def most_coverable(items, funders):
         rows.append([int(a == at) for _, a in shares] + [funder.ceiling])
         per_overhead, per_direct, most = overhead_rule(funder)
         rows.append([(a == at) * (per_overhead if p[at] else per_direct) for p, a in shares] + [most])
-    count = len(rows)
+
+    # One more variable for each minimum is how much of it is met, which outweighs all that's covered.
+    minimums, weight = [(at, funder.minimum) for at, funder in enumerate(funders) if funder.minimum], 10 ** 12
+    rows = [row[:-1] + [0] * len(minimums) + row[-1:] for row in rows]
+    for at, minimum in minimums:
+        met = [int(a == at) for a, _ in minimums]
+        rows += [[0] * len(shares) + met + [minimum], [-(a == at) for _, a in shares] + met + [0]]
+    count, gains = len(rows), [-1] * len(shares) + [-weight] * len(minimums)
     rows = [row[:-1] + [int(n == at) for n in range(count)] + row[-1:] for at, row in enumerate(rows)]
-    rows.append([-1] * len(shares) + [0] * (count + 1))
-    basis = list(range(len(shares), len(shares) + count))
+    rows.append(gains + [0] * (count + 1))
+    basis = list(range(len(gains), len(gains) + count))
     while (column := next((c for c, gain in enumerate(rows[-1]) if gain < 0), None)) is not None:
         _, _, at = min((Fraction(row[-1]) / row[column], basis[at], at)
                        for at, row in enumerate(rows[:-1]) if row[column] > 0)
@@ -171,7 +193,7 @@ def most_coverable(items, funders):
         rows = [[x - row[column] * y if y else x for x, y in zip(row, pivot)] if row[column] else row
                 for row in rows]
         rows[at], basis[at] = pivot, column
-    return rows[-1][-1]
+    return max(rows[-1][-1] - weight * sum(minimum for _, minimum in minimums), 0)
 
 
 def read_sheet(path):
@@ -230,6 +252,10 @@ def audit_application(funder, items, sheet):
     assert total == [sum(column) for column in zip(*table.values())]
     assert total[2] <= funder.ceiling and allows(funder, overhead, total[2] - overhead)
     is_award = funder.status == "Awarded"
+    assert is_award or not 0 < total[2] < funder.minimum
+    meets = [[f"The request meets your minimum of {money(funder.minimum)}."]] * bool(
+        funder.minimum and total[2] and not is_award)
+    assert [row for row in sheet if "minimum" in row[0]] == meets
     assert sheet[1][0].startswith(f"{'You have awarded' if is_award else 'We request'} {money(total[2])} for ")
     assert not (is_award and re.search("We request|[Ww]e ask |Asked of you|[Tt]he request", str(sheet)))
     assert any(re.match(rf"Overhead \(.*\) comes to {money(overhead)}\b", row[0]) for row in sheet)
@@ -309,6 +335,8 @@ def reason(funder, form, item, when):
         return CLOSED[funder.status]
     if form.total == funder.ceiling:
         return "is at its ceiling"
+    if funder.minimum and not form.total:
+        return f"has a minimum of {money(funder.minimum)}"
     if heading(funder, item, when) in OVERHEAD and not allows(funder, form.overhead + 1, form.total - form.overhead):
         return "is at its limit on overhead"
 
@@ -527,6 +555,18 @@ for seed in range(20):
     audit_rounds(rng, f"rounds-{seed}", *invent(rng, item_count=20, funder_count=6, month_count=30))
 assert len(reasons_seen) == 9, "the rounds have to meet every reason that a status gives"
 
+for seed in range(40):
+    rng = random.Random(seed)
+    items, funders = with_minimums(rng, *invent(rng, item_count=20, funder_count=5, month_count=30))
+    assert 0 <= most_coverable(items, funders) - audit(f"minimums-{seed}", items, funders) < 3 * len(funders)
+    assert "might cover" not in read_sheet(f"minimums-{seed}/private/gaps")[1][0], "the search was cut short"
+assert any(why.startswith("has a minimum") for why in reasons_seen), "some minimum has to be out of reach"
+
+for seed in range(10):
+    rng = random.Random(seed)
+    audit_rounds(rng, f"minimum-rounds-{seed}",
+                 *with_minimums(rng, *invent(rng, item_count=20, funder_count=6, month_count=30)))
+
 items, funders = invent(random.Random(0), item_count=3000, funder_count=5, month_count=72)
 audit("many-costs", items, funders)
 for funder in funders:
@@ -534,3 +574,5 @@ for funder in funders:
 assert any(funder.status in ["Pending", "Awarded"] for funder in funders)
 audit("many-costs-later", items, funders)
 audit("many-funders", *invent(random.Random(0), item_count=200, funder_count=15, month_count=36))
+rng = random.Random(0)
+audit("many-minimums", *with_minimums(rng, *invent(rng, item_count=200, funder_count=15, month_count=36)))
