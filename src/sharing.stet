@@ -195,19 +195,17 @@ fn search(pools: [Supply], funders: [Funder], max_cuts: Int, max_branches: Int) 
     amounts = within_limits(funders, proposed)
     if find_short(funders, at => amounts[direct_outlet(at)] + amounts[overhead_outlet(at)])
         is some(at) {
-      model.round_up(at, amounts[direct_outlet(at)] + 1, funders[at].minimum.units)
+      // With no cuts left, rounding down took a request just below its minimum, so round up
+      // instead.
+      if branches == max_branches { continue }
+      branches += 1
+      outlet = direct_outlet(at)
+      model.simplex.add(at_least(model.outlet_terms[outlet], amounts[outlet] + 1))
       open.push(model)
     } else if as_point(amounts) > as_point(best.amounts) {
       best.amounts = amounts
     }
   }
-}
-
-// With no cuts left, rounding down can take a request a cent or two below its minimum. This holds
-// both of its parts to whole amounts that reach it, so that can't happen to the same funder again.
-fn Model.round_up(edit self, funder_at: Size, direct: Int, minimum: Int) {
-  @simplex.add(at_least(@outlet_terms[direct_outlet(funder_at)], direct))
-  @simplex.add(at_least(@outlet_terms[overhead_outlet(funder_at)], minimum - direct))
 }
 
 // Gives an outlet up to `room` more, from whatever is still uncovered, and returns how much it got.

@@ -274,3 +274,15 @@ test "a search that runs out of branches keeps every minimum, and says what it m
   hasty = share_out(whole, max_branches: 0)
   expect hasty.plan.splits[0].shares == [900, 0] and hasty.doubt == 100
 }
+
+test "rounding one request up to its minimum doesn't take the cents that others need for theirs" {
+  narrow = from(500, funder(500, "pay", "rent", :of_direct(1000)))
+  whole = Budget {
+    charity: "Riverside",
+    costs: [cost("van", 700), cost("pay", 2000), cost("rent", 1000)],
+    funders: [from(700, funder(700, "van", "pay")), narrow, narrow, narrow],
+  }
+
+  hasty = share_out(whole, max_cuts: 0)
+  expect [0, 1, 2, 3].map(at => hasty.plan.request(at).total) == [700, 500, 500, 500]
+}
