@@ -53,6 +53,7 @@ It's plain UTF-8 text. [example/budget.txt](example/budget.txt) has five funders
       period: 2027-04 to 2028-03
       year starts: January
       ceiling: 15,000
+      minimum: 500
       projects: Youth club, Core
       heading: Staff and activities = Salaries, Youth club
       overhead heading: Running costs = Rent
@@ -73,6 +74,7 @@ A funder that excludes Salaries can then be charged for it.
 | `heading`, `overhead heading` | A line of its form, then the costs, categories or projects that go there. A cost's own name counts first, then its category, then its project. A cost with no heading isn't charged to this funder. |
 | `excludes` | Costs, categories or projects that it won't pay for, whatever the headings say. |
 | `projects` | The only projects that it funds. Without this, it funds any. |
+| `minimum` | The least that it can be asked for, over the whole grant. It's asked for that much or more, or else for nothing. It can't be above the ceiling, and 0 is the same as none. An award may be smaller. |
 | `overhead limit` | `15% of direct costs`, `15% of the request`, or an amount. Without this, there's no limit. |
 | `year starts` | The first month of its financial year. Without this, it's the grant's first month. |
 | `sent` | The folder that you sent its application from, relative to the budget file. It's only read. |
@@ -83,7 +85,8 @@ misspelled exclusion can't go unnoticed. Two names that differ only in spacing, 
 are refused too.
 
 Where there's a choice, funders that are listed earlier are asked for more, so list the likeliest first.
-One that's asked for nothing still gets a page, but isn't named on anyone else's.
+One that's asked for nothing still gets a page, but isn't named on anyone else's. Covering the most
+comes first, so an earlier funder may be asked for less if that lets a later one reach its minimum.
 
 ## From one round to the next
 | A funder with | Is | Its shares | Its page |
@@ -127,18 +130,21 @@ It exits with 1 and writes nothing. A share is never trimmed to fit.
 | An award is more than the request | Check the amount and the folder. If it really gave more, write `decision: awarded`. The extra isn't toward anything that you requested. |
 | An award needs `sent` | Add the folder that you applied from. |
 | Fixed shares come to more than a cost | If you cut, moved, renamed or removed the cost, put it back as it was for that month. If it really has fallen, or you sent from folders that overlap, agree a new application with one of the funders named, as below. |
-| A fixed share breaks a term | If you changed the term by mistake, change it back. If the funder changed it, agree a new application, as below. |
+| A fixed share breaks a term, or a pending request is under its minimum | If you changed the term by mistake, change it back. If the funder changed it, agree a new application, as below. |
 
 To redo an application, remove that funder's `sent` and `decision`, run into a new folder, send the new
 page in place of the old one, and name the new folder in `sent`. For an award, first lower its ceiling to
-what it gave, and put the decision back once it has agreed. To withdraw one, write `decision: declined`.
+what it gave, remove any minimum, and put the decision back once it has agreed. To withdraw one, write
+`decision: declined`.
 
 ## How far it can be trusted
 **Checked on every run,** before anything is written. The run stops if one of these fails.
 - The awarded, pending and planned shares of a cost never add up to more than the cost, in any month.
 - No funder is charged for something it excludes, a project it doesn't fund, or a month outside its grant.
 - No request is over its ceiling or its limit on overhead.
-- No gap is left that a planned funder could simply be asked for.
+- No planned or pending request is under its minimum, unless it's for nothing.
+- No gap is left that a planned funder could simply be asked for, unless it has a minimum and is asked for
+  nothing.
 
 The checks are proved to let no breach through. That the search always passes them is only tested. So is
 refusing just those fixed shares that don't fit, with a message that says why.
@@ -147,7 +153,7 @@ refusing just those fixed shares that don't fit, with a message that says why.
 
 | What | Where the proof stops |
 |-|-|
-| Reading skips no line but blanks and comments. A funder has every exclusion and project that its lines list, and its period, ceiling, limit, headings, `sent` and `decision`. If it limits overhead, none of its overhead headings is empty. Each month that's read for a cost is in the budget exactly once. An amount "in total" is spread without gaining or losing a cent. | Making out a line's label, title, amount, months or decision is only tested. So are reading a cost's details and its amount for each month, what a heading with no list covers, and which spellings are the same name or are refused. |
+| Reading skips no line but blanks and comments. A funder has every exclusion and project that its lines list, and its period, ceiling, minimum, limit, headings, `sent` and `decision`. If it limits overhead, none of its overhead headings is empty. Each month that's read for a cost is in the budget exactly once. An amount "in total" is spread without gaining or losing a cent. | Making out a line's label, title, amount, months or decision is only tested. So are reading a cost's details and its amount for each month, what a heading with no list covers, and which spellings are the same name or are refused. |
 | If you list your categories or projects, no cost gets in under one that isn't listed. The lists play no part in reading the costs and funders, so they can refuse a budget but can't change a figure. | Reading a cost's category and project, and which spellings are the same name, are only tested. So are the message, and getting the same files with and without the lists. |
 | A pending funder's share of each cost in each month is exactly that in its folder's record, and none of those is dropped. So is that of an award in full. A part award's shares add up to exactly the award, and none exceeds the recorded one. A funder that declined has no shares. | Writing the record, finding its folder, reading it back, noticing damage and picking out the funder's shares are only tested. |
 | Scaling a part award leaves each share less than a cent from its exact proportion, and rounds none up after one that it rounded down. | The order in which it takes the shares, and that the plan has these very figures, are only tested. |
@@ -156,14 +162,16 @@ refusing just those fixed shares that don't fit, with a message that says why.
 | Each year's cell in a budget table is the funder's shares for that heading and financial year. The table adds up across and down, to the request. "Full cost" is that of the costs that the funder can pay for. | The names of the columns and years are only tested. |
 | "Other funding applied for" lists exactly the other funders that are asked for something, once each and with their status. "Requested" is exactly what the other funder's own table adds up to. "Toward the costs above" is that, less what's for costs that this funder can't pay for. "Asked of others" is the others' shares of the costs under that heading. | That no other name appears elsewhere on the page is only tested, as are the sentence for when there's no other funder, and the wording for an award. |
 | Each cost that a funder can pay for has one set of figures for its note, even if another project has a cost of the same name. The amount beside another funder's name is that funder's own figure for the cost, less any months that this funder can't pay for. | Putting the notes together from those figures is only tested. |
-| Every cent is either awarded, requested or uncovered. The private sheet's gaps add up to the uncovered total by cost, by month and by reason. Each uncovered month of each cost has a true reason for each funder. | How much of that total is on each row is only tested, as are the summary, the rest of the sheet and putting it together. |
+| Every cent is either awarded, requested or uncovered. The private sheet's gaps add up to the uncovered total by cost, by month and by reason. Each uncovered month of each cost has a true reason for each funder. | Where the reason is a minimum, it's proved that the funder has one, could pay for the cost and is asked for nothing. That asking it wouldn't cover more is only tested. So is how much of that total is on each row, as are the summary, the rest of the sheet and putting it together. |
 | A run changes no file except by saving one folder, and never asks to replace one that has anything in it. | Saving it is left to Stet's library, and is tested as below. |
 
 **Only tested:**
 - That as little as possible is uncovered, beside the fixed shares. Tiny budgets are compared with every
   possible plan, and real-sized ones with a separate solver. The search for the last few cents is cut
   short if it runs long, as it did for 6 of 2,000 random budgets with five funders. The private sheet
-  then says how much more might be covered, which was at most 0.02 in those.
+  then says how much more might be covered, which was at most 0.02 in those. With more than twelve
+  minimums, the search for which of them to meet may be cut short too. The sheet says so in the same way,
+  and the amount can be larger.
 - Writing the pages as text and CSV, each to its funder's file. test/audit.py draws budgets, takes
   some through four rounds, and rechecks the rules from the written files alone. It checks the record
   against the pages. The pages don't give each month's shares, so for some of their figures it checks
@@ -173,4 +181,5 @@ refusing just those fixed shares that don't fit, with a message that says why.
 
 With five funders, 250 costs that are paid monthly for ten years take under a second, and 30,000 take about
 seven seconds and 1.3 GB, with a record of 60 MB. Planning around that record takes about a quarter longer.
-Thirty funders with tight limits on overhead can take over a minute.
+Thirty funders with tight limits on overhead can take over a minute. Minimums add little time for five funders,
+but fifteen that all have one can take twenty seconds, and thirty can take five minutes or more.
