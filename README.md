@@ -112,9 +112,13 @@ were rounded: direct costs before overhead, then in the costs' order when sent, 
 
 Alder's shares haven't moved, so none of them is requested again. Send the Lottery its page from
 `round-2/applications/`, and give it `sent: round-2`. Under "Funders to update", the private sheet has
-what Alder hasn't heard, such as "Tell Alder Foundation that Community Lottery has gone from 20,000.00 to
-25,000.00." Alder's page in `round-2/sent/` has the new figures. If you pass that on, change its line to
-`sent: round-2`, and its updates start again from there.
+the totals that Alder hasn't heard, such as "Tell Alder Foundation that Community Lottery has gone from
+20,000.00 to 25,000.00." Alder's page in `round-2/sent/` has the new figures. If you pass that on, change
+its line to `sent: round-2`, and its updates start again from there.
+
+**Only totals are compared.** Planned funders can swap costs between rounds, even if all that you did was
+add a `sent` line, and no update is listed for that. To see it, compare a funder's page in `sent/` with the
+one that you sent.
 
 When Alder awards 9,000, add `decision: awarded 9,000` and run again. The other 16,000 is then free for
 the funders that are still planned.
@@ -138,32 +142,41 @@ what it gave, remove any minimum, and put the decision back once it has agreed. 
 `decision: declined`.
 
 ## How far it can be trusted
+These rules are about one run, and the funders that are in its budget. **Pages from different folders may
+disagree** about other funding, and a funder that you remove no longer holds its shares.
+
 **Checked on every run,** before anything is written. The run stops if one of these fails.
 - The awarded, pending and planned shares of a cost never add up to more than the cost, in any month.
 - No funder is charged for something it excludes, a project it doesn't fund, or a month outside its grant.
 - No request is over its ceiling or its limit on overhead.
 - No planned or pending request is under its minimum, unless it's for nothing.
-- No gap is left that a planned funder could simply be asked for, unless it has a minimum and is asked for
-  nothing.
+- No gap is left that a planned funder has room for. This check skips a funder that has a minimum and is
+  asked for nothing.
 
-The checks are proved to let no breach through. That the search always passes them is only tested. So is
-refusing just those fixed shares that don't fit, with a message that says why.
+The checks are proved to let no breach through. It's only tested that the program's plans always pass
+them, and that it refuses what you sent only when that no longer fits.
 
-**Proved,** for any run that finishes:
+**Proved,** for any run that finishes. The checks and the proofs all stop at the same two places:
+- **What a line means is only tested.** That's its label, amounts, months and decision, a cost's category
+  and project, and which spellings count as the same name.
+- **The words on a page are only tested.** That's its sentences and messages, the names of its columns
+  and years, and the words for each status and reason.
 
-| What | Where the proof stops |
+| What's proved | What else is only tested |
 |-|-|
-| Reading skips no line but blanks and comments. A funder has every exclusion and project that its lines list, and its period, ceiling, minimum, limit, headings, `sent` and `decision`. If it limits overhead, none of its overhead headings is empty. Each month that's read for a cost is in the budget exactly once. An amount "in total" is spread without gaining or losing a cent. | Making out a line's label, title, amount, months or decision is only tested. So are reading a cost's details and its amount for each month, what a heading with no list covers, and which spellings are the same name or are refused. |
-| If you list your categories or projects, no cost gets in under one that isn't listed. The lists play no part in reading the costs and funders, so they can refuse a budget but can't change a figure. | Reading a cost's category and project, and which spellings are the same name, are only tested. So are the message, and getting the same files with and without the lists. |
-| A pending funder's share of each cost in each month is exactly that in its folder's record, and none of those is dropped. So is that of an award in full. A part award's shares add up to exactly the award, and none exceeds the recorded one. A funder that declined has no shares. | Writing the record, finding its folder, reading it back, noticing damage and picking out the funder's shares are only tested. |
-| Scaling a part award leaves each share less than a cent from its exact proportion, and rounds none up after one that it rounded down. | The order in which it takes the shares, and that the plan has these very figures, are only tested. |
-| Given each funder's totals then and now, a funder's updates have exactly the others whose totals differ, with both. | Working out those totals, and writing "Funders to update", are only tested. |
-| A cost goes under the heading that names it, or else its category, or else its project. It's overhead exactly when that's an overhead heading. No name is under two headings. | |
-| Each year's cell in a budget table is the funder's shares for that heading and financial year. The table adds up across and down, to the request. "Full cost" is that of the costs that the funder can pay for. | The names of the columns and years are only tested. |
-| "Other funding applied for" lists exactly the other funders that are asked for something, once each and with their status. "Requested" is exactly what the other funder's own table adds up to. "Toward the costs above" is that, less what's for costs that this funder can't pay for. "Asked of others" is the others' shares of the costs under that heading. | That no other name appears elsewhere on the page is only tested, as are the sentence for when there's no other funder, and the wording for an award. |
-| Each cost that a funder can pay for has one set of figures for its note, even if another project has a cost of the same name. The amount beside another funder's name is that funder's own figure for the cost, less any months that this funder can't pay for. | Putting the notes together from those figures is only tested. |
-| Every cent is either awarded, requested or uncovered. The private sheet's gaps add up to the uncovered total by cost, by month and by reason. Each uncovered month of each cost has a true reason for each funder. | Where the reason is a minimum, it's proved that the funder has one, could pay for the cost and is asked for nothing. That asking it wouldn't cover more is only tested. So is how much of that total is on each row, as are the summary, the rest of the sheet and putting it together. |
-| A run changes no file except by saving one folder, and never asks to replace one that has anything in it. | Saving it is left to Stet's library, and is tested as below. |
+| **Reading.** No line is skipped but blanks and comments. A funder gets every term that its lines give, and its `sent` and `decision`. If it limits overhead, none of its overhead headings is empty. | What a heading with no list covers, and what a funder gets for a line that you leave out, such as `year starts`. |
+| **Costs.** Each month that's read for a cost is in the budget exactly once. An amount "in total" is spread without gaining or losing a cent. | That each amount goes to the right month. |
+| **Lists.** If you list your categories or projects, no cost gets in under one that isn't listed. A list can refuse a budget, but can't change its costs or funders. | That the files are the same with and without the lists. |
+| **What you sent.** A pending funder, or one that awarded in full, has exactly the shares in its folder's record, month by month. A funder that declined has none. | Writing the record, finding it, reading the funder's shares back, and noticing damage. |
+| **Part awards.** The shares add up to exactly the award, and none is more than was recorded. Scaling leaves each less than a cent from its exact proportion. | Which shares get the odd cents, and that the plan uses the scaled figures unchanged. |
+| **Funders to update.** A funder's updates name exactly the others whose totals have changed, with the old and the new. | Working out those totals, and putting the updates on the sheet. |
+| **Headings.** A cost goes under the heading that names it, or else its category, or else its project. It's overhead exactly when that's an overhead heading. No name is under two headings. | |
+| **Budget tables.** Each cell is the funder's shares for that heading and financial year. The table adds up across and down, to the request. "Full cost" and "Asked of others" count just the costs that this funder can pay for. | |
+| **Other funding.** The table lists exactly the other funders that are asked for something, once each. "Requested" is what that funder's own table adds up to. "Toward the costs above" is the part of it that's for costs that this funder can pay for. | Each one's grant period, and that no other funder is named elsewhere on the page. |
+| **Notes.** Each cost that a funder can pay for has its own figures, even if another project has a cost of the same name. Another funder's figure is its share of that cost, in the months that this funder can pay for. | That each note shows those figures. |
+| **Gaps.** Every cent is awarded, requested or uncovered. The private sheet's gaps add up to the uncovered total, by cost, by month and by reason. | The amount on each row, the summary, and the rest of the sheet. |
+| **Reasons.** Each uncovered month of each cost has a true reason for each funder. A minimum is given as the reason only for a funder that has one and is asked for nothing. | That meeting that minimum wouldn't cover more. |
+| **Your files.** A run changes no file except by saving one folder, and never asks to replace one that has anything in it. | The saving itself, which Stet's library does. |
 
 **Only tested:**
 - That as little as possible is uncovered, beside the fixed shares. Tiny budgets are compared with every
