@@ -83,3 +83,53 @@ Each of these follows a ticket, README.md or NOTES.md. I tried each, and it coul
 - A budget from a pipe, through a link or given twice, and the program's own output as a budget. A record
   cut short, odd paths in `sent`, `--out` through a link or inside a sent folder, and six runs saving to
   one folder at once.
+
+## 2027-01-09, at c1cd683
+A second look at the same code, where the first review didn't go. No new bug, and five more gaps for the
+owner to decide. The bug above is still open.
+
+### For the owner to decide
+Each of these follows a ticket, README.md or NOTES.md. I tried each, and it could hurt.
+1. **README.md's steps for redoing an award can give up money that's been won.** Rent is 1,000. Alder is
+   first and planned, with a ceiling of 600. Birch has a ceiling of 400, and has awarded it in full. Rent
+   then becomes 300 of Rent and 500 of Hall hire, which both can pay for, and that's rightly refused.
+   After the steps, Birch's new page asks for 200.00, since Alder is asked first. With `decision: awarded`
+   put back, the page says "You have awarded 200.00", and nothing warns that it was 400.00. Listing Birch
+   first keeps all 400.00 here, but the steps don't say to. Should they?
+2. **A cost that's named like a category gets round a limit on overhead, even with the lists.** Minibus,
+   for 100, is in the category Travel. The trustees' cost, for 900, is called Travel and is in Governance.
+   Alder has `heading: Activities = Travel`, `overhead heading: Running costs = Governance` and a limit of
+   10% of direct costs. It's asked for 1,000.00, and told that overhead "comes to 0.00". With that cost
+   called "Trustee travel", it's asked for 110.00. Should a cost be refused if it has the name of a
+   category that it isn't in?
+3. **An exclusion can't be written down before there's a cost for it.** `excludes: Equipment` is refused
+   while no cost is in that category, even if it's listed, as the ticket for the lists asked. So she has
+   to take the line out. When she later adds a laptop in Equipment, a funder whose heading covers its
+   project is asked for all of it. Should a listed name be allowed in `excludes`?
+4. **A late comment with no space after its # goes to the funders.** With `funder: Birch #longshot`,
+   Alder's page says "We're asking Birch #longshot for 100.00". A note that ends in "#TODO may be leaving"
+   is printed whole. README.md says only that a comment can't follow anything else on a line.
+5. **A heading whose = was forgotten is accepted.** With `heading: Salaries, Fees` and
+   `heading: Other = Core`, the table has 0.00 under "Salaries, Fees", and all of the salaries and fees
+   under "Other". The private sheet doesn't point out a heading that covers nothing.
+
+### What else I tried, and found nothing
+- 6,000 small budgets through seven rounds each, against a model of my own. Between rounds I reordered,
+  cut and raised costs, removed months, changed terms, named any earlier folder and took decisions back.
+  Names were shared by costs, categories and projects, and were respelled in each round. The 4,618
+  refusals, and every fixed share, odd cent, financial year and update, were as the model said.
+- The build from before minimums (1d7c206) against this one, on 6,000 budgets with no minimum. The files
+  were the same to the byte, also in the 11 where the search was cut short. I gave half of them
+  `minimum: 0` too, and a second round from the old build's record, with the same result.
+- 6,000 budgets with scarce direct costs, plenty of overhead, rates such as 12.34% and costs up to
+  billions, half with minimums. None took a second, or had more than 0.05 in doubt.
+- Five planned funders behind 10 to 100 that had declined, in 672 budgets. The requests were the same as
+  without them, and took under a second.
+- 40,000 copies of the example, with a pending funder and an award, and with lines dropped, repeated, cut
+  short or garbled. Each was either saved, or refused with 1 and nothing written.
+- Ctrl-C, SIGTERM and SIGKILL during a save, and a limit on file size. The folder was whole or absent.
+  A signal can leave a hidden `.partial-tree-of-…`, which the next save to that name clears.
+- A part award of the largest amount over 120,000 months, other ways to write a month, and a budget in a
+  folder whose name has a line break or isn't UTF-8.
+- Funders' names in Hindi, Thai, Korean, Turkish and Japanese, and names whose files clash. Each got its
+  own page and found its record. Hindi and Thai file names lose their vowel signs, so they're hard to read.
