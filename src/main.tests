@@ -547,3 +547,70 @@ test "a pending request has to meet the minimum and says so, but an award does n
     }
   })
 }
+
+// Cedar can only pay for rent. Alder and Birch can divide the rest in several equally good ways.
+fn rent_and_worker(rent: Int, worker: Int) -> Text {
+  """
+    charity: Oak
+    cost: Rent
+      project: Core
+      2027-01: {rent}
+    cost: Worker
+      project: Core
+      2027-01: {worker}
+    funder: Alder
+      period: 2027-01
+      ceiling: 100
+      heading: Costs = Rent, Worker
+    funder: Birch
+      period: 2027-01
+      ceiling: 600
+      heading: Costs = Rent, Worker
+    funder: Cedar
+      period: 2027-01
+      ceiling: 600
+      heading: Costs = Rent
+
+    """
+}
+
+fn after_cedar_is_sent(scene: fn()) {
+  with_tool(() => {
+    expect run_round(1, [rent_and_worker(500, 600)])
+      == printed("Of 1,100.00 in costs, 1,100.00 is requested and 0.00 is uncovered.")
+    scene()
+  })
+}
+
+test "marking a funder as sent leaves the page that it was sent true" with scenarios {
+  after_cedar_is_sent(() => {
+    expect run_round(2, [rent_and_worker(500, 600), from_first]).exit_code == 0
+    expect saved_text("round-2/sent/cedar.txt") == saved_text("round-1/applications/cedar.txt")
+    expect saved_text("round-2/private/shares.jsonl") == saved_text("round-1/private/shares.jsonl")
+    expect run_command("budget.txt") == printed("""
+      Oak: remaining gaps (private, not for funders)
+      ----------------------------------------------
+      Of 1,100.00 in costs, 0.00 is awarded, 400.00 is pending, 700.00 is still to request and
+      0.00 is uncovered.
+
+      Funder  Status    Ceiling  Requested  Of which overhead  Unused
+      Alder   Planned    100.00     100.00               0.00    0.00
+      Birch   Planned    600.00     600.00               0.00    0.00
+      Cedar   Pending    600.00     400.00               0.00  200.00
+      Total            1,300.00   1,100.00               0.00  200.00
+
+      By cost
+      -------
+      Cost           Full cost  Requested   Gap
+      Rent (Core)       500.00     500.00  0.00
+      Worker (Core)     600.00     600.00  0.00
+      Total           1,100.00   1,100.00  0.00
+
+      By month
+      --------
+      Month     Full cost  Requested   Gap
+      Jan 2027   1,100.00   1,100.00  0.00
+      Total      1,100.00   1,100.00  0.00
+      """)
+  })
+}
