@@ -1,4 +1,5 @@
-import ./budget { Name, Sent }
+import random
+import ./budget { Award, Name, Sent }
 import ./record { Record }
 import ./samples { cost, funder }
 
@@ -159,11 +160,14 @@ test "finds the same requests as trying every plan" (cents: [CostCents; 3], draw
 
 fn three<T: Plain>(make: fn(Size) -> T) -> [T; 3] { [make(0), make(1), make(2)] }
 
-fn tiny_budget(cents: [CostCents; 3], terms: [Terms; 3]) -> Budget {
+fn tiny_budget(cents: [CostCents; 3], terms: [Terms]) -> Budget {
   Budget {
     charity: "Riverside",
     costs: [0, 1, 2].map(at => cost(names[at], Money.units(cents[at]))),
-    funders: [0, 1, 2].map(at => Funder { ..terms[at].as_funder(), name: Name(names[at]) }),
+    funders: List.filled_by(terms.size, at => Funder {
+      ..terms[at].as_funder(),
+      name: Name("fund {at}"),
+    }),
   }
 }
 
@@ -193,6 +197,70 @@ test "a later round refuses just what doesn't fit, or is the best that keeps wha
   expect [0, 1, 2].all(at => outcome.plan.splits[at].share(0).units == sent[at])
   expect [1, 2].map(at => outcome.plan.request(at).total.units)
     == best_by_trying_all(left, later_terms[1..])[1..]
+}
+
+// Most costs are open to most funders, so that there are many equally good plans.
+fn draw_terms(edit rng: random.Rng) -> Terms {
+  roles: List<Role> = [:refuses, :direct, :direct, :overhead]
+  limits: List<Limit> = [:no_limit, :no_limit, :cents(1), :on_direct(10), :on_all(10)]
+  ceiling = 1 + rng.below(5)
+  Terms {
+    ceiling,
+    roles: [roles[rng.below(4)], roles[rng.below(4)], roles[rng.below(4)]],
+    limit: limits[rng.below(5)],
+    minimum: if rng.below(4) == 0 { rng.below(ceiling + 1) } else { 0 },
+  }
+}
+
+// Makes one of the changes that come between rounds. None stops a fixed share from fitting.
+fn change_something(edit whole: Budget, edit rng: random.Rng) {
+  at = rng.below(whole.funders.size)
+  funder = copy whole.funders[at]
+  match rng.below(7) {
+    0 => whole.costs[rng.below(3)].amount += 0.01
+    1 => whole.funders[at].ceiling += 0.01
+    2 => rng.shuffle(edit whole.costs)
+    3 => rng.shuffle(edit whole.funders)
+    4 => whole.funders[at].status = :declined
+    else => if funder.status.sent() is some(sent) {
+      whole.funders[at].status = :awarded(sent, Award { amount: none, line: 2 })
+    } else {
+      whole.funders[at] = Funder { ..draw_terms(edit rng).as_funder(), name: funder.name }
+    }
+  }
+}
+
+// Plans a round from just the folders that its budget names, as a run does.
+fn plan_round(whole: Budget, saved: Records) -> Plan {
+  folders = whole.funders.filter_map(each => each.status.sent()?.folder)
+  share_out(whole, Map.of(folders, name => (name, record.of_folder(saved, name)))).plan
+}
+
+test "marking funders as sent moves nobody's shares, in any round" {
+  for seed in 0..1000 {
+    var rng = random.new(u64(seed)), saved = Records()
+    var whole = tiny_budget(
+      [1 + rng.below(5), 1 + rng.below(5), 1 + rng.below(5)],
+      List.filled_by(5, _ => draw_terms(edit rng)),
+    )
+
+    for round in 1..=4 {
+      before = plan_round(whole, saved)
+      sent = Sent { folder: "round-{round}", line: 1 }
+      saved[sent.folder] = Record(before)
+      for at in 0..whole.funders.size {
+        if before.request(at).total == 0 or rng.below(4) > 0 { continue }
+        whole.funders[at].status = match whole.funders[at].status {
+          :awarded(_, award) => :awarded(sent, award)
+          else => :pending(sent)
+        }
+
+        expect (seed, plan_round(whole, saved).splits) == (seed, before.splits)
+      }
+
+      change_something(edit whole, edit rng)
+    }
+  }
 }
 
 test "a search that stops early keeps the rules, and says how close it is" {

@@ -512,10 +512,22 @@ def audit_updates(folder, funders):
     assert (["Funders to update"] in sheet) == bool(expected)
 
 
+def audit_marking(rng, folder, items, funders):
+    """Marks the funders as sent from `folder`, one after another, and checks that no share moves."""
+    record, funders = read_record(folder), copy.deepcopy(funders)
+    for funder in rng.sample(funders, len(funders)):
+        if record[funder.name]:
+            funder.progress[:1] = [f"sent: {folder}"]
+            marked = f"{folder}-{funder.name}-marked"
+            assert run(marked, budget_file(items, funders)).returncode == 0
+            assert read_record(marked) == record, f"shares moved in {marked}"
+
+
 def audit_rounds(rng, name, items, funders):
     """Between rounds, funders move on, come and go, ceilings rise, and everything is reordered."""
     folder, spare = f"{name}-0", funders.pop()
     audit(folder, items, funders)
+    audit_marking(random.Random(folder), folder, items, funders)
     for number in range(1, 4):
         for funder in funders:
             move_on(rng, funder, items, folder)
@@ -536,6 +548,7 @@ def audit_rounds(rng, name, items, funders):
         planned = [funder for funder in funders if funder.status == "Planned"]
         assert 0 <= most_coverable(left, planned) - covered < max(3 * len(planned), 1)
         audit_updates(folder, funders)
+        audit_marking(random.Random(folder), folder, items, funders)
 
 
 for seed in range(30):
