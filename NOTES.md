@@ -28,7 +28,9 @@
     none exceeds what I sent. A fixed share that no longer fits is refused, and never trimmed.
 12. A funder that declined has no shares.
 13. No funder is asked for less than its minimum, unless it's asked for nothing.
-14. A budget with no minimum gives the same files as it did before there were minimums.
+14. Minimums make no difference to a budget that has none.
+15. If all that I do after saving a folder is mark funders as sent from it, nobody's shares move, in any
+    round, unless a search was cut short.
 
 ## Other rules
 - Covering the most comes first. Among plans that cover as much, funders that are listed earlier are
@@ -36,6 +38,8 @@
 - Among plans with the same requests, each funder in turn is asked for as much overhead as it allows.
   Then the costs that are listed first, and their earliest months, are covered first. A search that's
   cut short may miss these preferences.
+- Among plans that are still tied, one in a pending or awarded funder's folder is kept, if it has
+  today's fixed shares. If several folders have one, it's that of the funder that's listed first.
 - A percentage of direct costs means those requested from that funder, over the whole grant. Ceilings,
   minimums and limits are for the whole grant too, and not for each year.
 - A funder's reason for a gap is the first of these that applies: its exclusions, projects, headings,

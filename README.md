@@ -116,9 +116,12 @@ the totals that Alder hasn't heard, such as "Tell Alder Foundation that Communit
 20,000.00 to 25,000.00." Alder's page in `round-2/sent/` has the new figures. If you pass that on, change
 its line to `sent: round-2`, and its updates start again from there.
 
-**Only totals are compared.** Planned funders can swap costs between rounds, even if all that you did was
-add a `sent` line, and no update is listed for that. To see it, compare a funder's page in `sent/` with the
-one that you sent.
+**Marking funders as sent moves nobody's shares,** if that's all that you've done since saving their
+folder, unless a search was cut short. The plan in a `sent` folder is kept for as long as it's as good as
+any other. Once it isn't, the planned funders' shares are all worked out afresh.
+
+**Only totals are compared.** Planned funders can swap costs between rounds, and no update is listed for
+that. To see it, compare a funder's page in `sent/` with the one that you sent.
 
 When Alder awards 9,000, add `decision: awarded 9,000` and run again. The other 16,000 is then free for
 the funders that are still planned.
@@ -185,6 +188,8 @@ them, and that it refuses what you sent only when that no longer fits.
   then says how much more might be covered, which was at most 0.02 in those. With more than twelve
   minimums, the search for which of them to meet may be cut short too. The sheet says so in the same way,
   and the amount can be larger.
+- That marking funders as sent moves nobody's shares. Tiny budgets and real-sized ones are taken through
+  four rounds, and marked in each.
 - Writing the pages as text and CSV, each to its funder's file. test/audit.py draws budgets, takes
   some through four rounds, and rechecks the rules from the written files alone. It checks the record
   against the pages. The pages don't give each month's shares, so for some of their figures it checks

@@ -73,7 +73,7 @@ pub fn promised(funder: Funder, records: Records) -> List<Share>? {
 }
 
 // Returns the share of each cost. A share of something that's no longer a cost is left out.
-fn line_up(shares: [Share], costs: [Cost]) -> List<Money> {
+pub fn line_up(shares: [Share], costs: [Cost]) -> List<Money> {
   claim result.size == costs.size
   claim every at, cost in costs { result[at] == record.share_of(shares, cost) }
 

@@ -614,3 +614,15 @@ test "marking a funder as sent leaves the page that it was sent true" with scena
       """)
   })
 }
+
+test "marking a funder as sent doesn't bring back an earlier round's plan" with scenarios {
+  with_tool(() => {
+    oak = rent_and_worker(500, 600)
+    damson =
+      "cost: Van\nproject: Core\n2027-01: 90\nfunder: Damson\nperiod: 2027-01\nheading: Van\n"
+    expect run_round(1, [oak, damson, "ceiling: 50\n"]).exit_code == 0
+    expect run_round(2, [oak, from_first, damson, "ceiling: 60\n"]).exit_code == 0
+    expect run_round(3, [oak, from_first, damson, "ceiling: 60\nsent: round-2\n"]).exit_code == 0
+    expect saved_text("round-3/private/shares.jsonl") == saved_text("round-2/private/shares.jsonl")
+  })
+}

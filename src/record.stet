@@ -68,7 +68,7 @@ pub fn decode(saved: [u8]) -> Record? {
 }
 
 // The record of each folder that an application was sent from, by the name that the budget gives
-// it.
+// it, and in the order of the funders.
 pub type Records = Map<Text, Record>
 
 pub fn of_folder(records: Records, folder: Str) -> read Record {

@@ -5,12 +5,13 @@
 // So a simplex proposes how much of each kind to request from each funder, and a routing tries to
 // find costs for those requests. Where it can't, the bottleneck becomes one more constraint.
 // Where a request is short of its minimum, the search tries both raising it and dropping it.
+// A plan that an application was sent from is kept if it's as good as the one that's found.
 //
 // Amounts here are in cents. Nothing here is trusted: its answer has to pass `Plan.checked`.
 import ./budget { Amount, Budget, Cost, Funder, Money, OverheadLimit }
 import ./fixed_shares { FixedShares }
 import ./plan { Plan }
-import ./record { Records }
+import ./record { Record, Records }
 import ./routing { Supply }
 import ./simplex { Constraint, Simplex, Term }
 
@@ -253,6 +254,59 @@ fn fill_requests(supplies: [Supply], funders: [Funder], amounts: [Int]) -> List<
   flows
 }
 
+// Returns each outlet's share of each supply in a saved plan. Returns none if that plan charges a
+// funder for what it can no longer pay for, or if its fixed shares aren't today's. Without that
+// second test, marking a funder as sent could bring back a plan that a later round had replaced.
+fn saved_flows(
+  saved: Record,
+  whole: Budget,
+  supplies: [Supply],
+  fixed: FixedShares,
+) -> List<List<Int>>? {
+  var flows = List.filled(supplies.size, List.filled(2 * whole.funders.size, 0))
+  for at, funder in whole.funders {
+    for cost_at, share in fixed_shares.line_up(saved.shares_of(funder.name), whole.costs) {
+      if funder.status is not :planned {
+        if share != fixed.share(at, cost_at) { return none }
+      } else if share > 0 {
+        outlet = try supplies[cost_at].outlets.first_where(each => {
+          each == direct_outlet(at) or each == overhead_outlet(at)
+        })
+
+        flows[cost_at][outlet] = share.units
+      }
+    }
+  }
+
+  flows
+}
+
+// Whether both ask each funder for as much, with as much overhead, and cover as much of each cost.
+fn are_equally_good(one: [List<Int>], other: [List<Int>], outlet_count: Size) -> Bool {
+  for outlet in 0..outlet_count {
+    if one.sum(row => row[outlet]) != other.sum(row => row[outlet]) { return false }
+  }
+
+  one.map(row => row.sum()) == other.map(row => row.sum())
+}
+
+// Which of several equally good plans the routing finds depends on who is still planned. Funders
+// have been told of those in the records, so the first of them that's still as good is kept.
+fn prefer_saved(
+  take flows: List<List<Int>>,
+  records: Records,
+  whole: Budget,
+  supplies: [Supply],
+  fixed: FixedShares,
+) -> List<List<Int>> {
+  for _, saved in records {
+    earlier = saved_flows(saved, whole, supplies, fixed) else continue
+    if are_equally_good(earlier, flows, 2 * whole.funders.size) { return earlier }
+  }
+
+  flows
+}
+
 // The plan is for these funders, and has each of these costs once.
 spec fn is_plan_for(found: Plan, whole: Budget) -> Bool {
   found.funders == whole.funders
@@ -326,7 +380,8 @@ pub fn share_out(
   pools = pooled(supplies)
   all_left = pools.sum(pool => pool.amount)
   best = search(pools, whole.funders, max_cuts, max_branches)
-  found = assemble(whole, fill_requests(supplies, whole.funders, best.amounts), fixed)
+  flows = fill_requests(supplies, whole.funders, best.amounts)
+  found = assemble(whole, prefer_saved(flows, records, whole, supplies, fixed), fixed)
   least_uncovered = Money.units(all_left - best.most_covered)
   doubt = found.uncovered() - least_uncovered
   Outcome { plan: found, doubt }

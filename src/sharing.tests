@@ -1,6 +1,5 @@
 import random
 import ./budget { Award, Name, Sent }
-import ./record { Record }
 import ./samples { cost, funder }
 
 fn shares(costs: [Cost], funders: [Funder]) -> List<List<Amount>> {
