@@ -425,6 +425,7 @@ test "the private sheet says what each funder hasn't been told" with scenarios {
       Funders to update
       -----------------
       - Tell Alder that Cedar has gone from 0.00 to 533.33.
+      - Send Alder its new page. Other funding has changed for Worker (Club).
       - Tell Birch that Alder has gone from 900.00 to 100.00.
       - Tell Birch that Cedar has gone from 0.00 to 533.33.
 
@@ -624,5 +625,81 @@ test "marking a funder as sent doesn't bring back an earlier round's plan" with 
     expect run_round(2, [oak, from_first, damson, "ceiling: 60\n"]).exit_code == 0
     expect run_round(3, [oak, from_first, damson, "ceiling: 60\nsent: round-2\n"]).exit_code == 0
     expect saved_text("round-3/private/shares.jsonl") == saved_text("round-2/private/shares.jsonl")
+  })
+}
+
+// The rent falls to the 400.00 that Cedar was asked for, so no one else has a share of it.
+fn sheet_after_rent_falls(worker: Int) -> CommandResult {
+  write_file("budget.txt", rent_and_worker(400, worker) + from_first)
+  run_command("budget.txt")
+}
+
+test "a funder is sent its new page when the others' shares change, though their totals don't"
+    with scenarios {
+  after_cedar_is_sent(() => {
+    expect sheet_after_rent_falls(700) == printed("""
+      Oak: remaining gaps (private, not for funders)
+      ----------------------------------------------
+      Of 1,100.00 in costs, 0.00 is awarded, 400.00 is pending, 700.00 is still to request and
+      0.00 is uncovered.
+
+      Funder  Status    Ceiling  Requested  Of which overhead  Unused
+      Alder   Planned    100.00     100.00               0.00    0.00
+      Birch   Planned    600.00     600.00               0.00    0.00
+      Cedar   Pending    600.00     400.00               0.00  200.00
+      Total            1,300.00   1,100.00               0.00  200.00
+
+      Funders to update
+      -----------------
+      - Send Cedar its new page. Other funding has changed for Rent (Core).
+
+      By cost
+      -------
+      Cost           Full cost  Requested   Gap
+      Rent (Core)       400.00     400.00  0.00
+      Worker (Core)     700.00     700.00  0.00
+      Total           1,100.00   1,100.00  0.00
+
+      By month
+      --------
+      Month     Full cost  Requested   Gap
+      Jan 2027   1,100.00   1,100.00  0.00
+      Total      1,100.00   1,100.00  0.00
+      """)
+  })
+}
+
+test "the line on a funder's new page follows those on the totals" with scenarios {
+  after_cedar_is_sent(() => {
+    expect sheet_after_rent_falls(600) == printed("""
+      Oak: remaining gaps (private, not for funders)
+      ----------------------------------------------
+      Of 1,000.00 in costs, 0.00 is awarded, 400.00 is pending, 600.00 is still to request and
+      0.00 is uncovered.
+
+      Funder  Status    Ceiling  Requested  Of which overhead  Unused
+      Alder   Planned    100.00     100.00               0.00    0.00
+      Birch   Planned    600.00     500.00               0.00  100.00
+      Cedar   Pending    600.00     400.00               0.00  200.00
+      Total            1,300.00   1,000.00               0.00  300.00
+
+      Funders to update
+      -----------------
+      - Tell Cedar that Birch has gone from 600.00 to 500.00.
+      - Send Cedar its new page. Other funding has changed for Rent (Core).
+
+      By cost
+      -------
+      Cost           Full cost  Requested   Gap
+      Rent (Core)       400.00     400.00  0.00
+      Worker (Core)     600.00     600.00  0.00
+      Total           1,000.00   1,000.00  0.00
+
+      By month
+      --------
+      Month     Full cost  Requested   Gap
+      Jan 2027   1,000.00   1,000.00  0.00
+      Total      1,000.00   1,000.00  0.00
+      """)
   })
 }
