@@ -499,16 +499,23 @@ def move_on(rng, funder, items, folder):
         funder.progress.append(f"decision: {decision}")
 
 
-def audit_updates(folder, funders):
-    now, expected = read_record(folder), set()
+def audit_updates(folder, items, funders):
+    """The costs to name are those whose notes give other funding that the page that was sent didn't."""
+    now, expected = read_record(folder), []
     for funder in (funder for funder in funders if funder.status in ["Pending", "Awarded"]):
         then = read_record(funder.folder)
-        for other in (then.keys() | now.keys()) - {funder.name}:
+        for other in {**now, **then}:
             was, total = (money(sum(record.get(other, {}).values())) for record in [then, now])
-            if was != total:
-                expected.add(f"Tell {funder.name} that {other} has gone from {was} to {total}.")
+            if other != funder.name and was != total:
+                expected.append(f"Tell {funder.name} that {other} has gone from {was} to {total}.")
+        told = read_notes(read_sheet(f"{funder.folder}/applications/{funder.name}"), False)
+        notes = read_notes(read_sheet(f"{folder}/sent/{funder.name}"), funder.status == "Awarded")
+        changed = [item.label for item in items
+                   if item.label in notes and notes[item.label].others != told[item.label].others]
+        if changed:
+            expected.append(f"Send {funder.name} its new page. Other funding has changed for {', '.join(changed)}.")
     sheet = read_sheet(f"{folder}/private/gaps")
-    assert sorted(row[0] for row in sheet if row[0].startswith("Tell ")) == sorted(expected)
+    assert [row[0] for row in sheet if row[0].startswith(("Tell ", "Send "))] == expected, f"wrong updates in {folder}"
     assert (["Funders to update"] in sheet) == bool(expected)
 
 
@@ -547,7 +554,7 @@ def audit_rounds(rng, name, items, funders):
                 item.cents = {when: cost - funder.fixed.get((item.label, when), 0) for when, cost in item.cents.items()}
         planned = [funder for funder in funders if funder.status == "Planned"]
         assert 0 <= most_coverable(left, planned) - covered < max(3 * len(planned), 1)
-        audit_updates(folder, funders)
+        audit_updates(folder, items, funders)
         audit_marking(random.Random(folder), folder, items, funders)
 
 
@@ -586,6 +593,7 @@ for funder in funders:
     move_on(random.Random(funder.name), funder, items, "many-costs")
 assert any(funder.status in ["Pending", "Awarded"] for funder in funders)
 audit("many-costs-later", items, funders)
+audit_updates("many-costs-later", items, funders)
 audit("many-funders", *invent(random.Random(0), item_count=200, funder_count=15, month_count=36))
 rng = random.Random(0)
 audit("many-minimums", *with_minimums(rng, *invent(rng, item_count=200, funder_count=15, month_count=36)))
