@@ -1,13 +1,8 @@
 # Notes
 
 ## Open questions about the spec
-- **May an earlier funder be asked for less, so that a later one reaches its minimum?** Yes, if that
-  covers more, since rule 6 requires it. With 1,000 of rent, Alder's ceiling at 900 and Birch's minimum at
-  500, each is asked for 500. Dropping Birch, as its 100 "would come to less", would leave 100 uncovered.
-- **What if an application that's pending is below the funder's present minimum?** It's refused at the
-  `sent` line, like a fixed share that breaks any other term. Nothing else keeps both rules 11 and 13.
-- **Does a minimum apply to an award?** No. It limits what I ask for, and a funder may give less. An
-  award's page requests nothing, so it has no note on the minimum.
+- **Is a cost named in a funder's updates if it's still in the budget, but has no month left in that
+  grant?** No. The period is one of the funder's terms, and its new page doesn't show that cost.
 
 ## Rules that must always hold
 1. Nothing is requested twice: the awarded, pending and planned shares of a cost together never add up
@@ -31,6 +26,8 @@
 14. Minimums make no difference to a budget that has none.
 15. If all that I do after saving a folder is mark funders as sent from it, nobody's shares move, in any
     round, unless a search was cut short.
+16. "Funders to update" names exactly the costs whose other funding has changed, of those that are still
+    in the budget and that the funder's present terms let it pay for.
 
 ## Other rules
 - Covering the most comes first. Among plans that cover as much, funders that are listed earlier are
@@ -94,7 +91,8 @@
 - `awarded` and `declined` may be in any case. `declined` doesn't need `sent`, and that funder's terms
   still have to be valid.
 - A funder's present terms apply to its fixed shares, so to an award and not to the request behind it.
-  Its minimum applies to neither of those.
+  Its minimum applies to neither of those, so an award's page has no note on it. A pending request
+  that's below the present minimum is refused at the `sent` line.
 - The odd cents of a part award follow the overhead headings as they were when it was sent.
 - Only the first refusal is reported: mistakes in the budget file, then records and awards, then shares
   that exceed a cost, then terms.
@@ -102,3 +100,5 @@
   include awards, as does "Requested" on the private sheet.
 - "Funders to update" is in the budget's order, with funders that I've since removed last. A change of
   status alone isn't listed.
+- A cost's shares are compared over the grant's present months, including any that the cost no longer
+  has. A removed or declined funder's count as nothing now, and a funder's own are never compared.

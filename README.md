@@ -113,15 +113,18 @@ were rounded: direct costs before overhead, then in the costs' order when sent, 
 Alder's shares haven't moved, so none of them is requested again. Send the Lottery its page from
 `round-2/applications/`, and give it `sent: round-2`. Under "Funders to update", the private sheet has
 the totals that Alder hasn't heard, such as "Tell Alder Foundation that Community Lottery has gone from
-20,000.00 to 25,000.00." Alder's page in `round-2/sent/` has the new figures. If you pass that on, change
-its line to `sent: round-2`, and its updates start again from there.
+20,000.00 to 25,000.00." Then it names each cost of which another funder's share, summed over the months
+of Alder's grant, has changed: "Send Alder Foundation its new page. Other funding has changed for Rent
+(Core), …". That page is in `round-2/sent/`. If you pass it on, change Alder's line to `sent: round-2`,
+and its updates start again from there.
+
+**A cost is named only if it's still in the budget, and the funder's present terms let it pay for it.**
+So one that you've removed, renamed or moved out of the grant's months isn't named, and nor is one that
+the funder now excludes, even if the page that you sent gave other funding for it.
 
 **Marking funders as sent moves nobody's shares,** if that's all that you've done since saving their
 folder, unless a search was cut short. The plan in a `sent` folder is kept for as long as it's as good as
 any other. Once it isn't, the planned funders' shares are all worked out afresh.
-
-**Only totals are compared.** Planned funders can swap costs between rounds, and no update is listed for
-that. To see it, compare a funder's page in `sent/` with the one that you sent.
 
 When Alder awards 9,000, add `decision: awarded 9,000` and run again. The other 16,000 is then free for
 the funders that are still planned.
@@ -172,7 +175,7 @@ them, and that it refuses what you sent only when that no longer fits.
 | **Lists.** If you list your categories or projects, no cost gets in under one that isn't listed. A list can refuse a budget, but can't change its costs or funders. | That the files are the same with and without the lists. |
 | **What you sent.** A pending funder, or one that awarded in full, has exactly the shares in its folder's record, month by month. A funder that declined has none. | Writing the record, finding it, reading the funder's shares back, and noticing damage. |
 | **Part awards.** The shares add up to exactly the award, and none is more than was recorded. Scaling leaves each less than a cent from its exact proportion. | Which shares get the odd cents, and that the plan uses the scaled figures unchanged. |
-| **Funders to update.** A funder's updates name exactly the others whose totals have changed, with the old and the new. | Working out those totals, and putting the updates on the sheet. |
+| **Funders to update.** A funder's updates name exactly the others whose totals have changed, with the old and the new. Of the costs that it can pay for, they name exactly those of which another funder's share has changed. | Working out those totals, adding up the earlier shares from its folder's record, and putting the updates on the sheet. |
 | **Headings.** A cost goes under the heading that names it, or else its category, or else its project. It's overhead exactly when that's an overhead heading. No name is under two headings. | |
 | **Budget tables.** Each cell is the funder's shares for that heading and financial year. The table adds up across and down, to the request. "Full cost" and "Asked of others" count just the costs that this funder can pay for. | |
 | **Other funding.** The table lists exactly the other funders that are asked for something, once each. "Requested" is what that funder's own table adds up to. "Toward the costs above" is the part of it that's for costs that this funder can pay for. | Each one's grant period, and that no other funder is named elsewhere on the page. |

@@ -200,7 +200,7 @@ fn Line.add(edit self, split: Split, funder_at: Size) {
   for at, share in split.shares { @shares[at] += share }
 }
 
-fn itemize(whole: Plan, funder_at: Size) -> List<Line> {
+pub fn itemize(whole: Plan, funder_at: Size) -> List<Line> {
   require funder_at < whole.funders.size
   claim are_right_lines(result, whole, funder_at)
   claim every at in 0..whole.funders.size {

@@ -3,7 +3,7 @@ import codec
 import json { Json }
 import sha256
 import time { YearMonth }
-import ./budget { Amount, Cost, Money, Name }
+import ./budget { Amount, Cost, Money, Name, Period }
 import ./plan { Plan }
 
 pub const path = "private/shares.jsonl"
@@ -121,7 +121,7 @@ pub fn Record.shares_of(self, funder: Name) -> List<Share> {
   })
 }
 
-// All that a funder was asked for, or had awarded.
+// What a funder was asked for, or had awarded.
 pub data Total { funder: Name, amount: Money }
 
 pub fn Record.totals(self) -> List<Total> {
@@ -129,4 +129,22 @@ pub fn Record.totals(self) -> List<Total> {
     funder: Name(entry.name),
     amount: entry.items.sum(item => item.months.sum(((_, amount)) => Money(amount))),
   })
+}
+
+// For each item, by its key, the total of each funder that has a share of it.
+pub type ItemTotals = Map<(Text, Text), List<Total>>
+
+// Counts only the months of this period.
+pub fn Record.totals_by_item(self, period: Period) -> ItemTotals {
+  var by_item = ItemTotals()
+  for entry in @funders {
+    funder = Name(entry.name)
+    for item in entry.items {
+      amount = item.months.sum(((month, share)) => if period.has(month) { Money(share) } else { 0 })
+      by_item.get_or_insert((Name(item.name).key, Name(item.project).key), [])
+        .push(Total { funder, amount })
+    }
+  }
+
+  by_item
 }
