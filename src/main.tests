@@ -703,3 +703,39 @@ test "the line on a funder's new page follows those on the totals" with scenario
       """)
   })
 }
+
+// The club's cost is in Travel, and the trustees' is in Governance, which is overhead.
+fn travel_budget(club: Str, trustees: Str) -> Text {
+  """
+    charity: Oak
+    categories: Travel, Governance
+    cost: {club}
+      project: Club
+      category: Travel
+      2027-04: 100
+    cost: {trustees}
+      project: Core
+      category: Governance
+      2027-04: 900
+    funder: Alder
+      period: 2027-04
+      ceiling: 5,000
+      heading: Activities = Travel
+      overhead heading: Running costs = Governance
+      overhead limit: 10% of direct costs
+
+    """
+}
+
+test "a cost that's named like another category can't get round a limit on overhead"
+    with scenarios {
+  with_tool(() => {
+    expect run_round(1, [travel_budget(club: "Minibus", trustees: "Travel")]) == refusal(
+      `line 14: "Travel" could mean the cost Travel (Core), or a category that it isn't in, so rename one of them`
+    )
+    expect read_file("round-1/private/gaps.txt") is none
+    expect run_round(1, [travel_budget(club: "Travel", trustees: "Trustee travel")]) == printed(
+      "Of 1,000.00 in costs, 110.00 is requested and 890.00 is uncovered. No other division covers more."
+    )
+  })
+}
