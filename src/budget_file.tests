@@ -414,3 +414,69 @@ test "a minimum that's too large, repeated or unclear is refused at its line" {
   )
   expect mistake_after("  ceiling", "{lines}\nceiling") == "12: {message}"
 }
+
+// A cost in a world with so few names that they're often shared.
+type Word = travel | club | core
+type Drawn { name: Word, category: Word?, project: Word }
+
+fn Drawn.lines(self) -> Text {
+  category = if @category is some(word) { "category: {word.name}\n" } else { "" }
+  "cost: {@name.name}\nproject: {@project.name}\n{category}2027-01: 5\n"
+}
+
+// Leaves out any cost that's already in its project.
+fn without_repeats(drawn: [Drawn]) -> List<Drawn> {
+  Map.of(drawn, cost => ((cost.name, cost.project), cost)).values()
+}
+
+// Returns the positions of the costs that a word stands for as a cost, as a category and as a
+// project, leaving out any of those that it isn't.
+fn meanings(word: Word, costs: [Drawn]) -> List<Set<Int>> {
+  var found = List.filled(3, Set<Int>())
+  is_category = costs.any(cost => cost.category == word)
+  for at, cost in costs {
+    if cost.name == word { found[0].add(at) }
+    if is_category and (cost.category else cost.name) == word { found[1].add(at) }
+    if cost.project == word { found[2].add(at) }
+  }
+
+  found.filter(meaning => meaning.size > 0)
+}
+
+test "a heading may use a name exactly when each of its meanings lies within the next" (
+  drawn: [Drawn; 3],
+) {
+  costs = without_repeats(drawn[..each(1..=3)])
+  word = each(Word.all)
+  nested = meanings(word, costs)
+  if nested.is_empty() { return }
+  heading = each("heading: ", "overhead heading: ", "heading: Line = ", "heading: Line = other, ")
+  text = "charity: A\n{alder}{heading}{word.name.upper_ascii()}\n{cost_with("cost", "other", "else")}{costs.map(cost => cost.lines()).join("")}"
+  if [1, 2].all(at => at >= nested.size or nested[at].has_all(nested[at - 1])) {
+    expect read(text).funders[0].headings[0].covers.has(word.name)
+  } else {
+    expect read(text) fails Mistake { line: 5, .. }
+  }
+
+  // Only a name that a heading uses has to be clear.
+  unused = "heading: {word.name} = other\nexcludes: {word.name}\n#"
+  expect read(text.replace_first(heading, unused)).funders[0].exclusions == [word.name]
+}
+
+test "if the headings are by category, no cost goes under another category's" (drawn: [Drawn; 3]) {
+  costs = without_repeats(drawn[..each(2, 3)].map(cost => Drawn {
+    ..cost,
+    category: cost.category else cost.name,
+  }))
+
+  categories = Set.of(costs.filter_map(cost => cost.category?.name)).keys()
+  headings = categories.map(name => "heading: {name}\n").join("")
+  found = read("charity: A\n{alder}{headings}{costs.map(cost => cost.lines()).join("")}") catch _ {
+    return
+  }
+
+  funder = found.funders[0]
+  for cost in found.costs {
+    expect funder.place(cost) is :under(at) and funder.headings[at].title == cost.item.category.text
+  }
+}
