@@ -3,6 +3,9 @@
 ## Open questions about the spec
 - **Is a cost named in a funder's updates if it's still in the budget, but has no month left in that
   grant?** No. The period is one of the funder's terms, and its new page doesn't show that cost.
+- **What counts as a category, when a heading uses a name that a cost has too?** A name on some cost's
+  `category:` line, even if that cost has the same name. One that's only on my list doesn't, since a
+  heading can't refer to it. So the heading is accepted, and takes the cost, until that category has one.
 
 ## Rules that must always hold
 1. Nothing is requested twice: the awarded, pending and planned shares of a cost together never add up
@@ -52,7 +55,8 @@
 - An amount "in total" is spread evenly, with the odd cents in the earliest months.
 - Names are compared without regard to case, the kind or number of spaces between words, invisible
   characters or whether an apostrophe is curly. Those of costs, categories and projects can't have a
-  comma or an equals sign. A name that's shared by several of them refers to them all.
+  comma or an equals sign. A name that's shared by several of them refers to them all, except where
+  README.md says that a heading can't use it.
 - Two names that otherwise differ only in spacing, punctuation or accents are refused, as "Part-time"
   and "Part time" are. That goes for costs, categories and projects, for the title of a heading with no
   list against those, and for two funders. "Room 1.1" and "Room 11" are different names.

@@ -84,6 +84,12 @@ A name in a funder's list that matches no cost is refused, even if you listed it
 misspelled exclusion can't go unnoticed. Two names that differ only in spacing, punctuation or accents
 are refused too.
 
+**A heading can't use a name that could mean different costs,** in its list or as a title with no list.
+That's a name shared by a cost and a category or project that the cost isn't in, or by a category and a
+project if the category has a cost outside that project. Rename one of them, or list other names under the
+heading. If a cost has been sent, leave its name and its project's as they are. Costs may share a name with
+each other, even if one has no category.
+
 Where there's a choice, funders that are listed earlier are asked for more, so list the likeliest first.
 One that's asked for nothing still gets a page, but isn't named on anyone else's. Covering the most
 comes first, so an earlier funder may be asked for less if that lets a later one reach its minimum.
@@ -176,7 +182,7 @@ them, and that it refuses what you sent only when that no longer fits.
 | **What you sent.** A pending funder, or one that awarded in full, has exactly the shares in its folder's record, month by month. A funder that declined has none. | Writing the record, finding it, reading the funder's shares back, and noticing damage. |
 | **Part awards.** The shares add up to exactly the award, and none is more than was recorded. Scaling leaves each less than a cent from its exact proportion. | Which shares get the odd cents, and that the plan uses the scaled figures unchanged. |
 | **Funders to update.** A funder's updates name exactly the others whose totals have changed, with the old and the new. Of the costs that it can pay for, they name exactly those of which another funder's share has changed. | Working out those totals, adding up the earlier shares from its folder's record, and putting the updates on the sheet. |
-| **Headings.** A cost goes under the heading that names it, or else its category, or else its project. It's overhead exactly when that's an overhead heading. No name is under two headings. | |
+| **Headings.** A cost goes under the heading that names it, or else its category, or else its project. It's overhead exactly when that's an overhead heading. No name is under two headings. | Refusing a name that could mean different costs. |
 | **Budget tables.** Each cell is the funder's shares for that heading and financial year. The table adds up across and down, to the request. "Full cost" and "Asked of others" count just the costs that this funder can pay for. | |
 | **Other funding.** The table lists exactly the other funders that are asked for something, once each. "Requested" is what that funder's own table adds up to. "Toward the costs above" is the part of it that's for costs that this funder can pay for. | Each one's grant period, and that no other funder is named elsewhere on the page. |
 | **Notes.** Each cost that a funder can pay for has its own figures, even if another project has a cost of the same name. Another funder's figure is its share of that cost, in the months that this funder can pay for. | That each note shows those figures. |

@@ -325,6 +325,7 @@ type KnownNames {
   projects: Set<Text> = Set(),
   all: Set<Text> = Set(),
   by_outline: Map<Text, Name> = Map(),
+  ambiguous: Map<Text, Text> = Map(),  // for each name that no heading may use, the reason
 }
 
 spec fn KnownNames.has_all(self, keys: [Text]) -> Bool {
@@ -340,18 +341,53 @@ fn KnownNames.refuse_near_miss(self, entry: Entry, name: Name) {
   }
 }
 
+// A heading that names a category or a project would also take a cost outside it that has that
+// name, or whose category does. That could move the cost out from under an overhead heading.
+fn find_ambiguous(items: [Item], categories: Set<Text>, projects: Set<Text>) -> Map<Text, Text> {
+  var reasons = Map<Text, Text>()
+  for item in items {
+    cost = document.item_name(item)
+    if categories.has(item.name.key) and item.category.key != item.name.key {
+      _ = reasons.get_or_insert(
+        item.name.key,
+        "\"{item.name.text}\" could mean the cost {cost}, or a category that it isn't in",
+      )
+    }
+
+    for (name, meaning) in [
+      (item.name, "the cost {cost}"),
+      (item.category, "the category of {cost}"),
+    ] {
+      if projects.has(name.key) and item.project.key != name.key {
+        _ = reasons.get_or_insert(
+          name.key,
+          "\"{name.text}\" could mean {meaning}, or a project that it isn't in",
+        )
+      }
+    }
+  }
+
+  reasons
+}
+
 fn read_known_names(cost_sections: [Section]) -> KnownNames {
-  var known = KnownNames {}
+  var known = KnownNames {}, items = List<Item>(), categories = Set<Text>()
   for section in cost_sections {
     item = read_item(section)
     known.projects.add(item.project.key)
+
+    // A cost that's only its own category doesn't stop other costs from having its name.
+    if find_once(section.entries, "category") is not none { categories.add(item.category.key) }
     for name in [item.name, item.category, item.project] {
       known.refuse_near_miss(section.head, name)
       known.all.add(name.key)
       known.by_outline[name.outline()] = name
     }
+
+    items.push(item)
   }
 
+  known.ambiguous = find_ambiguous(items, categories, known.projects)
   known
 }
 
@@ -419,6 +455,12 @@ fn read_heading(entry: Entry, known: KnownNames) -> Heading {
   covers: List<Text> = match list {
     some(names) => entry.keys(names, known.all, any_kind)
     none => if known.all.has(name.key) { [name.key] } else { [] }
+  }
+
+  for key in covers {
+    if known.ambiguous.get(key) is some(reason) {
+      fail entry.mistake("{reason}, so rename one of them")
+    }
   }
 
   Heading { title, is_overhead: entry.label == "overhead heading", covers }

@@ -480,3 +480,19 @@ test "if the headings are by category, no cost goes under another category's" (d
     expect funder.place(cost) is :under(at) and funder.headings[at].title == cost.item.category.text
   }
 }
+
+test "a name that could mean a project is refused with both of its meanings" {
+  (label, meaning) =
+    each(("cost", "the cost Garden (One)"), ("category", "the category of One (One)"))
+  costs = cost_with(label, "Garden", "One") + cost_with("project", "Garden", "Two")
+  expect read("charity: A\n{alder}heading: Outdoors = garden\n{costs}") fails Mistake {
+    line: 5,
+    message: "\"Garden\" could mean {meaning}, or a project that it isn't in, so rename one of them",
+  }
+}
+
+test "costs may share a name with each other, though one has no category" {
+  costs = "cost: Worker\nproject: Garden\n2027-01: 5\n{cost_with("cost", "Worker", "Club")}"
+  found = read("charity: A\n{each("", "categories: Worker, Club\n")}{costs}{alder}heading: Worker")
+  expect found.costs.all(cost => found.funders[0].can_pay(cost))
+}
