@@ -262,6 +262,30 @@ test "marking funders as sent moves nobody's shares, in any round" {
   }
 }
 
+// Follows README.md's steps for redoing an award, and returns what the funder is then said to have
+// awarded. Keep the two the same.
+fn redo_award(whole: Budget, at: Size, amount: budget.AwardedAmount, take saved: Records) -> Money {
+  var draft = copy whole
+  draft.funders[at] = Funder { ..whole.funders[at], status: :planned, minimum: 0, ceiling: amount }
+  saved["redone"] = Record(plan_round(draft, saved))
+  draft.funders[at].status =
+    :awarded(Sent { folder: "redone", line: 1 }, Award { amount: none, line: 2 })
+  plan_round(draft, saved).request(at).total
+}
+
+test "redoing an award keeps all of it, though a planned funder is listed first" {
+  whole = Budget {
+    charity: "Riverside",
+    costs: [cost("rent", 300), cost("hall", 500)],
+    funders: [
+      Funder { ..funder(600, "rent hall"), name: Name("Alder") },
+      Funder { ..funder(400, "rent hall"), name: Name("Birch") },
+    ],
+  }
+
+  expect redo_award(whole, 1, 400, Records()) == 400
+}
+
 test "a search that stops early keeps the rules, and says how close it is" {
   whole = Budget {
     charity: "Riverside",
