@@ -286,6 +286,39 @@ test "redoing an award keeps all of it, though a planned funder is listed first"
   expect redo_award(whole, 1, 400, Records()) == 400
 }
 
+test "redoing an award keeps all of it if that fits, and is otherwise refused" {
+  for seed in 0..1000 {
+    var rng = random.new(u64(seed))
+    cents = three<CostCents>(_ => rng.below(6))
+    terms = List.filled_by(4, _ => draw_terms(edit rng))
+    var whole = tiny_budget(cents, terms)
+    first = plan_round(whole, Records())
+
+    // The first funder may be pending, and then the award has to fit beside its shares.
+    is_pending = first.request(0).total > 0 and rng.below(2) == 0
+    if is_pending {
+      whole.funders[0].status = :pending(Sent { folder: "one", line: 1 })
+    }
+
+    left = three(at => cents[at] - if is_pending { first.splits[at].share(0).units } else { 0 })
+
+    at = 1 + rng.below(3)
+    award = 1 + rng.below(terms[at].ceiling)
+    fits = best_by_trying_all(left, [Terms { ..terms[at], ceiling: award, minimum: 0 }])[0] == award
+    kept = redo_award(
+      whole,
+      at,
+      Money.units(award),
+      Map.of_pairs([("one", Record(first))]),
+    ) catch _ {
+      expect (seed, fits) == (seed, false)
+      continue
+    }
+
+    expect (seed, fits, kept.units) == (seed, true, award)
+  }
+}
+
 test "a search that stops early keeps the rules, and says how close it is" {
   whole = Budget {
     charity: "Riverside",
