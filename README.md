@@ -141,17 +141,30 @@ It exits with 1 and writes nothing. A share is never trimmed to fit.
 | The message says | To put it right |
 |-|-|
 | The record is missing, can't be read or is damaged | Check the folder's name, which starts from the budget file's folder. Restore `private/shares.jsonl` from a backup, and never edit it. If you can't, or the folder is from before there were records, run the budget as it was then into a new folder. Check that its page has the figures that you sent, and name that folder. |
-| The record asks nothing of this funder | Name the folder that its application came from. If you've renamed the funder, change the name back. If you haven't applied, remove `sent`. |
+| The record asks nothing of this funder | Name the folder that its application came from. If you've renamed the funder, change the name back. If you haven't applied, remove `sent`. If you're redoing an award, see below. |
 | An award is zero | Write `decision: declined`. |
-| An award is more than the request | Check the amount and the folder. If it really gave more, write `decision: awarded`. The extra isn't toward anything that you requested. |
+| An award is more than the request | Check the amount, and name the folder that you applied from, since a later one has only what was awarded by then. If it really gave more than you first applied for, write `decision: awarded`, since the extra isn't toward anything that you requested. **Never do that when you're redoing an award,** but see below. |
 | An award needs `sent` | Add the folder that you applied from. |
 | Fixed shares come to more than a cost | If you cut, moved, renamed or removed the cost, put it back as it was for that month. If it really has fallen, or you sent from folders that overlap, agree a new application with one of the funders named, as below. |
 | A fixed share breaks a term, or a pending request is under its minimum | If you changed the term by mistake, change it back. If the funder changed it, agree a new application, as below. |
 
 To redo an application, remove that funder's `sent` and `decision`, run into a new folder, send the new
-page in place of the old one, and name the new folder in `sent`. For an award, first lower its ceiling to
-what it gave, remove any minimum, and put the decision back once it has agreed. To withdraw one, write
+page in place of the old one, and name the new folder in `sent`. To withdraw one, write
 `decision: declined`.
+
+**To redo an award,** such as one of 400, follow these steps instead. If several no longer fit, take them
+through the steps together.
+1. Remove that funder's `sent`, `decision` and `minimum`, and make its ceiling what it gave: 400.
+2. Give every other planned funder `decision: declined` for now. Otherwise they can take the costs that
+   the award needs, even if they're listed later.
+3. Run into a new folder, such as `redone`. Send nothing from it, as it leaves those funders out.
+4. Remove the lines that you added in step 2, and put the ceiling and any minimum back. Give the funder
+   `sent: redone` and `decision: awarded 400`. **Always write the amount,** even for an award in full.
+5. Run into another new folder. Agree the funder's page in `sent/` with it, and name that folder in `sent`.
+
+If less than 400 fits, step 5 is refused, since `redone` asks for less than the award, or for nothing. Then
+make room, by adding a cost or withdrawing a pending application, and start again. Or else agree a smaller
+award with the funder, and write that amount.
 
 ## How far it can be trusted
 These rules are about one run, and the funders that are in its budget. **Pages from different folders may
@@ -199,6 +212,7 @@ them, and that it refuses what you sent only when that no longer fits.
   and the amount can be larger.
 - That marking funders as sent moves nobody's shares. Tiny budgets and real-sized ones are taken through
   four rounds, and marked in each.
+- That the steps for redoing one award keep all of it if it fits, and otherwise end in a refusal.
 - Writing the pages as text and CSV, each to its funder's file. test/audit.py draws budgets, takes
   some through four rounds, and rechecks the rules from the written files alone. It checks the record
   against the pages. The pages don't give each month's shares, so for some of their figures it checks

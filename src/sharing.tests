@@ -266,11 +266,17 @@ test "marking funders as sent moves nobody's shares, in any round" {
 // awarded. Keep the two the same.
 fn redo_award(whole: Budget, at: Size, amount: budget.AwardedAmount, take saved: Records) -> Money {
   var draft = copy whole
+  for edit other in draft.funders {
+    if other.status is :planned { other.status = :declined }
+  }
+
   draft.funders[at] = Funder { ..whole.funders[at], status: :planned, minimum: 0, ceiling: amount }
   saved["redone"] = Record(plan_round(draft, saved))
-  draft.funders[at].status =
-    :awarded(Sent { folder: "redone", line: 1 }, Award { amount: none, line: 2 })
-  plan_round(draft, saved).request(at).total
+
+  var settled = copy whole
+  settled.funders[at].status =
+    :awarded(Sent { folder: "redone", line: 1 }, Award { amount, line: 2 })
+  plan_round(settled, saved).request(at).total
 }
 
 test "redoing an award keeps all of it, though a planned funder is listed first" {
