@@ -313,13 +313,9 @@ test "an unlisted name is reported before what follows from it" {
   }
 }
 
-test "a funder's terms can't name what's only on a list" {
+test "a funder's headings and projects can't name what's only on a list" {
   listed = with_lists("categories: Rent, Pay, Travel\nprojects: Core, Youth club, Garden")
-  (from, to, line) = each(
-    ("= PAY", "= Travel", 13),
-    ("core, youth club", "Garden", 16),
-    ("Youth  Club", "Travel", 17),
-  )
+  (from, to, line) = each(("= PAY", "= Travel", 13), ("core, youth club", "Garden", 16))
   expect read(listed.replace(from, to)) fails Mistake { line, .. }
 }
 

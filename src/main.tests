@@ -119,7 +119,7 @@ test "with lists, a wrong or forgotten name can't get round an exclusion" with s
       manager,
       minibus.replace("Club", "Travel"),
     ]) == refusal(`line 9: "Travel" isn't on your list of projects`)
-    expect run_club("categories: Salaries, Equipment", [manager], excluded: "Equipment")
+    expect run_club("categories: Salaries", [manager], excluded: "Equipment")
       == refusal(`line 11: no cost, category or project is called "Equipment"`)
     expect read_file("round/private/gaps.txt") is none
   })
@@ -138,6 +138,37 @@ test "costs that are on the lists are shared out as usual" with scenarios {
       == CommandResult {
         stdout: "Of 1,500.00 in costs, 500.00 is requested and 1,000.00 is uncovered. No other division covers more.\n",
       }
+  })
+}
+
+test "a listed name can be excluded before any cost has it" with scenarios {
+  with_tool(() => {
+    expect run_club("categories: Salaries, Equipment", [manager], excluded: "Equipment")
+      == printed("Of 500.00 in costs, 500.00 is requested and 0.00 is uncovered.")
+  })
+}
+
+const part_time = "cost: Worker\nproject: Club\ncategory: Part-time staff\n2027-04: 500"
+const club_rent = "cost: Rent\nproject: Club\n2027-04: 300"
+
+test "a page names each exclusion once, and one that has no cost as it's listed" with scenarios {
+  with_tool(() => {
+    lists = "categories: Part-time staff, Rent, Equipment\nprojects: Club, Garden"
+    expect run_club(lists, [part_time, club_rent], excluded: "equipment, Garden, Rent, rent")
+      == printed(
+        "Of 800.00 in costs, 500.00 is requested and 300.00 is uncovered. No other division covers more."
+      )
+    expect page_of("alder", "txt").contains("we ask for nothing toward: Equipment, Garden, Rent.\n")
+  })
+}
+
+test "a listed near miss of a cost's category can't be excluded in its place" with scenarios {
+  with_tool(() => {
+    lists = "categories: Part-time staff, Part time staff, Rent"
+    expect run_club(lists, [part_time, club_rent], excluded: "Part time staff") == refusal(
+      `line 14: "Part time staff" differs from "Part-time staff" only in spacing, punctuation or accents, so retype one of them`
+    )
+    expect read_file("round/private/gaps.txt") is none
   })
 }
 
