@@ -161,3 +161,36 @@ test "other funders are in alphabetical order, whatever their case" {
 }
 
 expect year_name(budget_file.read(sample).funders[0], 2099) == "FY 2099/00"
+
+// Each of these is listed, but only Rent and Core have a cost, and those are spelled another way.
+type Word = rent | core | travel | garden
+
+const lists = "categories: RENT, Travel\nprojects: CORE, Garden, TRAVEL\n"
+const rent = "cost: Rent\nproject: Core\n2027-01: 5\n"
+
+fn excluding(lines: [(Word, Word)]) -> Text {
+  "funder: Yew\nperiod: 2027-01\nceiling: 9\nheading: All = core\n"
+    + lines.map(((one, other)) => "excludes: {one.name}, {other.name.upper_ascii()}\n").join("")
+}
+
+test "every exclusion is named once, and holds for a cost that's added later" (
+  drawn: [(Word, Word); 2],
+) {
+  lines = drawn[..each(1, 2)]
+  words = Set.of(lines.flat_map(((one, other)) => [one, other][..])).keys()
+  names = words.map(word => word.name[..1].upper_ascii() + word.name[1..])
+  text = "charity: Riverside\n{lists}{excluding(lines)}{rent}"
+  expect notes_of(text, 0)
+    .has("As your terms require, we ask for nothing toward: {names.join(", ")}.")
+
+  later = budget_file.read("{text}cost: Van\ncategory: travel\nproject: core\n2027-01: 5")
+  expect later.funders[0].can_pay(later.costs[1]) == not (words.has(:travel) or words.has(:core))
+
+  // Without the lists, it's refused if it names what has no cost, and otherwise has the same page.
+  unlisted = text.replace(lists, "")
+  if words.has(:travel) or words.has(:garden) {
+    expect budget_file.read(unlisted) fails budget_file.Mistake { .. }
+  } else {
+    expect page_text(unlisted, 0) == page_text(text, 0)
+  }
+}

@@ -226,6 +226,19 @@ test "however a name is spaced, punctuated or accented, what's excluded isn't ch
   }
 }
 
+test "however a listed name is spaced, punctuated or accented, excluding it misses no cost" {
+  cost = cost_with(each("cost", "category", "project"), "Drop-in café", "One")
+  for again in respellings() {
+    lists = "categories: Drop-in café, One, {again}\n"
+    found = read("charity: A\n{lists}{cost}{alder}heading: All = one\nexcludes: {again}") catch _ {
+      continue
+    }
+
+    // A comma makes two names of it, which are both listed.
+    expect again.has(',') or not found.funders[0].can_pay(found.costs[0])
+  }
+}
+
 test "however a name is spaced, punctuated or accented, no cost or funder is there twice" {
   cost = "cost: Drop-in café\nproject: Club\n2027-01: 5\n"
   funder = "{alder.replace("Alder", "Drop-in café")}heading: All = club\n"
