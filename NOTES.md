@@ -19,7 +19,8 @@
    allow, and the private sheet accounts for every cent of the rest.
 7. I never end up with a mix of old and new applications, or lose a file of my own.
 8. When I list my categories or projects, no cost gets in under one that isn't listed.
-9. A list never changes a figure: a budget that's accepted with it gives the same files without it.
+9. A list never changes a figure: a budget that's accepted both with and without its lists gives the same
+   files.
 10. Each application names exactly the other funders that are asked for something, with exactly what
     they're asked for. An awarded funder's figure is its award, and one that declined is never named.
 11. A pending funder's shares are exactly those that I sent. An award's add up to exactly the award, and
@@ -66,7 +67,10 @@
 - A cost that isn't on a list is refused at its `category:` or `project:` line, or at its `cost:` line
   if it has no category. That's reported before any near miss, or any mistake in a funder.
 - A listed name that no cost uses is accepted, even if it's repeated or is a near miss of another name.
-  A funder's terms still have to name something that a cost has.
+  A funder may exclude it, unless it's a near miss of a name that a cost has. Its headings and
+  `projects` still have to name something that a cost has.
+- A page names each exclusion once, in the order given. It's spelled as on the first cost that has it,
+  or if none does, as it's first listed.
 - A funder may have several `excludes:` lines, and several `projects:` lines. They all count.
 - A heading with no list covers the costs, category or project that has its title, or else nothing.
   But where there's a limit on overhead, an overhead heading that covers nothing is refused.

@@ -80,9 +80,10 @@ A funder that excludes Salaries can then be charged for it.
 | `sent` | The folder that you sent its application from, relative to the budget file. It's only read. |
 | `decision` | `awarded`, or `awarded 9,000` for a part, both of which need `sent`. Or `declined`. |
 
-A name in a funder's list that matches no cost is refused, even if you listed it at the top, so a
-misspelled exclusion can't go unnoticed. Two names that differ only in spacing, punctuation or accents
-are refused too.
+A name in a funder's list that matches no cost is refused, so a misspelled exclusion can't go unnoticed.
+But **`excludes` may name any category or project that you listed at the top,** so you can record an
+exclusion before you have such a cost. Two names that differ only in spacing, punctuation or accents are
+refused, and so is excluding a listed name that differs in that way from one that a cost has.
 
 **A heading can't use a name that could mean different costs,** in its list or as a title with no list.
 That's a name shared by a cost and a category or project that the cost isn't in, or by a category and a
@@ -191,7 +192,7 @@ them, and that it refuses what you sent only when that no longer fits.
 |-|-|
 | **Reading.** No line is skipped but blanks and comments. A funder gets every term that its lines give, and its `sent` and `decision`. If it limits overhead, none of its overhead headings is empty. | What a heading with no list covers, and what a funder gets for a line that you leave out, such as `year starts`. |
 | **Costs.** Each month that's read for a cost is in the budget exactly once. An amount "in total" is spread without gaining or losing a cent. | That each amount goes to the right month. |
-| **Lists.** If you list your categories or projects, no cost gets in under one that isn't listed. A list can refuse a budget, but can't change its costs or funders. | That the files are the same with and without the lists. |
+| **Lists.** If you list your categories or projects, no cost gets in under one that isn't listed. A list can't change a cost, or a funder that's accepted without it. | That the files are the same with and without the lists, and which exclusions are refused. |
 | **What you sent.** A pending funder, or one that awarded in full, has exactly the shares in its folder's record, month by month. A funder that declined has none. | Writing the record, finding it, reading the funder's shares back, and noticing damage. |
 | **Part awards.** The shares add up to exactly the award, and none is more than was recorded. Scaling leaves each less than a cent from its exact proportion. | Which shares get the odd cents, and that the plan uses the scaled figures unchanged. |
 | **Funders to update.** A funder's updates name exactly the others whose totals have changed, with the old and the new. Of the costs that it can pay for, they name exactly those of which another funder's share has changed. | Working out those totals, adding up the earlier shares from its folder's record, and putting the updates on the sheet. |

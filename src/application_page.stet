@@ -173,10 +173,9 @@ fn overhead_note(form: Application, funder: Funder) -> Text? {
   "Overhead ({titles.join(", ")}) comes to {money(form.request.overhead)}{limit}."
 }
 
-fn exclusion_note(funder: Funder, whole: Budget) -> Text? {
+fn exclusion_note(funder: Funder) -> Text? {
   if funder.exclusions.is_empty() { return none }
-  names = whole.costs.flat_map(cost => [cost.item.name, cost.item.category, cost.item.project])
-  excluded = funder.exclusions.filter_map(key => names.first_where(name => name.key == key)?.text)
+  excluded = Set.of(funder.exclusions.map(name => name.text)).keys()
   "As your terms require, {voice(funder).of_exclusions} toward: {excluded.join(", ")}."
 }
 
@@ -195,7 +194,7 @@ fn notes(form: Application, whole: Budget) -> List<Block> {
   }
 
   if overhead_note(form, funder) is some(note) { blocks.push(:bullet(note)) }
-  if exclusion_note(funder, whole) is some(note) { blocks.push(:bullet(note)) }
+  if exclusion_note(funder) is some(note) { blocks.push(:bullet(note)) }
   for at, heading in funder.headings {
     lines = form.lines.filter(line => line.heading_at == at)
     if lines.is_empty() { continue }

@@ -116,7 +116,7 @@ pub data Funder {
   overhead_limit: OverheadLimit = :unlimited,
   headings: List<Heading>,
   projects: List<Text> = [],    // the keys of the only projects that it funds, if it's restricted
-  exclusions: List<Text> = [],  // the keys of items, categories and projects
+  exclusions: List<Name> = [],  // items, categories and projects, spelled as its page gives them
   status: Status = :planned,
 }
 
@@ -128,8 +128,8 @@ pub type Refusal = excluded | other_project | no_heading | outside_grant
 pub type Placement = under(Size) | refused(Refusal)
 
 pub spec fn is_excluded(funder: Funder, item: Item) -> Bool {
-  any key in funder.exclusions {
-    key == item.name.key or key == item.category.key or key == item.project.key
+  any name in funder.exclusions {
+    name.key == item.name.key or name.key == item.category.key or name.key == item.project.key
   }
 }
 
@@ -180,6 +180,8 @@ fn Funder.heading_for(self, item: Item) -> Size? {
     else @headings.find_where(heading => heading.covers.has(item.project.key))
 }
 
+fn Funder.excludes(self, name: Name) -> Bool { @exclusions.any(each => each.key == name.key) }
+
 pub fn Funder.place(self, cost: Cost) -> Placement {
   claim (result is :under(_))
     == (not is_excluded(self, cost.item)
@@ -189,9 +191,7 @@ pub fn Funder.place(self, cost: Cost) -> Placement {
   claim if result is :under(at) { is_heading_of(self, at, cost.item) }
 
   item = cost.item
-  if @exclusions.has(item.name.key)
-      or @exclusions.has(item.category.key)
-      or @exclusions.has(item.project.key) {
+  if @excludes(item.name) or @excludes(item.category) or @excludes(item.project) {
     return :refused(:excluded)
   }
 

@@ -10,7 +10,7 @@ test "names that look the same are the same" {
 }
 
 test "an exclusion of the item, its category or its project beats a heading" {
-  strict = Funder { ..funder(100, "pay"), exclusions: [each("pay", "general", "club")] }
+  strict = Funder { ..funder(100, "pay"), exclusions: [Name(each("pay", "general", "club"))] }
   expect strict.place(cost("pay", 1)) == :refused(:excluded)
 }
 

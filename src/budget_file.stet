@@ -1,5 +1,7 @@
 // Reads the file in which the charity describes its costs and its funders. README.md has the
 // format.
+part proofs/budget_file
+
 import time { YearMonth }
 import unicode
 import ./budget {
@@ -320,11 +322,19 @@ fn refuse_unlisted(opening: [Entry], cost_sections: [Section]) {
   }
 }
 
-// The keys of the names that a funder's terms can refer to.
+// Returns the names on both lists, whether or not a cost has them.
+fn read_listed(opening: [Entry]) -> List<Name> {
+  opening
+    .filter(entry => entry.label is "categories" | "projects")
+    .flat_map(entry => entry.read(values.names))
+}
+
+// The keys of the names that the costs have, which a funder's terms can refer to.
 type KnownNames {
   projects: Set<Text> = Set(),
   all: Set<Text> = Set(),
   by_outline: Map<Text, Name> = Map(),
+  spellings: Map<Text, Text> = Map(),  // how each name was first typed
   ambiguous: Map<Text, Text> = Map(),  // for each name that no heading may use, the reason
 }
 
@@ -382,6 +392,7 @@ fn read_known_names(cost_sections: [Section]) -> KnownNames {
       known.refuse_near_miss(section.head, name)
       known.all.add(name.key)
       known.by_outline[name.outline()] = name
+      _ = known.spellings.get_or_insert(name.key, name.text)
     }
 
     items.push(item)
@@ -395,7 +406,7 @@ spec fn has_name(list: Str, key: Text) -> Bool {
   values.names(list) returns names and any name in names { name.key == key }
 }
 
-// An unknown name is a mistake, because a misspelled exclusion would exclude nothing.
+// An unknown name is a mistake, because a misspelled one would match nothing.
 fn Entry.keys(self, list: Str, known: Set<Text>, kinds: Str) -> List<Text> {
   claim if succeeds {
     every key: Text { result.has(key) == has_name(list, key) }
@@ -420,18 +431,62 @@ spec fn has_every_list(keys: [Text], entries: [Entry], label: Str) -> Bool {
   }
 }
 
-fn Section.all_keys(self, label: Str, known: Set<Text>, kinds: Str) -> List<Text> {
-  claim if succeeds { has_every_list(result, @entries, label) }
+fn read_projects(section: Section, known: KnownNames) -> List<Text> {
+  claim if succeeds { has_every_list(result, section.entries, "projects") }
 
   var keys = List<Text>()
-  for entry in @entries {
-    if entry.label == label { keys += entry.keys(entry.value, known, kinds) }
+  for entry in section.entries {
+    if entry.label == "projects" { keys += entry.keys(entry.value, known.projects, "project") }
   }
 
   keys
 }
 
 const any_kind = "cost, category or project"
+
+// The costs' spelling comes first, so that a list can't change a page.
+spec fn is_spelled_right(name: Name, known: KnownNames, listed: [Name]) -> Bool {
+  if known.spellings.get(name.key) is some(text) { name.text == text } else { listed.has(name) }
+}
+
+// An exclusion may come before its costs, if it's listed. Any other name is taken for a
+// misspelling, which would exclude nothing.
+fn Entry.exclusion(self, typed: Name, known: KnownNames, listed: [Name]) -> Name {
+  claim if succeeds {
+    result.key == typed.key and is_spelled_right(result, known, listed)
+  }
+
+  if known.spellings.get(typed.key) is some(text) { return Name { text, key: typed.key } }
+  unused = listed.first_where(name => name.key == typed.key)
+    else fail @mistake("no {any_kind} is called \"{typed.text}\"")
+  known.refuse_near_miss(self, typed)
+  unused
+}
+
+// Returns each name on the funder's "excludes" lines, with its line.
+fn typed_exclusions(section: Section) -> List<(Entry, Name)> {
+  claim if succeeds {
+    has_every_list(result.map(pair => pair.1.key), section.entries, "excludes")
+  }
+
+  var typed = List<(Entry, Name)>()
+  for entry in section.entries {
+    if entry.label == "excludes" { typed += entry.read(values.names).map(name => (entry, name)) }
+  }
+
+  typed
+}
+
+spec fn keeps_exclusions(exclusions: [Name], entries: [Entry]) -> Bool {
+  opaque
+  has_every_list(exclusions.map(name => name.key), entries, "excludes")
+}
+
+fn read_exclusions(section: Section, known: KnownNames, listed: [Name]) -> List<Name> {
+  claim if succeeds { keeps_exclusions(result, section.entries) }
+
+  typed_exclusions(section).map(((entry, name)) => entry.exclusion(name, known, listed))
+}
 
 fn Entry.is_heading(self) -> Bool { @label is "heading" | "overhead heading" }
 
@@ -618,7 +673,7 @@ fn read_status(section: Section) -> Status {
 
 // The check on a plan can't see a term that was lost in reading, so every line has to take effect.
 spec fn keeps_terms(funder: Funder, section: Section) -> Bool {
-  has_every_list(funder.exclusions, section.entries, "excludes")
+  keeps_exclusions(funder.exclusions, section.entries)
     and has_every_list(funder.projects, section.entries, "projects")
     and keeps_headings(funder.headings, section.entries.filter(entry => entry.is_heading()))
     and keeps_status(funder.status, section.entries)
@@ -638,7 +693,7 @@ spec fn keeps_terms(funder: Funder, section: Section) -> Bool {
     }
 }
 
-fn read_funder(section: Section, known: KnownNames) -> Funder {
+fn read_funder(section: Section, known: KnownNames, listed: [Name]) -> Funder {
   claim if succeeds { keeps_terms(result, section) }
   claim if succeeds { limit_reaches(result.overhead_limit, result.headings, known) }
 
@@ -651,8 +706,8 @@ fn read_funder(section: Section, known: KnownNames) -> Funder {
     "in a funder",
   )
 
-  projects = section.all_keys("projects", known.projects, "project")
-  exclusions = section.all_keys("excludes", known.all, any_kind)
+  projects = read_projects(section, known)
+  exclusions = read_exclusions(section, known, listed)
   period = section.required("period").read(values.period)
   year_start = match find_once(section.entries, "year starts") {
     some(entry) => entry.read(values.month_of_year)
@@ -665,6 +720,34 @@ fn read_funder(section: Section, known: KnownNames) -> Funder {
   overhead_limit = read_overhead_limit(section, headings)
   status = read_status(section)
   name = Name(section.head.value)
+  prove keeps_exclusions(exclusions, section.entries)
+  prove every entry in section.entries {
+    if entry.label == "period" { values.period(entry.value) returns found and period == found }
+  }
+
+  prove every entry in section.entries {
+    if entry.label == "ceiling" {
+      values.amount(entry.value) returns found and ceiling == found
+    }
+  }
+
+  prove every entry in section.entries {
+    if entry.label == "year starts" {
+      values.month_of_year(entry.value) returns found and year_start == found
+    }
+  }
+
+  prove every entry in section.entries {
+    if entry.label == "overhead limit" {
+      values.overhead_limit(entry.value) returns found and overhead_limit == found
+    }
+  }
+
+  prove every entry in section.entries {
+    entry.label is "period" | "year starts" | "ceiling" | "minimum" | "heading" | "overhead heading"
+      | "overhead limit" | "projects" | "excludes" | "sent" | "decision"
+  }
+
   Funder {
     name,
     period,
@@ -684,14 +767,23 @@ spec fn keeps_all_terms(funders: [Funder], sections: [Section]) -> Bool {
     and every at, funder in funders { keeps_terms(funder, sections[at]) }
 }
 
-fn read_funders(sections: [Section], known: KnownNames) -> List<Funder> {
+spec fn are_as_without_lists(funders: [Funder], sections: [Section], known: KnownNames) -> Bool {
+  funders.size == sections.size and every at, section in sections {
+    if read_funder(section, known, []) returns funder { funders[at] == funder }
+  }
+}
+
+fn read_funders(sections: [Section], known: KnownNames, listed: [Name]) -> List<Funder> {
   claim if succeeds { keeps_all_terms(result, sections) }
+  claim if succeeds { are_as_without_lists(result, sections, known) }
 
   var funders = List<Funder>()
   for done, section in sections {
     invariant keeps_all_terms(funders, sections[..done])
+    invariant are_as_without_lists(funders, sections[..done], known)
 
-    funder = read_funder(section, known)
+    funder = read_funder(section, known, listed)
+    proof lists_change_no_term(section, known, listed)
     if funders.any(earlier => earlier.name.outline() == funder.name.outline()) {
       fail section.head.mistake("there's already a funder called {funder.name.text}")
     }
@@ -724,14 +816,15 @@ pub fn read(text: Str) -> Budget {
     every cost in result.costs { keeps_to_lists(cost.item, parts.0) }
   }
 
-  // The lists can only refuse a budget. Its costs and funders come from their own lines alone.
+  // The lists only decide whether a budget is accepted. Its costs come from their own lines alone,
+  // and so does any funder that can be read without the lists.
   claim if succeeds
       and read_entries(text) returns entries
       and split_sections(entries) returns parts {
     cost_sections = parts.1.filter(section => section.head.label == "cost")
     funder_sections = parts.1.filter(section => section.head.label == "funder")
     result.costs == read_costs(cost_sections)
-      and result.funders == read_funders(funder_sections, read_known_names(cost_sections))
+      and are_as_without_lists(result.funders, funder_sections, read_known_names(cost_sections))
   }
 
   (opening, sections) = split_sections(read_entries(text))
@@ -746,7 +839,8 @@ pub fn read(text: Str) -> Budget {
   if costs.is_empty() { fail missing("cost") }
   refuse_unlisted(opening, cost_sections)
   known = read_known_names(cost_sections)
-  funders = read_funders(sections.filter(section => section.head.label == "funder"), known)
+  funder_sections = sections.filter(section => section.head.label == "funder")
+  funders = read_funders(funder_sections, known, read_listed(opening))
   if funders.is_empty() { fail missing("funder") }
   Budget { charity: charity.value, currency: find_once(opening, "currency")?.value, costs, funders }
 }

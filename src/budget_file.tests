@@ -50,7 +50,7 @@ test "reads every part of a budget" {
         Heading { title: "Premises", is_overhead: true, covers: ["rent"] },
       ],
       projects: ["core", "youth club"],
-      exclusions: ["youth club"],
+      exclusions: [Name("Youth club")],
     },
   ]
 }
@@ -60,13 +60,13 @@ expect read("\u{feff}" + sample.replace("\n", "\r\n").replace(" ", "\u{a0}")) ==
 
 test "several lines of exclusions or projects add up" {
   more = sample.replace("# A", "excludes: Rent, pay\nprojects: Core\n# A").replace("core, ", "")
-  expect read(more).funders[0].exclusions == ["youth club", "rent", "pay"]
+  expect read(more).funders[0].exclusions == [Name("Youth club"), Name("Rent"), Name("Pay")]
   expect read(more).funders[0].projects == ["youth club", "core"]
 }
 
 test "only a # at the start of a line makes a comment" {
   numbered = sample.replace("Worker", "Van #2").replace("Youth  Club", "van #2\n  # excludes: Rent")
-  expect read(numbered).funders[0].exclusions == ["van #2"]
+  expect read(numbered).funders[0].exclusions == [Name("Van #2")]
 }
 
 fn mistake_after(from: Str, to: Str) -> Text {
@@ -469,7 +469,7 @@ test "a heading may use a name exactly when each of its meanings lies within the
 
   // Only a name that a heading uses has to be clear.
   unused = "heading: {word.name} = other\nexcludes: {word.name}\n#"
-  expect read(text.replace_first(heading, unused)).funders[0].exclusions == [word.name]
+  expect read(text.replace_first(heading, unused)).funders[0].exclusions == [Name(word.name)]
 }
 
 test "if the headings are by category, no cost goes under another category's" (drawn: [Drawn; 3]) {

@@ -16,7 +16,7 @@ test "the sheet accounts for each gap, by cost, by month and by reason" {
   ]
   funders = [
     Funder { ..funder(500, "pay", "rent", :of_direct(1000)), name: Name("Ash") },
-    Funder { ..funder(20, "general"), name: Name("Elm"), exclusions: ["rent"] },
+    Funder { ..funder(20, "general"), name: Name("Elm"), exclusions: [Name("rent")] },
     Funder { ..funder(20, "general"), name: Name("Oak"), projects: ["garden"] },
   ]
 
@@ -204,7 +204,7 @@ test "the updates name exactly the costs whose other funding has changed" (
     ..funder(1, "general"),
     name: Name("Ash"),
     period: Period { first: month_at(grant.first), last: month_at(grant.last) },
-    exclusions: if grant.excludes_garden { ["garden"] } else { [] },
+    exclusions: if grant.excludes_garden { [Name("garden")] } else { [] },
     status: each(:pending(sent), :awarded(sent, Award { amount: none, line: 2 })),
   })
 

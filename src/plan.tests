@@ -1,3 +1,4 @@
+import ./budget { Name }
 import ./samples { cost, funder }
 
 fn accepts(shares: [List<Amount>]) -> Bool {
@@ -6,7 +7,7 @@ fn accepts(shares: [List<Amount>]) -> Bool {
     costs: [cost("pay", 100), cost("rent", 50), cost("pay", 100, "2028-01")],
     funders: [
       funder(80, "pay", "rent", :of_direct(1000)),
-      Funder { ..funder(500, "general"), exclusions: ["rent"] },
+      Funder { ..funder(500, "general"), exclusions: [Name("rent")] },
     ],
   }
 
