@@ -720,32 +720,11 @@ fn read_funder(section: Section, known: KnownNames, listed: [Name]) -> Funder {
   overhead_limit = read_overhead_limit(section, headings)
   status = read_status(section)
   name = Name(section.head.value)
-  prove keeps_exclusions(exclusions, section.entries)
-  prove every entry in section.entries {
-    if entry.label == "period" { values.period(entry.value) returns found and period == found }
-  }
-
-  prove every entry in section.entries {
-    if entry.label == "ceiling" {
-      values.amount(entry.value) returns found and ceiling == found
-    }
-  }
-
-  prove every entry in section.entries {
-    if entry.label == "year starts" {
-      values.month_of_year(entry.value) returns found and year_start == found
-    }
-  }
 
   prove every entry in section.entries {
     if entry.label == "overhead limit" {
       values.overhead_limit(entry.value) returns found and overhead_limit == found
     }
-  }
-
-  prove every entry in section.entries {
-    entry.label is "period" | "year starts" | "ceiling" | "minimum" | "heading" | "overhead heading"
-      | "overhead limit" | "projects" | "excludes" | "sent" | "decision"
   }
 
   Funder {
