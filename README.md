@@ -130,8 +130,8 @@ So one that you've removed, renamed or moved out of the grant's months isn't nam
 the funder now excludes, even if the page that you sent gave other funding for it.
 
 **Marking funders as sent moves nobody's shares,** if that's all that you've done since saving their
-folder, unless a search was cut short. The plan in a `sent` folder is kept for as long as it's as good as
-any other. Once it isn't, the planned funders' shares are all worked out afresh.
+folder, unless a search was cut short. The plan in a `sent` folder is kept for as long as it fits and is
+as good as any other. After that, the planned funders' shares are all worked out afresh.
 
 When Alder awards 9,000, add `decision: awarded 9,000` and run again. The other 16,000 is then free for
 the funders that are still planned.
@@ -192,7 +192,7 @@ them, and that it refuses what you sent only when that no longer fits.
 |-|-|
 | **Reading.** No line is skipped but blanks and comments. A funder gets every term that its lines give, and its `sent` and `decision`. If it limits overhead, none of its overhead headings is empty. | What a heading with no list covers, and what a funder gets for a line that you leave out, such as `year starts`. |
 | **Costs.** Each month that's read for a cost is in the budget exactly once. An amount "in total" is spread without gaining or losing a cent. | That each amount goes to the right month. |
-| **Lists.** If you list your categories or projects, no cost gets in under one that isn't listed. A list can't change a cost, or a funder that's accepted without it. | That the files are the same with and without the lists, and which exclusions are refused. |
+| **Lists.** If you list your categories or projects, no cost gets in under one that isn't listed. The lists can't change a cost, or a funder that's accepted without them. | That the files are the same with and without the lists, and which exclusions are refused. |
 | **What you sent.** A pending funder, or one that awarded in full, has exactly the shares in its folder's record, month by month. A funder that declined has none. | Writing the record, finding it, reading the funder's shares back, and noticing damage. |
 | **Part awards.** The shares add up to exactly the award, and none is more than was recorded. Scaling leaves each less than a cent from its exact proportion. | Which shares get the odd cents, and that the plan uses the scaled figures unchanged. |
 | **Funders to update.** A funder's updates name exactly the others whose totals have changed, with the old and the new. Of the costs that it can pay for, they name exactly those of which another funder's share has changed. | Working out those totals, adding up the earlier shares from its folder's record, and putting the updates on the sheet. |
