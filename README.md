@@ -149,7 +149,7 @@ It exits with 1 and writes nothing. A share is never trimmed to fit.
 | Fixed shares come to more than a cost | If you cut, moved, renamed or removed the cost, put it back as it was for that month. If it really has fallen, or you sent from folders that overlap, agree a new application with one of the funders named, as below. |
 | A fixed share breaks a term, or a pending request is under its minimum | If you changed the term by mistake, change it back. If the funder changed it, agree a new application, as below. |
 
-To redo an application, remove that funder's `sent` and `decision`, run into a new folder, send the new
+To redo an application that's pending, remove that funder's `sent`, run into a new folder, send the new
 page in place of the old one, and name the new folder in `sent`. To withdraw one, write
 `decision: declined`.
 
