@@ -326,6 +326,21 @@ test "an unlisted name is reported before what follows from it" {
   }
 }
 
+test "of two mistakes in lines of names, the same one is always reported" {
+  malformed = "expected names with commas between them"
+  expect mistake_after("core, youth club", "Garden\nprojects: a,,b")
+    == `15: no project is called "Garden"`
+  expect mistake_after("Youth  Club", "Garden\nexcludes: a,,b") == "17: {malformed}"
+  expect mistake_after("GBP", "GBP\nprojects: a,,b\ncategories: a,,b") == "4: {malformed}"
+}
+
+test "an exclusion that no cost has is spelled as it's first listed, on either list" {
+  lists: List<Text> = ["categories: Rent, Pay", "projects: Core, Youth club"]
+  first = each(0, 1)
+  listed = with_lists("{lists[first]}, VAN, Van\n{lists[1 - first]}, van")
+  expect read(listed.replace("Youth  Club", "vAN")).funders[0].exclusions == [Name("VAN")]
+}
+
 test "a funder's headings and projects can't name what's only on a list" {
   listed = with_lists("categories: Rent, Pay, Travel\nprojects: Core, Youth club, Garden")
   (from, to, line) = each(("= PAY", "= Travel", 13), ("core, youth club", "Garden", 16))
