@@ -1,4 +1,5 @@
 import ./budget_file
+import ./mistake { Mistake }
 import ./sharing
 
 const sample = """
@@ -189,7 +190,7 @@ test "every exclusion is named once, and holds for a cost that's added later" (
   // Without the lists, it's refused if it names what has no cost, and otherwise has the same page.
   unlisted = text.replace(lists, "")
   if words.has(:travel) or words.has(:garden) {
-    expect budget_file.read(unlisted) fails budget_file.Mistake { .. }
+    expect budget_file.read(unlisted) fails Mistake { .. }
   } else {
     expect page_text(unlisted, 0) == page_text(text, 0)
   }

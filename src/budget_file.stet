@@ -8,10 +8,8 @@ import ./budget {
   Amount, Award, Budget, Cost, Funder, Heading, Item, Money, Name, OverheadLimit, Sent, Status,
 }
 import ./document { money }
+import ./mistake { Mistake }
 import ./values
-
-// `line` is none for something that's missing from the whole file.
-pub data Mistake { line: Int?, message: Text }
 
 // A line such as "ceiling: 5,000". The label is in lower case.
 type Entry { line: Int, label: Text, value: Text }

@@ -3,8 +3,8 @@
 import time { YearMonth }
 import ./award
 import ./budget { Budget, Cost, Funder, Money, Name, Status }
-import ./budget_file { Mistake }
 import ./document { money }
+import ./mistake { Mistake }
 import ./record { Records, Share }
 
 // For each funder that has been sent its application, its share of each of the budget's costs.

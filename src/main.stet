@@ -7,9 +7,10 @@ import file_trees
 import io
 import system
 import ./budget { Budget, Sent }
-import ./budget_file { Mistake }
+import ./budget_file
 import ./document
 import ./gaps_page
+import ./mistake { Mistake }
 import ./outputs
 import ./record { Record, Records }
 import ./sharing
