@@ -3,153 +3,20 @@
 part proofs/budget_file
 
 import time { YearMonth }
-import unicode
 import ./budget {
   Amount, Award, Budget, Cost, Funder, Heading, Item, Money, Name, OverheadLimit, Sent, Status,
+}
+import ./budget_file/layout {
+  Entry, Section, find_once, has_label, read_entries, refuse_other_labels, split_sections,
 }
 import ./document { money }
 import ./mistake { Mistake }
 import ./values
 
-// A line such as "ceiling: 5,000". The label is in lower case.
-type Entry { line: Int, label: Text, value: Text }
-
-// A "cost:" or "funder:" line, and the lines that follow it.
-type Section { head: Entry, entries: List<Entry> }
-
-fn Entry.mistake(self, take message: Text) -> Mistake { Mistake { line: @line, message } }
-
-fn Entry.read<T: Owned>(self, parse: fn(Str) -> T fails values.BadValue) -> T {
-  parse(@value) catch e { fail @mistake(e.message) }
-}
-
-fn Entry.is_for_months(self) -> Bool { @label.get(0) is some(byte) and byte.is_digit() }
-
-// Editors may start a new line at any of these. What followed one would look like a term of its
-// own, but be lost in a comment or a title.
-fn has_stray_break(line: Str) -> Bool {
-  unicode.trim(line).chars
-    .any(c => c is '\r' | '\u{b}' | '\u{c}' | '\u{85}' | '\u{2028}' | '\u{2029}')
-}
-
-// A # by itself may begin a comment, which mustn't end up in a name or be shown to a funder. One
-// that's part of a word, as in "Van #2" or "#iwill Fund", is just text.
-fn has_late_comment(content: Str) -> Bool {
-  content.words().any(word => word.bytes.all(byte => byte == '#'))
-}
-
-fn with_single_spaces(line: Str) -> Text { unicode.words(line).join(" ") }
-
-fn read_entries(text: Str) -> List<Entry> {
-  // Only blank lines and comments are skipped.
-  claim if succeeds {
-    every index, raw in text.lines() {
-      if with_single_spaces(raw) returns content and content.size > 0 and content[0] != '#' {
-        any entry in result { entry.line == index + 1 }
-      }
-    }
-  }
-
-  var entries = List<Entry>()
-  for index, raw in text.lines() {
-    line = index + 1
-    if has_stray_break(raw) {
-      fail Mistake { line, message: "the line has an unusual line break in it, so retype it" }
-    }
-
-    content = with_single_spaces(raw)
-    if content.is_empty() or content.starts_with("#") { continue }
-    if content.has_controls() {
-      fail Mistake { line, message: "the line has a control character" }
-    }
-
-    if has_late_comment(content) {
-      fail Mistake {
-        line,
-        message: "a comment needs a line of its own, so move it or leave out the #",
-      }
-    }
-
-    (label, some(value)) = content.cut(':')
-      else fail Mistake { line, message: "expected a label, a colon and a value" }
-    if value.is_blank() {
-      fail Mistake { line, message: "nothing follows \"{content}\"" }
-    }
-
-    entries.push(Entry { line, label: label.trim().lower_ascii(), value: value.trim() })
-  }
-
-  entries
-}
-
-fn Entry.starts_section(self) -> Bool { @label is "cost" | "funder" }
-
-spec fn joined(sections: [Section]) -> [Entry] {
-  sections.flat_map(section => [section.head] + section.entries)
-}
-
-// Returns the lines before the first section, and the sections.
-fn split_sections(take entries: List<Entry>) -> (List<Entry>, List<Section>) {
-  // No line is lost, or moved to another cost or funder.
-  claim result.0 + joined(result.1) == entries
-  claim every entry in result.0 { not entry.starts_section() }
-  claim every section in result.1 {
-    section.head.starts_section() and every entry in section.entries { not entry.starts_section() }
-  }
-
-  var opening = List<Entry>(), sections = List<Section>()
-  for done, entry in take entries {
-    invariant opening + joined(sections) == (old entries)[..done]
-
-    if entry.starts_section() {
-      sections.push(Section { head: entry, entries: [] })
-    } else if sections.is_empty() {
-      opening.push(entry)
-    } else {
-      sections[sections.size - 1].entries.push(entry)
-    }
-  }
-
-  (opening, sections)
-}
-
-fn refuse_other_labels(entries: [Entry], labels: [Str], place: Str) {
-  claim succeeds == every entry in entries {
-    any label in labels { label == entry.label }
-  }
-
-  for entry in entries {
-    if not labels.any(label => label == entry.label) {
-      fail entry.mistake(
-        "\"{entry.label}\" doesn't belong {place}, where the labels are: {labels.join(", ")}"
-      )
-    }
-  }
-}
-
-fn find_once(entries: [Entry], label: Str) -> Entry? {
-  claim if succeeds {
-    every entry in entries {
-      if entry.label == label { result == entry }
-    }
-  }
-
-  claim if succeeds and result is some(entry) { entry.label == label and entries.has(entry) }
-
-  found = entries.filter(entry => entry.label == label)
-  if found.size > 1 {
-    fail found[1].mistake("\"{label}\" was already given on line {found[0].line}")
-  }
-
-  found.first()
-}
-
-fn Section.required(self, label: Str) -> Entry {
-  find_once(@entries, label) else fail @head.mistake("{@head.value} needs a \"{label}:\" line")
-}
+fn is_for_months(entry: Entry) -> Bool { entry.label.get(0) is some(byte) and byte.is_digit() }
 
 fn read_item(section: Section) -> Item {
-  details = section.entries.filter(entry => not entry.is_for_months())
+  details = section.entries.filter(entry => not is_for_months(entry))
   refuse_other_labels(details, ["project", "category", "note"], "in a cost")
   name = section.head.read(values.name)
   Item {
@@ -173,7 +40,7 @@ fn read_months(section: Section) -> List<(YearMonth, Amount)> {
   }
 
   var amounts = Map<YearMonth, Amount>()
-  for entry in section.entries.filter(entry => entry.is_for_months()) {
+  for entry in section.entries.filter(entry => is_for_months(entry)) {
     period = entry.read(_ => values.period(entry.label))
     months = period.first.through(period.last)
     for at, amount in entry.read(text => values.monthly_amounts(text, months.size)) {
@@ -405,7 +272,7 @@ spec fn has_name(list: Str, key: Text) -> Bool {
 }
 
 // An unknown name is a mistake, because a misspelled one would match nothing.
-fn Entry.keys(self, list: Str, known: Set<Text>, kinds: Str) -> List<Text> {
+fn known_keys(entry: Entry, list: Str, known: Set<Text>, kinds: Str) -> List<Text> {
   claim if succeeds {
     every key: Text { result.has(key) == has_name(list, key) }
   }
@@ -414,9 +281,9 @@ fn Entry.keys(self, list: Str, known: Set<Text>, kinds: Str) -> List<Text> {
     every key in result { known.has(key) }
   }
 
-  names = @read(_ => values.names(list))
+  names = entry.read(_ => values.names(list))
   if names.first_where(name => not known.has(name.key)) is some(unknown) {
-    fail @mistake("no {kinds} is called \"{unknown.text}\"")
+    fail entry.mistake("no {kinds} is called \"{unknown.text}\"")
   }
 
   names.map(name => name.key)
@@ -434,7 +301,9 @@ fn read_projects(section: Section, known: KnownNames) -> List<Text> {
 
   var keys = List<Text>()
   for entry in section.entries {
-    if entry.label == "projects" { keys += entry.keys(entry.value, known.projects, "project") }
+    if entry.label == "projects" {
+      keys += known_keys(entry, entry.value, known.projects, "project")
+    }
   }
 
   keys
@@ -449,15 +318,15 @@ spec fn is_spelled_right(name: Name, known: KnownNames, listed: [Name]) -> Bool 
 
 // An exclusion may come before its costs, if it's listed. Any other name is taken for a
 // misspelling, which would exclude nothing.
-fn Entry.exclusion(self, typed: Name, known: KnownNames, listed: [Name]) -> Name {
+fn exclusion(entry: Entry, typed: Name, known: KnownNames, listed: [Name]) -> Name {
   claim if succeeds {
     result.key == typed.key and is_spelled_right(result, known, listed)
   }
 
   if known.spellings.get(typed.key) is some(text) { return Name { text, key: typed.key } }
   unused = listed.first_where(name => name.key == typed.key)
-    else fail @mistake("no {any_kind} is called \"{typed.text}\"")
-  known.refuse_near_miss(self, typed)
+    else fail entry.mistake("no {any_kind} is called \"{typed.text}\"")
+  known.refuse_near_miss(entry, typed)
   unused
 }
 
@@ -483,10 +352,10 @@ spec fn keeps_exclusions(exclusions: [Name], entries: [Entry]) -> Bool {
 fn read_exclusions(section: Section, known: KnownNames, listed: [Name]) -> List<Name> {
   claim if succeeds { keeps_exclusions(result, section.entries) }
 
-  typed_exclusions(section).map(((entry, name)) => entry.exclusion(name, known, listed))
+  typed_exclusions(section).map(((entry, name)) => exclusion(entry, name, known, listed))
 }
 
-fn Entry.is_heading(self) -> Bool { @label is "heading" | "overhead heading" }
+fn is_heading(entry: Entry) -> Bool { entry.label is "heading" | "overhead heading" }
 
 spec fn is_read_from(heading: Heading, entry: Entry) -> Bool {
   heading.is_overhead == (entry.label == "overhead heading")
@@ -506,7 +375,7 @@ fn read_heading(entry: Entry, known: KnownNames) -> Heading {
   name = Name(title)
   if list is none { known.refuse_near_miss(entry, name) }
   covers: List<Text> = match list {
-    some(names) => entry.keys(names, known.all, any_kind)
+    some(names) => known_keys(entry, names, known.all, any_kind)
     none => if known.all.has(name.key) { [name.key] } else { [] }
   }
 
@@ -549,11 +418,11 @@ spec fn keeps_headings(headings: [Heading], entries: [Entry]) -> Bool {
 
 fn read_headings(section: Section, known: KnownNames) -> List<Heading> {
   claim if succeeds {
-    keeps_headings(result, section.entries.filter(entry => entry.is_heading()))
+    keeps_headings(result, section.entries.filter(entry => is_heading(entry)))
       and every heading in result { known.has_all(heading.covers) }
   }
 
-  entries = section.entries.filter(entry => entry.is_heading())
+  entries = section.entries.filter(entry => is_heading(entry))
   var headings = List<Heading>()
   for entry in entries {
     heading = read_heading(entry, known)
@@ -595,17 +464,13 @@ fn read_overhead_limit(section: Section, headings: [Heading]) -> OverheadLimit {
 
   // The title may be misspelled, and then its costs could go under an ordinary heading instead.
   if headings.find_where(heading => heading.is_overhead and heading.covers.is_empty()) is some(at) {
-    lines = section.entries.filter(each => each.is_heading())
+    lines = section.entries.filter(each => is_heading(each))
     fail lines[at].mistake(
       "no {any_kind} is called \"{headings[at].title}\", so the limit on overhead would miss it. List its costs after an =, or if it has none, use \"heading:\""
     )
   }
 
   entry.read(values.overhead_limit)
-}
-
-spec fn has_label(entries: [Entry], label: Str) -> Bool {
-  any entry in entries { entry.label == label }
 }
 
 fn read_minimum(section: Section, ceiling: Amount) -> Amount {
@@ -673,7 +538,7 @@ fn read_status(section: Section) -> Status {
 spec fn keeps_terms(funder: Funder, section: Section) -> Bool {
   keeps_exclusions(funder.exclusions, section.entries)
     and has_every_list(funder.projects, section.entries, "projects")
-    and keeps_headings(funder.headings, section.entries.filter(entry => entry.is_heading()))
+    and keeps_headings(funder.headings, section.entries.filter(entry => is_heading(entry)))
     and keeps_status(funder.status, section.entries)
     and every entry in section.entries {
       match entry.label {
