@@ -2,9 +2,9 @@
 // format.
 part proofs/budget_file
 
-import time { YearMonth }
-import ./budget {
-  Amount, Award, Budget, Cost, Funder, Heading, Item, Money, Name, OverheadLimit, Sent, Status,
+import ./budget { Amount, Award, Budget, Funder, Heading, Item, Name, OverheadLimit, Sent, Status }
+import ./budget_file/cost_section {
+  CostSections, TypedItem, has_costs_of, has_no_repeats, read_costs,
 }
 import ./budget_file/layout {
   Entry, Section, find_once, has_label, read_entries, refuse_other_labels, split_sections,
@@ -12,122 +12,6 @@ import ./budget_file/layout {
 import ./document { money }
 import ./mistake { Mistake }
 import ./values
-
-fn is_for_months(entry: Entry) -> Bool { entry.label.get(0) is some(byte) and byte.is_digit() }
-
-fn read_item(section: Section) -> Item {
-  details = section.entries.filter(entry => not is_for_months(entry))
-  refuse_other_labels(details, ["project", "category", "note"], "in a cost")
-  name = section.head.read(values.name)
-  Item {
-    name,
-    project: section.required("project").read(values.name),
-    category: if find_once(details, "category") is some(entry) {
-      entry.read(values.name)
-    } else {
-      name
-    },
-    note: find_once(details, "note")?.value else "",
-  }
-}
-
-// Returns what an item costs in each month, earliest first.
-fn read_months(section: Section) -> List<(YearMonth, Amount)> {
-  claim if succeeds {
-    every at, pair in result {
-      every before in 0..at { result[before].0 != pair.0 }
-    }
-  }
-
-  var amounts = Map<YearMonth, Amount>()
-  for entry in section.entries.filter(entry => is_for_months(entry)) {
-    period = entry.read(_ => values.period(entry.label))
-    months = period.first.through(period.last)
-    for at, amount in entry.read(text => values.monthly_amounts(text, months.size)) {
-      month = months[at]
-      if amounts.has(month) {
-        fail entry.mistake("{section.head.value} already has an amount for {month}")
-      }
-
-      amounts[month] = amount
-    }
-  }
-
-  if amounts.is_empty() {
-    fail section.head.mistake("{section.head.value} needs a line such as \"2027-04: 500\"")
-  }
-
-  amounts.map((month, amount) => (month, amount)).sorted_by(pair => pair.0)
-}
-
-// Shares are limited cost by cost, so a cost that was listed twice could be requested twice.
-spec fn has_no_repeats(costs: [Cost]) -> Bool {
-  every at, cost in costs {
-    every before in 0..at {
-      not budget.is_same_item(costs[before].item, cost.item) or costs[before].month != cost.month
-    }
-  }
-}
-
-// Whether each of the section's months is among the costs, with its amount.
-spec fn has_costs_of(costs: [Cost], section: Section) -> Bool {
-  read_item(section) returns item
-    and read_months(section) returns months
-    and every pair in months { has_cost(costs, item, pair) }
-}
-
-spec fn has_cost(costs: [Cost], item: Item, pair: (YearMonth, Amount)) -> Bool {
-  any cost in costs {
-    cost.item == item and cost.month == pair.0 and cost.amount == pair.1
-  }
-}
-
-// Whether each cost is for an item that one of the sections describes.
-spec fn come_from(costs: [Cost], sections: [Section]) -> Bool {
-  every cost in costs {
-    any section in sections { read_item(section) returns item and cost.item == item }
-  }
-}
-
-fn read_costs(sections: [Section]) -> List<Cost> {
-  claim if succeeds { has_no_repeats(result) }
-  claim if succeeds {
-    every section in sections { has_costs_of(result, section) }
-  }
-
-  claim if succeeds { come_from(result, sections) }
-
-  var costs = List<Cost>(), seen = Set<(Text, Text)>(), total: Money = 0
-  for at, section in sections {
-    item = Frozen.of(read_item(section))
-    if not seen.add(item.key()) {
-      fail section.head.mistake("{item.project.text} already has a cost called {item.name.text}")
-    }
-
-    months = read_months(section)
-    for done, (month, amount) in months {
-      invariant every earlier in sections[..at] { has_costs_of(costs, earlier) }
-      invariant every pair in months[..done] { has_cost(costs, item, pair) }
-      invariant has_no_repeats(costs) and every cost in costs { seen.has(cost.item.key()) }
-      invariant every cost in costs {
-        if cost.item.key() == item.key() {
-          every later in done..months.size { months[later].0 != cost.month }
-        }
-      }
-
-      total += amount
-      if total > budget.max_amount {
-        fail section.head.mistake(
-          "the costs add up to more than {budget.max_amount.text().with_commas()}"
-        )
-      }
-
-      costs.push(Cost { item, month, amount })
-    }
-  }
-
-  costs
-}
 
 // Whether there's no list with this label, or else one of its lines has this name.
 spec fn is_allowed(opening: [Entry], label: Str, key: Text) -> Bool {
@@ -160,29 +44,32 @@ fn read_list(opening: [Entry], label: Str) -> Set<Text>? {
 }
 
 // A misspelled category or project would be a new one, which no exclusion matches.
-fn refuse_unlisted(opening: [Entry], cost_sections: [Section]) {
+fn refuse_unlisted(opening: [Entry], items: [TypedItem]) {
   // Lists that can be read refuse a budget exactly when one of its costs isn't on them.
   claim succeeds
     == (read_list(opening, "categories") returns _
       and read_list(opening, "projects") returns _
-      and every section in cost_sections {
-        read_item(section) returns item and keeps_to_lists(item, opening)
-      })
+      and every typed in items { keeps_to_lists(typed.item, opening) })
 
   categories = read_list(opening, "categories")
   projects = read_list(opening, "projects")
-  for section in cost_sections {
-    item = read_item(section)
+  for typed in items {
+    item = typed.item
     if categories is some(listed) and not listed.has(item.category.key) {
       unlisted = "\"{item.category.text}\" isn't on your list of categories"
-      entry = find_once(section.entries, "category")
-        else fail section.head.mistake("{unlisted}, so list it or give it a \"category:\" line")
-      fail entry.mistake(unlisted)
+      line = typed.category_line else fail Mistake {
+        line: typed.name_line,
+        message: "{unlisted}, so list it or give it a \"category:\" line",
+      }
+
+      fail Mistake { line, message: unlisted }
     }
 
     if projects is some(listed) and not listed.has(item.project.key) {
-      fail section.required("project")
-        .mistake("\"{item.project.text}\" isn't on your list of projects")
+      fail Mistake {
+        line: typed.project_line,
+        message: "\"{item.project.text}\" isn't on your list of projects",
+      }
     }
   }
 }
@@ -208,19 +95,27 @@ spec fn KnownNames.has_all(self, keys: [Text]) -> Bool {
 }
 
 // If "Part time" were taken for a new name, an exclusion of "Part-time" would miss its costs.
-fn KnownNames.refuse_near_miss(self, entry: Entry, name: Name) {
+fn KnownNames.refuse_near_miss(self, line: Int, name: Name) {
   if @by_outline.get(name.outline()) is some(known) and known.key != name.key {
-    fail entry.mistake(
-      "\"{name.text}\" differs from \"{known.text}\" only in spacing, punctuation or accents, so retype one of them"
-    )
+    fail Mistake {
+      line,
+      message: "\"{name.text}\" differs from \"{known.text}\" only in spacing, punctuation or accents, so retype one of them",
+    }
   }
 }
 
 // A heading that names a category or a project would also take a cost outside it that has that
 // name, or whose category does. That could move the cost out from under an overhead heading.
-fn find_ambiguous(items: [Item], categories: Set<Text>, projects: Set<Text>) -> Map<Text, Text> {
+fn find_ambiguous(items: [TypedItem], projects: Set<Text>) -> Map<Text, Text> {
+  // A cost that's only its own category doesn't stop other costs from having its name.
+  var categories = Set<Text>()
+  for typed in items {
+    if typed.category_line is not none { categories.add(typed.item.category.key) }
+  }
+
   var reasons = Map<Text, Text>()
-  for item in items {
+  for typed in items {
+    item = typed.item
     cost = document.item_name(item)
     if categories.has(item.name.key) and item.category.key != item.name.key {
       _ = reasons.get_or_insert(
@@ -245,25 +140,20 @@ fn find_ambiguous(items: [Item], categories: Set<Text>, projects: Set<Text>) -> 
   reasons
 }
 
-fn read_known_names(cost_sections: [Section]) -> KnownNames {
-  var known = KnownNames {}, items = List<Item>(), categories = Set<Text>()
-  for section in cost_sections {
-    item = read_item(section)
+fn KnownNames.new(items: [TypedItem]) -> KnownNames {
+  var known = KnownNames {}
+  for typed in items {
+    item = typed.item
     known.projects.add(item.project.key)
-
-    // A cost that's only its own category doesn't stop other costs from having its name.
-    if find_once(section.entries, "category") is not none { categories.add(item.category.key) }
     for name in [item.name, item.category, item.project] {
-      known.refuse_near_miss(section.head, name)
+      known.refuse_near_miss(typed.name_line, name)
       known.all.add(name.key)
       known.by_outline[name.outline()] = name
       _ = known.spellings.get_or_insert(name.key, name.text)
     }
-
-    items.push(item)
   }
 
-  known.ambiguous = find_ambiguous(items, categories, known.projects)
+  known.ambiguous = find_ambiguous(items, known.projects)
   known
 }
 
@@ -326,7 +216,7 @@ fn exclusion(entry: Entry, typed: Name, known: KnownNames, listed: [Name]) -> Na
   if known.spellings.get(typed.key) is some(text) { return Name { text, key: typed.key } }
   unused = listed.first_where(name => name.key == typed.key)
     else fail entry.mistake("no {any_kind} is called \"{typed.text}\"")
-  known.refuse_near_miss(entry, typed)
+  known.refuse_near_miss(entry.line, typed)
   unused
 }
 
@@ -373,7 +263,7 @@ fn read_heading(entry: Entry, known: KnownNames) -> Heading {
 
   // A title alone stands for the costs of that name. A form may have a heading that has none.
   name = Name(title)
-  if list is none { known.refuse_near_miss(entry, name) }
+  if list is none { known.refuse_near_miss(entry.line, name) }
   covers: List<Text> = match list {
     some(names) => known_keys(entry, names, known.all, any_kind)
     none => if known.all.has(name.key) { [name.key] } else { [] }
@@ -665,8 +555,9 @@ pub fn read(text: Str) -> Budget {
       and split_sections(entries) returns parts {
     cost_sections = parts.1.filter(section => section.head.label == "cost")
     funder_sections = parts.1.filter(section => section.head.label == "funder")
-    result.costs == read_costs(cost_sections)
-      and are_as_without_lists(result.funders, funder_sections, read_known_names(cost_sections))
+    read_costs(cost_sections) returns found
+      and result.costs == found.costs
+      and are_as_without_lists(result.funders, funder_sections, KnownNames(found.items))
   }
 
   (opening, sections) = split_sections(read_entries(text))
@@ -677,10 +568,10 @@ pub fn read(text: Str) -> Budget {
   )
   charity = find_once(opening, "charity") else fail missing("charity")
   cost_sections = sections.filter(section => section.head.label == "cost")
-  costs = read_costs(cost_sections)
+  CostSections { items, costs } = read_costs(cost_sections)
   if costs.is_empty() { fail missing("cost") }
-  refuse_unlisted(opening, cost_sections)
-  known = read_known_names(cost_sections)
+  refuse_unlisted(opening, items)
+  known = KnownNames(items)
   funder_sections = sections.filter(section => section.head.label == "funder")
   funders = read_funders(funder_sections, known, read_listed(opening))
   if funders.is_empty() { fail missing("funder") }
