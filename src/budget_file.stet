@@ -6,232 +6,24 @@ import ./budget { Amount, Award, Budget, Funder, Heading, Item, Name, OverheadLi
 import ./budget_file/cost_section {
   CostSections, TypedItem, has_costs_of, has_no_repeats, read_costs,
 }
+import ./budget_file/known_names { Kind, KnownNames }
 import ./budget_file/layout {
   Entry, Section, find_once, has_label, read_entries, refuse_other_labels, split_sections,
+}
+import ./budget_file/name_lists {
+  Lists, has_every_list, has_name, keeps_to_lists, mentions, mentions_in, read_lists,
 }
 import ./document { money }
 import ./mistake { Mistake }
 import ./values
 
-// Whether there's no list with this label, or else one of its lines has this name.
-spec fn is_allowed(opening: [Entry], label: Str, key: Text) -> Bool {
-  (every entry in opening { entry.label != label })
-    or any entry in opening { entry.label == label and has_name(entry.value, key) }
-}
-
-spec fn keeps_to_lists(item: Item, opening: [Entry]) -> Bool {
-  is_allowed(opening, "categories", item.category.key)
-    and is_allowed(opening, "projects", item.project.key)
-}
-
-// Returns the keys on all of the lines that have this label, or none if there's no such line.
-fn read_list(opening: [Entry], label: Str) -> Set<Text>? {
-  claim if succeeds {
-    every key: Text {
-      is_allowed(opening, label, key) == if result is some(keys) { keys.has(key) } else { true }
-    }
-  }
-
-  if not opening.any(entry => entry.label == label) { return none }
-  var keys = List<Text>()
-  for done, entry in opening {
-    invariant has_every_list(keys, opening[..done], label)
-
-    if entry.label == label { keys += entry.read(values.names).map(name => name.key) }
-  }
-
-  Set.of(keys)
-}
-
-// A misspelled category or project would be a new one, which no exclusion matches.
-fn refuse_unlisted(opening: [Entry], items: [TypedItem]) {
-  // Lists that can be read refuse a budget exactly when one of its costs isn't on them.
-  claim succeeds
-    == (read_list(opening, "categories") returns _
-      and read_list(opening, "projects") returns _
-      and every typed in items { keeps_to_lists(typed.item, opening) })
-
-  categories = read_list(opening, "categories")
-  projects = read_list(opening, "projects")
-  for typed in items {
-    item = typed.item
-    if categories is some(listed) and not listed.has(item.category.key) {
-      unlisted = "\"{item.category.text}\" isn't on your list of categories"
-      line = typed.category_line else fail Mistake {
-        line: typed.name_line,
-        message: "{unlisted}, so list it or give it a \"category:\" line",
-      }
-
-      fail Mistake { line, message: unlisted }
-    }
-
-    if projects is some(listed) and not listed.has(item.project.key) {
-      fail Mistake {
-        line: typed.project_line,
-        message: "\"{item.project.text}\" isn't on your list of projects",
-      }
-    }
-  }
-}
-
-// Returns the names on both lists, whether or not a cost has them.
-fn read_listed(opening: [Entry]) -> List<Name> {
-  opening
-    .filter(entry => entry.label is "categories" | "projects")
-    .flat_map(entry => entry.read(values.names))
-}
-
-// The keys of the names that the costs have, which a funder's terms can refer to.
-type KnownNames {
-  projects: Set<Text> = Set(),
-  all: Set<Text> = Set(),
-  by_outline: Map<Text, Name> = Map(),
-  spellings: Map<Text, Text> = Map(),  // how each name was first typed
-  ambiguous: Map<Text, Text> = Map(),  // for each name that no heading may use, the reason
-}
-
-spec fn KnownNames.has_all(self, keys: [Text]) -> Bool {
-  every key in keys { @all.has(key) }
-}
-
-// If "Part time" were taken for a new name, an exclusion of "Part-time" would miss its costs.
-fn KnownNames.refuse_near_miss(self, line: Int, name: Name) {
-  if @by_outline.get(name.outline()) is some(known) and known.key != name.key {
-    fail Mistake {
-      line,
-      message: "\"{name.text}\" differs from \"{known.text}\" only in spacing, punctuation or accents, so retype one of them",
-    }
-  }
-}
-
-// A heading that names a category or a project would also take a cost outside it that has that
-// name, or whose category does. That could move the cost out from under an overhead heading.
-fn find_ambiguous(items: [TypedItem], projects: Set<Text>) -> Map<Text, Text> {
-  // A cost that's only its own category doesn't stop other costs from having its name.
-  var categories = Set<Text>()
-  for typed in items {
-    if typed.category_line is not none { categories.add(typed.item.category.key) }
-  }
-
-  var reasons = Map<Text, Text>()
-  for typed in items {
-    item = typed.item
-    cost = document.item_name(item)
-    if categories.has(item.name.key) and item.category.key != item.name.key {
-      _ = reasons.get_or_insert(
-        item.name.key,
-        "\"{item.name.text}\" could mean the cost {cost}, or a category that it isn't in",
-      )
-    }
-
-    for (name, meaning) in [
-      (item.name, "the cost {cost}"),
-      (item.category, "the category of {cost}"),
-    ] {
-      if projects.has(name.key) and item.project.key != name.key {
-        _ = reasons.get_or_insert(
-          name.key,
-          "\"{name.text}\" could mean {meaning}, or a project that it isn't in",
-        )
-      }
-    }
-  }
-
-  reasons
-}
-
-fn KnownNames.new(items: [TypedItem]) -> KnownNames {
-  var known = KnownNames {}
-  for typed in items {
-    item = typed.item
-    known.projects.add(item.project.key)
-    for name in [item.name, item.category, item.project] {
-      known.refuse_near_miss(typed.name_line, name)
-      known.all.add(name.key)
-      known.by_outline[name.outline()] = name
-      _ = known.spellings.get_or_insert(name.key, name.text)
-    }
-  }
-
-  known.ambiguous = find_ambiguous(items, known.projects)
-  known
-}
-
-spec fn has_name(list: Str, key: Text) -> Bool {
-  values.names(list) returns names and any name in names { name.key == key }
-}
-
-// An unknown name is a mistake, because a misspelled one would match nothing.
-fn known_keys(entry: Entry, list: Str, known: Set<Text>, kinds: Str) -> List<Text> {
-  claim if succeeds {
-    every key: Text { result.has(key) == has_name(list, key) }
-  }
-
-  claim if succeeds {
-    every key in result { known.has(key) }
-  }
-
-  names = entry.read(_ => values.names(list))
-  if names.first_where(name => not known.has(name.key)) is some(unknown) {
-    fail entry.mistake("no {kinds} is called \"{unknown.text}\"")
-  }
-
-  names.map(name => name.key)
-}
-
-// Whether `keys` has the names on all of the lines that have this label, and no others.
-spec fn has_every_list(keys: [Text], entries: [Entry], label: Str) -> Bool {
-  every key: Text {
-    keys.has(key) == any entry in entries { entry.label == label and has_name(entry.value, key) }
-  }
-}
-
+// Each line is checked before the next is read, so the earliest mistake is the one reported.
 fn read_projects(section: Section, known: KnownNames) -> List<Text> {
   claim if succeeds { has_every_list(result, section.entries, "projects") }
 
-  var keys = List<Text>()
-  for entry in section.entries {
-    if entry.label == "projects" {
-      keys += known_keys(entry, entry.value, known.projects, "project")
-    }
-  }
-
-  keys
-}
-
-const any_kind = "cost, category or project"
-
-// The costs' spelling comes first, so that a list can't change a page.
-spec fn is_spelled_right(name: Name, known: KnownNames, listed: [Name]) -> Bool {
-  if known.spellings.get(name.key) is some(text) { name.text == text } else { listed.has(name) }
-}
-
-// An exclusion may come before its costs, if it's listed. Any other name is taken for a
-// misspelling, which would exclude nothing.
-fn exclusion(entry: Entry, typed: Name, known: KnownNames, listed: [Name]) -> Name {
-  claim if succeeds {
-    result.key == typed.key and is_spelled_right(result, known, listed)
-  }
-
-  if known.spellings.get(typed.key) is some(text) { return Name { text, key: typed.key } }
-  unused = listed.first_where(name => name.key == typed.key)
-    else fail entry.mistake("no {any_kind} is called \"{typed.text}\"")
-  known.refuse_near_miss(entry.line, typed)
-  unused
-}
-
-// Returns each name on the funder's "excludes" lines, with its line.
-fn typed_exclusions(section: Section) -> List<(Entry, Name)> {
-  claim if succeeds {
-    has_every_list(result.map(pair => pair.1.key), section.entries, "excludes")
-  }
-
-  var typed = List<(Entry, Name)>()
-  for entry in section.entries {
-    if entry.label == "excludes" { typed += entry.read(values.names).map(name => (entry, name)) }
-  }
-
-  typed
+  section.entries
+    .filter(entry => entry.label == "projects")
+    .flat_map(entry => known.keys_of(:project, mentions_in(entry, entry.value)))
 }
 
 spec fn keeps_exclusions(exclusions: [Name], entries: [Entry]) -> Bool {
@@ -239,10 +31,10 @@ spec fn keeps_exclusions(exclusions: [Name], entries: [Entry]) -> Bool {
   has_every_list(exclusions.map(name => name.key), entries, "excludes")
 }
 
-fn read_exclusions(section: Section, known: KnownNames, listed: [Name]) -> List<Name> {
+fn read_exclusions(section: Section, known: KnownNames, lists: Lists) -> List<Name> {
   claim if succeeds { keeps_exclusions(result, section.entries) }
 
-  typed_exclusions(section).map(((entry, name)) => exclusion(entry, name, known, listed))
+  mentions(section.entries, "excludes").map(typed => known.exclusion(typed, lists))
 }
 
 fn is_heading(entry: Entry) -> Bool { entry.label is "heading" | "overhead heading" }
@@ -265,16 +57,11 @@ fn read_heading(entry: Entry, known: KnownNames) -> Heading {
   name = Name(title)
   if list is none { known.refuse_near_miss(entry.line, name) }
   covers: List<Text> = match list {
-    some(names) => known_keys(entry, names, known.all, any_kind)
-    none => if known.all.has(name.key) { [name.key] } else { [] }
+    some(names) => known.keys_of(:anything, mentions_in(entry, names))
+    none => if known.has(:anything, name.key) { [name.key] } else { [] }
   }
 
-  for key in covers {
-    if known.ambiguous.get(key) is some(reason) {
-      fail entry.mistake("{reason}, so rename one of them")
-    }
-  }
-
+  for key in covers { known.refuse_ambiguous(entry.line, key) }
   Heading { title, is_overhead: entry.label == "overhead heading", covers }
 }
 
@@ -356,7 +143,7 @@ fn read_overhead_limit(section: Section, headings: [Heading]) -> OverheadLimit {
   if headings.find_where(heading => heading.is_overhead and heading.covers.is_empty()) is some(at) {
     lines = section.entries.filter(each => is_heading(each))
     fail lines[at].mistake(
-      "no {any_kind} is called \"{headings[at].title}\", so the limit on overhead would miss it. List its costs after an =, or if it has none, use \"heading:\""
+      "{Kind.anything.none_called(headings[at].title)}, so the limit on overhead would miss it. List its costs after an =, or if it has none, use \"heading:\""
     )
   }
 
@@ -446,7 +233,7 @@ spec fn keeps_terms(funder: Funder, section: Section) -> Bool {
     }
 }
 
-fn read_funder(section: Section, known: KnownNames, listed: [Name]) -> Funder {
+fn read_funder(section: Section, known: KnownNames, lists: Lists) -> Funder {
   claim if succeeds { keeps_terms(result, section) }
   claim if succeeds { limit_reaches(result.overhead_limit, result.headings, known) }
 
@@ -460,7 +247,7 @@ fn read_funder(section: Section, known: KnownNames, listed: [Name]) -> Funder {
   )
 
   projects = read_projects(section, known)
-  exclusions = read_exclusions(section, known, listed)
+  exclusions = read_exclusions(section, known, lists)
   period = section.required("period").read(values.period)
   year_start = match find_once(section.entries, "year starts") {
     some(entry) => entry.read(values.month_of_year)
@@ -501,11 +288,11 @@ spec fn keeps_all_terms(funders: [Funder], sections: [Section]) -> Bool {
 
 spec fn are_as_without_lists(funders: [Funder], sections: [Section], known: KnownNames) -> Bool {
   funders.size == sections.size and every at, section in sections {
-    if read_funder(section, known, []) returns funder { funders[at] == funder }
+    if read_funder(section, known, Lists {}) returns funder { funders[at] == funder }
   }
 }
 
-fn read_funders(sections: [Section], known: KnownNames, listed: [Name]) -> List<Funder> {
+fn read_funders(sections: [Section], known: KnownNames, lists: Lists) -> List<Funder> {
   claim if succeeds { keeps_all_terms(result, sections) }
   claim if succeeds { are_as_without_lists(result, sections, known) }
 
@@ -514,8 +301,8 @@ fn read_funders(sections: [Section], known: KnownNames, listed: [Name]) -> List<
     invariant keeps_all_terms(funders, sections[..done])
     invariant are_as_without_lists(funders, sections[..done], known)
 
-    funder = read_funder(section, known, listed)
-    proof lists_change_no_term(section, known, listed)
+    funder = read_funder(section, known, lists)
+    proof lists_change_no_term(section, known, lists)
     if funders.any(earlier => earlier.name.outline() == funder.name.outline()) {
       fail section.head.mistake("there's already a funder called {funder.name.text}")
     }
@@ -570,10 +357,11 @@ pub fn read(text: Str) -> Budget {
   cost_sections = sections.filter(section => section.head.label == "cost")
   CostSections { items, costs } = read_costs(cost_sections)
   if costs.is_empty() { fail missing("cost") }
-  refuse_unlisted(opening, items)
+  lists = read_lists(opening)
+  lists.refuse_unlisted(items)
   known = KnownNames(items)
   funder_sections = sections.filter(section => section.head.label == "funder")
-  funders = read_funders(funder_sections, known, read_listed(opening))
+  funders = read_funders(funder_sections, known, lists)
   if funders.is_empty() { fail missing("funder") }
   Budget { charity: charity.value, currency: find_once(opening, "currency")?.value, costs, funders }
 }

@@ -1,18 +1,18 @@
 // Lemmas that compare reading a budget with its lists and without them.
 part of budget_file
 
-proof fn lists_change_no_exclusion(section: Section, known: KnownNames, listed: [Name]) {
-  claim if read_exclusions(section, known, listed) returns one
-      and read_exclusions(section, known, []) returns other {
+proof fn lists_change_no_exclusion(section: Section, known: KnownNames, lists: Lists) {
+  claim if read_exclusions(section, known, lists) returns one
+      and read_exclusions(section, known, Lists {}) returns other {
     one == other
   }
 }
 
-proof fn lists_change_no_term(section: Section, known: KnownNames, listed: [Name]) {
-  claim if read_funder(section, known, listed) returns one
-      and read_funder(section, known, []) returns other {
+proof fn lists_change_no_term(section: Section, known: KnownNames, lists: Lists) {
+  claim if read_funder(section, known, lists) returns one
+      and read_funder(section, known, Lists {}) returns other {
     one == other
   }
 
-  lists_change_no_exclusion(section, known, listed)
+  lists_change_no_exclusion(section, known, lists)
 }
