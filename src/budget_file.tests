@@ -1,4 +1,5 @@
 import unicode
+import ./budget { Amount, Award, Funder, Heading, Name, Sent, Status }
 import ./samples { month }
 
 const sample = """

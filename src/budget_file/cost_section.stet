@@ -106,6 +106,7 @@ pub fn read_costs(sections: [Section]) -> CostSections {
   var seen = Set<(Text, Text)>(), total: Money = 0
   for at, section in sections {
     invariant are_items_of(items, sections[..at])
+    invariant every cost in costs { seen.has(cost.item.key()) }
 
     typed = read_item(section)
     item = typed.item

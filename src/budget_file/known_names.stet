@@ -2,8 +2,10 @@
 import /src/budget { Name }
 import /src/document
 import /src/mistake { Mistake }
+import /src/values
 import ./cost_section { TypedItem }
-import ./name_lists { Lists, Mention }
+import ./layout { Entry }
+import ./name_lists { Lists, Mention, has_name }
 
 pub type KnownNames {
   spellings: Map<Text, Text> = Map(),  // for every name's key, how it was first typed
@@ -100,16 +102,21 @@ pub spec fn KnownNames.has_all(self, keys: [Text]) -> Bool {
 }
 
 // An unknown name is a mistake, because a misspelled one would match nothing.
-pub fn KnownNames.keys_of(self, kind: Kind, mentions: [Mention]) -> List<Text> {
+pub fn KnownNames.keys_in(self, entry: Entry, list: Str, kind: Kind) -> List<Text> {
   claim if succeeds {
-    result == mentions.map(each => each.name.key) and every key in result { @has(kind, key) }
+    every key: Text { result.has(key) == has_name(list, key) }
   }
 
-  if mentions.first_where(each => not @has(kind, each.name.key)) is some(unknown) {
-    fail Mistake { line: unknown.line, message: kind.none_called(unknown.name.text) }
+  claim if succeeds {
+    every key in result { @has(kind, key) }
   }
 
-  mentions.map(each => each.name.key)
+  names = entry.read(_ => values.names(list))
+  if names.first_where(name => not @has(kind, name.key)) is some(unknown) {
+    fail entry.mistake(kind.none_called(unknown.text))
+  }
+
+  names.map(name => name.key)
 }
 
 // The costs' spelling comes first, so that a list can't change a page.

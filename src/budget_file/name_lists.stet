@@ -19,17 +19,6 @@ pub spec fn has_every_list(keys: [Text], entries: [Entry], label: Str) -> Bool {
   }
 }
 
-// `list` is the entry's value, or the part of it that has the names.
-pub fn mentions_in(entry: Entry, list: Str) -> List<Mention> {
-  claim if succeeds {
-    result.size > 0 and every key: Text {
-      result.map(each => each.name.key).has(key) == has_name(list, key)
-    }
-  }
-
-  entry.read(_ => values.names(list)).map(name => Mention { name, line: entry.line })
-}
-
 // Returns the names on all of the lines that have this label.
 pub fn mentions(entries: [Entry], label: Str) -> List<Mention> {
   claim if succeeds {
@@ -39,7 +28,9 @@ pub fn mentions(entries: [Entry], label: Str) -> List<Mention> {
 
   var found = List<Mention>()
   for entry in entries {
-    if entry.label == label { found += mentions_in(entry, entry.value) }
+    if entry.label == label {
+      found += entry.read(values.names).map(name => Mention { name, line: entry.line })
+    }
   }
 
   found
@@ -67,7 +58,15 @@ fn read_list(opening: [Entry], label: Str) -> Listed {
   }
 
   var listed = Listed()
-  for mention in mentions(opening, label) { _ = listed.get_or_insert(mention.name.key, mention) }
+  all = mentions(opening, label)
+  for done, mention in all {
+    invariant every key: Text {
+      listed.has(key) == all[..done].map(each => each.name.key).has(key)
+    }
+
+    _ = listed.get_or_insert(mention.name.key, mention)
+  }
+
   listed
 }
 

@@ -1,5 +1,5 @@
 // Lemmas that compare reading a budget with its lists and without them.
-part of budget_file
+part of funder_section
 
 proof fn lists_change_no_exclusion(section: Section, known: KnownNames, lists: Lists) {
   claim if read_exclusions(section, known, lists) returns one
