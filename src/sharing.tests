@@ -1,5 +1,6 @@
 import random
-import ./budget { Award, Name, Sent }
+import ./budget { Award, Name, OverheadLimit, Sent }
+import ./record { Record }
 import ./samples { cost, funder }
 
 fn shares(costs: [Cost], funders: [Funder]) -> List<List<Amount>> {
@@ -145,7 +146,7 @@ test "finds the same requests as trying every plan" (cents: [CostCents; 3], draw
   expect [0, 1, 2].map(at => outcome.plan.request(at).total.units) == best[1..]
 
   // A search that stops early never understates what it may have missed.
-  for max_branches in [0, 1, default_max_branches] {
+  for max_branches in [0, 1, search.default_max_branches] {
     hasty = share_out(whole, max_cuts: 0, max_branches: max_branches)
     expect hasty.plan.uncovered() - hasty.doubt <= outcome.plan.uncovered()
 
