@@ -8,7 +8,7 @@ import ./fixed_shares { FixedShares }
 import ./plan { Plan }
 import ./record { Records }
 import ./sharing/filling { fill_requests }
-import ./sharing/outlets { direct_outlet, overhead_outlet }
+import ./sharing/outlets { Flows, Kind, Outlet }
 import ./sharing/routing { Supply }
 import ./sharing/saved_plan { prefer_saved }
 import ./sharing/search
@@ -17,23 +17,24 @@ import ./sharing/search
 // early.
 pub data Outcome { plan: Plan, doubt: Money }
 
+// What the fixed shares leave of a cost, and the outlets of the planned funders that can pay for
+// it.
 fn supply_of(cost: Cost, taken: Money, funders: [Funder]) -> Supply {
-  var outlets = List<Size>()
-  for at, funder in funders {
+  var numbers = List<Size>()
+  for funder_at, funder in funders {
     if funder.status is not :planned or not funder.can_pay(cost) { continue }
-    outlets.push(
-      if funder.counts_as_overhead(cost) { overhead_outlet(at) } else { direct_outlet(at) }
-    )
+    kind: Kind = if funder.counts_as_overhead(cost) { :overhead } else { :direct }
+    numbers.push(Outlet { funder_at, kind }.number())
   }
 
-  Supply { amount: (cost.amount - taken).units, outlets }
+  Supply { amount: (cost.amount - taken).units, outlets: numbers }
 }
 
 // Costs that have the same outlets are interchangeable, so the search routes them as one.
 fn pooled(supplies: [Supply]) -> List<Supply> {
   var amounts = Map<List<Size>, Int>()
   for supply in supplies { amounts.get_or_insert(supply.outlets, 0) += supply.amount }
-  amounts.map((outlets, amount) => Supply { amount, outlets })
+  amounts.map((numbers, amount) => Supply { amount, outlets: numbers })
 }
 
 // The plan is for these funders, and has each of these costs once.
@@ -53,7 +54,7 @@ spec fn is_held_to(column: [Money], fixed: List<Money>?) -> Bool {
 }
 
 // The search only decides the shares of planned funders.
-fn assemble(whole: Budget, flows: [List<Int>], fixed: FixedShares) -> Plan {
+fn assemble(whole: Budget, flows: Flows, fixed: FixedShares) -> Plan {
   proved require fixed.columns.size == whole.funders.size
   proved require every each in fixed.columns {
     if each is some(column) { column.size == whole.costs.size }
@@ -64,10 +65,9 @@ fn assemble(whole: Budget, flows: [List<Int>], fixed: FixedShares) -> Plan {
     funder.status is :planned or is_held_to(plan.column_of(result.splits, at), fixed.columns[at])
   }
 
-  shares = List.filled_by(flows.size, cost_at => {
-    row = flows[cost_at]
+  shares = List.filled_by(whole.costs.size, cost_at => {
     List.filled_by<Amount>(whole.funders.size, at => if whole.funders[at].status is :planned {
-      Money.units(row[direct_outlet(at)] + row[overhead_outlet(at)])
+      Money.units(flows.share(cost_at, at))
     } else {
       fixed.share(at, cost_at)
     })
@@ -109,7 +109,7 @@ pub fn share_out(
   pools = pooled(supplies)
   all_left = pools.sum(pool => pool.amount)
   best = search.find_best(pools, whole.funders, max_cuts, max_branches)
-  flows = fill_requests(supplies, whole.funders, best.amounts)
+  flows = fill_requests(supplies, whole.funders, best.asks)
   found = assemble(whole, prefer_saved(flows, records, whole, supplies, fixed), fixed)
   least_uncovered = Money.units(all_left - best.most_covered)
   doubt = found.uncovered() - least_uncovered

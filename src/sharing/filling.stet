@@ -1,49 +1,39 @@
 // Finds the costs that make up each funder's request.
 import /src/budget { Funder, Money }
 import ./allowances { most_overhead }
-import ./outlets { direct_outlet, overhead_outlet }
+import ./outlets { Ask, Flows, Outlet }
 import ./routing { Supply }
 
 // Gives an outlet up to `room` more, from whatever is still uncovered, and returns how much it got.
-fn top_up(edit flows: List<List<Int>>, supplies: [Supply], outlet: Size, room: Int) -> Int {
+fn top_up(edit flows: Flows, supplies: [Supply], outlet: Outlet, room: Int) -> Int {
   var added = 0
-  for at, supply in supplies {
-    if not supply.outlets.has(outlet) { continue }
-    more = min(room - added, supply.amount - flows[at].sum())
-    flows[at][outlet] += more
+  for cost_at, supply in supplies {
+    if not supply.outlets.has(outlet.number()) { continue }
+    more = min(room - added, supply.amount - flows.covered(cost_at))
+    flows.add(cost_at, outlet, more)
     added += more
   }
 
   added
 }
 
-// Returns each outlet's share of each supply. If the search stopped early, `amounts` can leave room
-// to fill.
-pub fn fill_requests(supplies: [Supply], funders: [Funder], amounts: [Int]) -> List<List<Int>> {
-  var flows = routing.route(supplies, amounts).flows
-  for at, funder in funders {
-    var overhead = amounts[overhead_outlet(at)]
-    var direct = amounts[direct_outlet(at)]
-    direct += top_up(
+// Takes a supply for each cost. If the search stopped early, the asks can leave room to fill.
+pub fn fill_requests(supplies: [Supply], funders: [Funder], asks: [Ask]) -> Flows {
+  var flows = Flows.routed(supplies, asks)
+  for funder_at, funder in funders {
+    var ask = asks[funder_at]
+    direct_room = funder.ceiling.units - ask.total()
+    ask.direct += top_up(edit flows, supplies, Outlet { funder_at, kind: :direct }, direct_room)
+    overhead_room = most_overhead(funder, ask.direct) - ask.overhead
+    ask.overhead += top_up(
       edit flows,
       supplies,
-      direct_outlet(at),
-      funder.ceiling.units - direct - overhead,
-    )
-    overhead += top_up(
-      edit flows,
-      supplies,
-      overhead_outlet(at),
-      most_overhead(funder, direct) - overhead,
+      Outlet { funder_at, kind: :overhead },
+      overhead_room,
     )
 
     // It had nothing before, and what's left over doesn't reach its minimum.
-    if funder.is_too_little(Money.units(direct + overhead)) {
-      for edit row in flows {
-        row[direct_outlet(at)] = 0
-        row[overhead_outlet(at)] = 0
-      }
-    }
+    if funder.is_too_little(Money.units(ask.total())) { flows.release(funder_at) }
   }
 
   flows
