@@ -2,7 +2,7 @@
 // of its minimum, it tries both raising it and dropping it.
 import /src/budget { Funder, Money }
 import ./allowances { most_overhead }
-import ./linear_model { Model, as_point }
+import ./linear_model { Choice, Model, as_point }
 import ./outlets { Ask }
 import ./routing { Supply }
 
@@ -36,45 +36,64 @@ fn find_short(funders: [Funder], request_of: fn(Size) -> Int) -> Size? {
 // The best asks that were found, and the most that any plan could cover.
 pub data Found { asks: List<Ask>, most_covered: Int }
 
-// This is a branch and bound. Each open model has settled some of the minimums, one way or the
-// other, and is given up as soon as it can't beat the best asks so far.
+// This is a branch and bound. Each open model has made some choices about the requests, and is
+// given up as soon as it can't beat the best asks so far.
+type Search { open: List<Model>, best: Found, cuts_left: Int, branches_left: Int }
+
 pub fn find_best(pools: [Supply], funders: [Funder], max_cuts: Int, max_branches: Int) -> Found {
-  var best = Found { asks: List.filled(funders.size, Ask {}), most_covered: 0 }
-  var open: List<Model> = [Model(funders, pools.sum(pool => pool.amount))], cuts = 0, branches = 0
-  loop {
-    var model = open.pop() else return best
-    proposed = model.propose(pools) else continue
-    if not model.is_better_than(best.asks) { continue }
-
-    short = find_short(funders, at => model.requested(at))
-    if short is some(at) and branches < max_branches {
-      branches += 1
-      var dropped = copy model
-      dropped.choose(at, :nothing)
-      model.choose(at, :total_at_least(funders[at].minimum.units))
-      open.push(dropped)
-      open.push(model)
-      continue
-    }
-
-    if short is none and cuts < max_cuts and model.cut_off_fraction() {
-      cuts += 1
-      open.push(model)
-      continue
-    }
-
-    best.most_covered = max(best.most_covered, model.most_covered())
-    if short is not none { continue }
-    asks = within_limits(funders, proposed)
-    if find_short(funders, at => asks[at].total()) is some(at) {
-      // With no cuts left, rounding down took a request just below its minimum, so round up
-      // instead.
-      if branches == max_branches { continue }
-      branches += 1
-      model.choose(at, :direct_at_least(asks[at].direct + 1))
-      open.push(model)
-    } else if as_point(asks) > as_point(best.asks) {
-      best.asks = asks
-    }
+  var search = Search {
+    open: [Model(funders, pools.sum(pool => pool.amount))],
+    best: Found { asks: List.filled(funders.size, Ask {}), most_covered: 0 },
+    cuts_left: max_cuts,
+    branches_left: max_branches,
   }
+
+  loop {
+    var model = search.open.pop() else return search.best
+    proposed = model.propose(pools) else continue
+    if model.is_better_than(search.best.asks) { search.refine(model, proposed, funders) }
+  }
+}
+
+// A proposal has to meet every minimum first, and then come to whole cents.
+fn Search.refine(edit self, take model: Model, take proposed: List<Ask>, funders: [Funder]) {
+  if find_short(funders, at => model.requested(at)) is some(at) {
+    choices: List<Choice> = [:nothing, :total_at_least(funders[at].minimum.units)]
+    if not @branch(model, at, choices) { @raise_bound(model) }
+  } else if @cuts_left > 0 and model.cut_off_fraction() {
+    @cuts_left -= 1
+    @open.push(model)
+  } else {
+    @raise_bound(model)
+    @settle(model, within_limits(funders, proposed), funders)
+  }
+}
+
+// Keeps the asks if they're the best so far. With no cuts left they were rounded down, which can
+// take a request just below its minimum, so then its direct costs are rounded up instead.
+fn Search.settle(edit self, model: Model, take asks: List<Ask>, funders: [Funder]) {
+  if find_short(funders, at => asks[at].total()) is some(at) {
+    _ = @branch(model, at, [:direct_at_least(asks[at].direct + 1)])
+  } else if as_point(asks) > as_point(@best.asks) {
+    @best.asks = asks
+  }
+}
+
+// Opens a model for each choice, of which the last is tried first. Returns false if there are no
+// branches left.
+fn Search.branch(edit self, model: Model, funder_at: Size, choices: [Choice]) -> Bool {
+  if @branches_left <= 0 { return false }
+  @branches_left -= 1
+  for choice in choices {
+    var narrower = copy model
+    narrower.choose(funder_at, choice)
+    @open.push(narrower)
+  }
+
+  true
+}
+
+// The search won't try all that this model allows, so some plan may cover as much as it proposes.
+fn Search.raise_bound(edit self, model: Model) {
+  @best.most_covered = max(@best.most_covered, model.most_covered())
 }
