@@ -3,57 +3,60 @@ import server/scenarios {
   CommandResult, check_all_or_nothing, check_concurrent, read_file, run_command, start_command,
   write_file,
 }
+import ./runs/helpers {
+  budget_text, cost, from_first, funder, print_sheet, printed, refusal, run_round, saved_text,
+}
 
-const small = """
-  charity: Riverside
-  cost: Rent
-    project: Core
-    2027-01 to 2027-03: 100 a month
-  funder: Ash Trust
-    period: 2027-01 to 2027-02
-    ceiling: 150
-    heading: Premises = rent
-  """
+const small = budget_text([
+  cost("Rent", "Core", "2027-01 to 2027-03: 100 a month"),
+  funder("Ash Trust", "2027-01 to 2027-02", ["ceiling: 150", "heading: Premises = rent"]),
+])
 
-const summary = "Of 300.00 in costs, 150.00 is requested and 150.00 is uncovered. No other division covers more.\n"
+const summary =
+  "Of 300.00 in costs, 150.00 is requested and 150.00 is uncovered. No other division covers more."
 
-fn with_tool(scene: fn()) {
-  other = small.replace("Ash", "Elm")
-  scenarios.run(main, autostart: false, files: [("in", small), ("other", other)], scene)
+// Runs a scene on an empty machine that has the tool.
+pub fn with_tool(scene: fn()) { scenarios.run(main, autostart: false, scene: scene) }
+
+fn with_small_budget(scene: fn()) {
+  with_tool(() => {
+    write_file("in", small)
+    scene()
+  })
 }
 
 test "prints the private sheet if there's no folder to write" with scenarios {
-  with_tool(() => {
+  with_small_budget(() => {
     result = run_command("in")
     expect result.exit_code == 0 and result.stderr == ""
-    expect result.stdout.starts_with("Riverside: remaining gaps (private")
-    expect run_command("in --out new") == CommandResult { stdout: summary }
+    expect result.stdout.starts_with("Oak: remaining gaps (private")
+    expect run_command("in --out new") == printed(summary)
     expect read_file("new/private/gaps.txt") == result.stdout
   })
 }
 
 test "writes each application in both formats" with scenarios {
-  with_tool(() => {
-    expect run_command("in -o new") == CommandResult { stdout: summary }
-    expect read_file("new/applications/ash-trust.txt") is some(text)
-      and text.contains("We request 150.00")
-    expect read_file("new/applications/ash-trust.csv") is some(sheet)
-      and sheet.contains("Premises,200.00,0.00,150.00,150.00")
+  with_small_budget(() => {
+    expect run_command("in -o new") == printed(summary)
+    expect saved_text("new/applications/ash-trust.txt").contains("We request 150.00")
+    expect saved_text("new/applications/ash-trust.csv")
+      .contains("Premises,200.00,0.00,150.00,150.00")
   })
 }
 
 test "a saved folder keeps a private record of the shares" with scenarios {
-  with_tool(() => {
+  with_small_budget(() => {
     expect run_command("in --out new").exit_code == 0
-    expect read_file("new/private/shares.jsonl") is some(text)
-      and text.contains(`"months":[["2027-01",100.00],["2027-02",50.00]]`)
+    expect saved_text("new/private/shares.jsonl")
+      .contains(`"months":[["2027-01",100.00],["2027-02",50.00]]`)
   })
 }
 
 test "never replaces earlier applications, or any other file" with scenarios {
-  with_tool(() => {
+  with_small_budget(() => {
     expect run_command("in --out new").exit_code == 0
     write_file("new/applications/ash-trust.txt", "my edits")
+    write_file("other", small.replace("Ash", "Elm"))
     refused = run_command("other --out new")
     expect refused.exit_code == 3 and refused.stderr.ends_with("so name a new folder.\n")
     expect read_file("new/applications/ash-trust.txt") == "my edits"
@@ -64,9 +67,8 @@ test "never replaces earlier applications, or any other file" with scenarios {
 }
 
 test "--out . is refused with advice to name a new folder" with scenarios {
-  with_tool(() => {
-    write_file("rent", rent_budget([("Alder", 600), ("Birch", 5000), ("Cedar", 5000)]))
-    refused = run_command("rent --out .")
+  with_small_budget(() => {
+    refused = run_command("in --out .")
     expect refused.exit_code == 3 and refused.stdout == ""
     expect refused.stderr.ends_with("so name a new folder.\n")
     expect read_file("private/gaps.txt") is none
@@ -74,13 +76,10 @@ test "--out . is refused with advice to name a new folder" with scenarios {
 }
 
 test "a budget that's wrong or missing writes nothing" with scenarios {
-  with_tool(() => {
-    write_file("bad", small + "\nexcludes: rnet")
-    expect run_command("bad --out new") == CommandResult {
-      exit_code: 1,
-      stderr: "recast: line 9: no cost, category or project is called \"rnet\"\n",
-    }
-
+  with_small_budget(() => {
+    write_file("bad", small + "excludes: rnet")
+    expect run_command("bad --out new")
+      == refusal(`line 9: no cost, category or project is called "rnet"`)
     expect run_command("x --out new")
       == CommandResult { exit_code: 2, stderr: "recast: \"x\": no such file or folder\n" }
     expect read_file("new/private/gaps.txt") is none
@@ -89,169 +88,182 @@ test "a budget that's wrong or missing writes nothing" with scenarios {
   })
 }
 
-// Runs a budget whose only funder pays for the club, but not for salaries.
-fn run_club(lists: Str, costs: [Text], excluded: Str = "Salaries") -> CommandResult {
-  alder = "funder: Alder\nperiod: 2027-04\nceiling: 5,000\nheading: Delivery = Club"
-  write_file("club", "charity: Oak\n{lists}\n{costs.join("\n")}\n{alder}\nexcludes: {excluded}\n")
-  run_command("club --out round")
-}
+const manager = cost("Manager", "Club", "2027-04: 500", category: "Salaries")
+const misspelled = cost("Worker", "Club", "2027-04: 1,000", category: "Salarys")
+const minibus = cost("Minibus", "Club", "2027-04: 300", category: "Travel")
+const part_time = cost("Worker", "Club", "2027-04: 500", category: "Part-time staff")
+const club_rent = cost("Rent", "Club", "2027-04: 300")
 
-const manager = "cost: Manager\nproject: Club\ncategory: Salaries\n2027-04: 500"
-const misspelled = "cost: Worker\nproject: Club\ncategory: Salarys\n2027-04: 1,000"
-const minibus = "cost: Minibus\nproject: Club\ncategory: Travel\n2027-04: 300"
-
-fn refusal(message: Str) -> CommandResult {
-  CommandResult { exit_code: 1, stderr: "recast: {message}\n" }
+// The only funder pays for all of the club but this.
+fn alder_excluding(names: Str) -> Text {
+  funder("Alder", "2027-04", ["ceiling: 5,000", "heading: Delivery = Club", "excludes: {names}"])
 }
 
 test "with lists, a wrong or forgotten name can't get round an exclusion" with scenarios {
   with_tool(() => {
-    expect run_club("categories: Salaries, Travel", [misspelled, manager])
-      == refusal(`line 5: "Salarys" isn't on your list of categories`)
-    expect run_club("categories: Salaries", [
+    expect run_round(1, [
+      "categories: Salaries, Travel",
+      misspelled,
       manager,
-      "cost: Caretaker\nproject: Club\n2027-04: 400",
+      alder_excluding("Salaries"),
+    ]) == refusal(`line 5: "Salarys" isn't on your list of categories`)
+    expect run_round(1, [
+      "categories: Salaries",
+      manager,
+      cost("Caretaker", "Club", "2027-04: 400"),
+      alder_excluding("Salaries"),
     ])
       == refusal(
         `line 7: "Caretaker" isn't on your list of categories, so list it or give it a "category:" line`
       )
-    expect run_club("categories: Salaries, Travel\nprojects: Club, Garden", [
+    expect run_round(1, [
+      "categories: Salaries, Travel\nprojects: Club, Garden",
       manager,
       minibus.replace("Club", "Travel"),
+      alder_excluding("Salaries"),
     ]) == refusal(`line 9: "Travel" isn't on your list of projects`)
-    expect run_club("categories: Salaries", [manager], excluded: "Equipment")
+    expect run_round(1, ["categories: Salaries", manager, alder_excluding("Equipment")])
       == refusal(`line 11: no cost, category or project is called "Equipment"`)
-    expect read_file("round/private/gaps.txt") is none
+    expect read_file("round-1/private/gaps.txt") is none
   })
 }
 
 test "costs that are on the lists are shared out as usual" with scenarios {
   with_tool(() => {
-    expect run_club(
+    expect run_round(1, [
       "categories: salaries, Travel\nprojects: CLUB, Garden\ncategories: Rent, Equipment",
-      [
-        misspelled.replace("Salarys", "Salaries"),
-        minibus,
-        "cost: Rent\nproject: Club\n2027-04: 200",
-      ],
-    )
-      == CommandResult {
-        stdout: "Of 1,500.00 in costs, 500.00 is requested and 1,000.00 is uncovered. No other division covers more.\n",
-      }
+      misspelled.replace("Salarys", "Salaries"),
+      minibus,
+      cost("Rent", "Club", "2027-04: 200"),
+      alder_excluding("Salaries"),
+    ])
+      == printed(
+        "Of 1,500.00 in costs, 500.00 is requested and 1,000.00 is uncovered. No other division covers more."
+      )
   })
 }
 
 test "a listed name can be excluded before any cost has it" with scenarios {
   with_tool(() => {
-    expect run_club("categories: Salaries, Equipment", [manager], excluded: "Equipment")
+    expect run_round(1, ["categories: Salaries, Equipment", manager, alder_excluding("Equipment")])
       == printed("Of 500.00 in costs, 500.00 is requested and 0.00 is uncovered.")
   })
 }
 
-const part_time = "cost: Worker\nproject: Club\ncategory: Part-time staff\n2027-04: 500"
-const club_rent = "cost: Rent\nproject: Club\n2027-04: 300"
-
 test "a page names each exclusion once, and one that has no cost as it's listed" with scenarios {
   with_tool(() => {
     lists = "categories: Part-time staff, Rent, Equipment\nprojects: Club, Garden"
-    expect run_club(lists, [part_time, club_rent], excluded: "equipment, Garden, Rent, rent")
+    expect run_round(1, [
+      lists,
+      part_time,
+      club_rent,
+      alder_excluding("equipment, Garden, Rent, rent"),
+    ])
       == printed(
         "Of 800.00 in costs, 500.00 is requested and 300.00 is uncovered. No other division covers more."
       )
-    expect page_of("alder", "txt").contains("we ask for nothing toward: Equipment, Garden, Rent.\n")
+    expect saved_text("round-1/applications/alder.txt")
+      .contains("we ask for nothing toward: Equipment, Garden, Rent.\n")
   })
 }
 
 test "a listed near miss of a cost's category can't be excluded in its place" with scenarios {
   with_tool(() => {
     lists = "categories: Part-time staff, Part time staff, Rent"
-    expect run_club(lists, [part_time, club_rent], excluded: "Part time staff") == refusal(
-      `line 14: "Part time staff" differs from "Part-time staff" only in spacing, punctuation or accents, so retype one of them`
-    )
-    expect read_file("round/private/gaps.txt") is none
+    expect run_round(1, [lists, part_time, club_rent, alder_excluding("Part time staff")])
+      == refusal(
+        `line 14: "Part time staff" differs from "Part-time staff" only in spacing, punctuation or accents, so retype one of them`
+      )
+    expect read_file("round-1/private/gaps.txt") is none
   })
 }
 
 test "without a list of categories, any category is accepted" with scenarios {
   with_tool(() => {
-    expect run_club("projects: Club", [misspelled, manager]) == CommandResult {
-      stdout: "Of 1,500.00 in costs, 1,000.00 is requested and 500.00 is uncovered. No other division covers more.\n",
-    }
+    expect run_round(1, ["projects: Club", misspelled, manager, alder_excluding("Salaries")])
+      == printed(
+        "Of 1,500.00 in costs, 1,000.00 is requested and 500.00 is uncovered. No other division covers more."
+      )
   })
 }
 
-// Returns a budget with 1,000 of rent, and a funder that can pay for it for each name and ceiling.
-fn rent_budget(ceilings: [(Str, Int)]) -> Text {
-  funders = ceilings.map(((name, ceiling)) => {
-    "funder: {name}\nperiod: 2027-04\nceiling: {ceiling}\nheading: Rent\n"
-  })
+const rent = cost("Rent", "Club", "2027-04: 1,000")
 
-  "charity: Oak\ncost: Rent\nproject: Club\n2027-04: 1,000\n{funders.join("")}"
-}
-
-fn page_of(name: Str, format: Str) -> Text {
-  read_file("round/applications/{name}.{format}") else panic("every funder has a page")
+fn rent_funder(name: Str, ceiling: Int) -> Text {
+  funder(name, "2027-04", ["ceiling: {ceiling}", "heading: Rent"])
 }
 
 test "a funder that's asked for nothing isn't named to the others" with scenarios {
   with_tool(() => {
-    write_file("rent", rent_budget([("Alder", 600), ("Birch", 5000), ("Cedar", 5000)]))
-    expect run_command("rent --out round") == CommandResult {
-      stdout: "Of 1,000.00 in costs, 1,000.00 is requested and 0.00 is uncovered.\n",
-    }
+    expect run_round(1, [
+      rent,
+      rent_funder("Alder", 600),
+      rent_funder("Birch", 5000),
+      rent_funder("Cedar", 5000),
+    ]) == printed("Of 1,000.00 in costs, 1,000.00 is requested and 0.00 is uncovered.")
 
     for format in ["txt", "csv"] {
-      expect not page_of("alder", format).contains("Cedar")
-      expect not page_of("birch", format).contains("Cedar")
-      expect read_file("round/private/gaps.{format}") is some(sheet)
-        and sheet.contains("Cedar is asked for nothing.")
+      expect not saved_text("round-1/applications/alder.{format}").contains("Cedar")
+      expect not saved_text("round-1/applications/birch.{format}").contains("Cedar")
+      expect saved_text("round-1/private/gaps.{format}").contains("Cedar is asked for nothing.")
     }
 
     alder = "Alder,Apr 2027,Planned,600.00,600.00\r\n"
     birch = "Birch,Apr 2027,Planned,400.00,400.00\r\n"
-    expect page_of("alder", "csv").contains("above\r\n{birch}Total,,,400.00,400.00")
-    expect page_of("birch", "csv").contains("above\r\n{alder}Total,,,600.00,600.00")
-    expect page_of("cedar", "csv").contains("above\r\n{alder}{birch}Total,,,1000.00,1000.00")
+    expect saved_text("round-1/applications/alder.csv")
+      .contains("above\r\n{birch}Total,,,400.00,400.00")
+    expect saved_text("round-1/applications/birch.csv")
+      .contains("above\r\n{alder}Total,,,600.00,600.00")
+    expect saved_text("round-1/applications/cedar.csv")
+      .contains("above\r\n{alder}{birch}Total,,,1000.00,1000.00")
   })
 }
 
 test "if the others are all asked for nothing, a page says that there's no other" with scenarios {
   with_tool(() => {
-    write_file("rent", rent_budget([("Alder", 5000), ("Birch", 5000)]))
-    expect run_command("rent --out round").exit_code == 0
+    expect run_round(1, [rent, rent_funder("Alder", 5000), rent_funder("Birch", 5000)]).exit_code
+      == 0
     for format in ["txt", "csv"] {
-      expect page_of("alder", format).contains("We aren't applying to any other funder.")
-      expect not page_of("alder", format).contains("Birch")
-      expect page_of("birch", format).contains("Alder")
+      expect saved_text("round-1/applications/alder.{format}")
+        .contains("We aren't applying to any other funder.")
+      expect not saved_text("round-1/applications/alder.{format}").contains("Birch")
+      expect saved_text("round-1/applications/birch.{format}").contains("Alder")
     }
   })
 }
 
 test "a funder that declined has no share and no page, and isn't on the others'" with scenarios {
   with_tool(() => {
-    text = rent_budget([("Alder", 600), ("Birch", 700)])
-    write_file("rent", text.replace("Alder", "Alder\ndecision: Declined"))
-    expect run_command("rent --out round") == CommandResult {
-      stdout: "Of 1,000.00 in costs, 0.00 is awarded, 0.00 is pending, 700.00 is still to request and 300.00 is uncovered. No other division covers more.\n",
-    }
+    expect run_round(1, [
+      rent,
+      rent_funder("Alder", 600),
+      "decision: Declined",
+      rent_funder("Birch", 700),
+    ])
+      == printed(
+        "Of 1,000.00 in costs, 0.00 is awarded, 0.00 is pending, 700.00 is still to request and 300.00 is uncovered. No other division covers more."
+      )
 
     for format in ["txt", "csv"] {
-      expect read_file("round/applications/alder.{format}") is none
-      expect not page_of("birch", format).contains("Alder")
+      expect read_file("round-1/applications/alder.{format}") is none
+      expect not saved_text("round-1/applications/birch.{format}").contains("Alder")
     }
   })
 }
 
 test "whatever fails, there's a whole set of applications or none" with scenarios {
-  with_tool(() => check_all_or_nothing("in --out new"))
+  with_small_budget(() => check_all_or_nothing("in --out new"))
 }
 
 test "two runs at once never mix their applications" with scenarios {
-  with_tool(() => check_concurrent("in --out new", "other --out new"))
+  with_small_budget(() => {
+    write_file("other", small.replace("Ash", "Elm"))
+    check_concurrent("in --out new", "other --out new")
+  })
 }
 
 test "a reader that goes away ends the tool with 141" with scenarios {
-  with_tool(() => {
+  with_small_budget(() => {
     process = start_command("in")
     process.close_output()
     expect process.wait_for_exit(1m) == 141
@@ -259,7 +271,7 @@ test "a reader that goes away ends the tool with 141" with scenarios {
 }
 
 test "a reader that goes away doesn't stop the folder from being saved" with scenarios {
-  with_tool(() => {
+  with_small_budget(() => {
     process = start_command("in --out new")
     process.close_output()
     expect process.wait_for_exit(1m) == 141
@@ -267,35 +279,20 @@ test "a reader that goes away doesn't stop the folder from being saved" with sce
   })
 }
 
-const oak_costs = """
-  charity: Oak
-  cost: Rent
-    project: Club
-    2027-04: 300
-  cost: Worker
-    project: Club
-    2027-04 to 2027-05: 600 a month
+const oak_costs = [
+  cost("Rent", "Club", "2027-04: 300"),
+  cost("Worker", "Club", "2027-04 to 2027-05: 600 a month"),
+].join("\n")
 
-  """
+const alder_terms = funder("Alder", "2027-04 to 2027-05", [
+  "ceiling: 900",
+  "heading: Staff = Worker",
+  "overhead heading: Premises = Rent",
+  "overhead limit: 50% of direct costs",
+])
 
-const alder_terms = """
-  funder: Alder
-    period: 2027-04 to 2027-05
-    ceiling: 900
-    heading: Staff = Worker
-    overhead heading: Premises = Rent
-    overhead limit: 50% of direct costs
-
-  """
-
-const birch_terms = "funder: Birch\nperiod: 2027-05\nceiling: 600\nheading: Worker\n"
-const cedar_terms = "funder: Cedar\nperiod: 2027-04\nceiling: 1,000\nheading: Worker\n"
-const from_first = "sent: round-1\n"
-
-fn run_round(number: Int, parts: [Str]) -> CommandResult {
-  write_file("budget.txt", parts.join(""))
-  run_command("budget.txt --out round-{number}")
-}
+const birch_terms = funder("Birch", "2027-05", ["ceiling: 600", "heading: Worker"])
+const cedar_terms = funder("Cedar", "2027-04", ["ceiling: 1,000", "heading: Worker"])
 
 // Alder is asked for April's rent and worker, and Birch for May's worker.
 fn after_first_round(scene: fn()) {
@@ -306,13 +303,9 @@ fn after_first_round(scene: fn()) {
   })
 }
 
-fn printed(line: Str) -> CommandResult { CommandResult { stdout: "{line}\n" } }
-
-fn saved_text(path: Str) -> Text { read_file(path) else panic("the file was saved") }
-
 test "a pending funder keeps what it was sent, though another is now free" with scenarios {
   after_first_round(() => {
-    declined = "decision: declined\n"
+    declined = "decision: declined"
     expect run_round(2, [
       oak_costs,
       alder_terms,
@@ -370,7 +363,7 @@ test "a record that's missing or damaged, or asks nothing of the funder, is refu
 }
 
 fn run_third_round() -> CommandResult {
-  award = "decision: awarded 100\n"
+  award = "decision: awarded 100"
   run_round(3, [oak_costs, alder_terms, from_first, award, birch_terms, from_first, cedar_terms])
 }
 
@@ -435,14 +428,25 @@ test "a part award frees the rest for others, and is the figure on every page" w
 
 test "an award is for what was sent, though costs and its ceiling have risen" with scenarios {
   after_first_round(() => {
-    costs = "charity: Oak\ncost: Worker\nproject: Club\n2027-04 to 2027-05: 700 a month\ncost: Rent\nproject: Club\n2027-04: 300\n"
-    alder = alder_terms.replace("900", "5,000") + from_first
-    expect run_round(4, [costs, birch_terms, from_first, alder, "decision: awarded"]) == printed(
-      "Of 1,700.00 in costs, 900.00 is awarded, 600.00 is pending, 0.00 is still to request and 200.00 is uncovered. No other division covers more."
-    )
-    expect run_round(5, [oak_costs, alder, "decision: awarded 900.01\n", birch_terms]) == refusal(
-      `line 15: the award of 900.01 is more than the 900.00 that "round-1" asks of Alder`
-    )
+    worker = cost("Worker", "Club", "2027-04 to 2027-05: 700 a month")
+    same_rent = cost("Rent", "Club", "2027-04: 300")
+    alder = alder_terms.replace("900", "5,000")
+    expect run_round(4, [
+      worker,
+      same_rent,
+      birch_terms,
+      from_first,
+      alder,
+      from_first,
+      "decision: awarded",
+    ])
+      == printed(
+        "Of 1,700.00 in costs, 900.00 is awarded, 600.00 is pending, 0.00 is still to request and 200.00 is uncovered. No other division covers more."
+      )
+    expect run_round(5, [oak_costs, alder, from_first, "decision: awarded 900.01", birch_terms])
+      == refusal(
+        `line 15: the award of 900.01 is more than the 900.00 that "round-1" asks of Alder`
+      )
   })
 }
 
@@ -473,11 +477,12 @@ test "the private sheet says what each funder hasn't been told" with scenarios {
   })
 }
 
-// Alder pays for the worker, and Birch for the rent. Birch's amounts begin on line 14.
-fn worker_and_rent(alder: Str, birch: Str) -> Text {
-  "{oak_costs}funder: Alder\nperiod: 2027-04 to 2027-05\n{alder}\nheading: Worker\n"
-    + "funder: Birch\nperiod: 2027-04\n{birch}\nheading: Rent\n"
+fn alder_for_worker(amounts: Str) -> Text {
+  funder("Alder", "2027-04 to 2027-05", [amounts, "heading: Worker"])
 }
+
+// After the costs and Alder, these amounts begin on line 14.
+fn birch_for_rent(amounts: Str) -> Text { funder("Birch", "2027-04", [amounts, "heading: Rent"]) }
 
 fn with_gap(requested: Str, uncovered: Str) -> CommandResult {
   printed(
@@ -489,7 +494,8 @@ test "a funder that can't be asked for its minimum has a page, but isn't on the 
     with scenarios {
   birch = each("ceiling: 600\nminimum: 500", "minimum: 300.01\nceiling: 600")
   with_tool(() => {
-    expect run_round(1, [worker_and_rent("ceiling: 900", birch)]) == with_gap("900.00", "600.00")
+    expect run_round(1, [oak_costs, alder_for_worker("ceiling: 900"), birch_for_rent(birch)])
+      == with_gap("900.00", "600.00")
     expect saved_text("round-1/applications/birch.txt").contains("We request 0.00")
     expect not saved_text("round-1/applications/alder.txt").contains("Birch")
   })
@@ -497,10 +503,15 @@ test "a funder that can't be asked for its minimum has a page, but isn't on the 
 
 test "exactly the minimum is enough" with scenarios {
   with_tool(() => {
-    expect run_round(1, [worker_and_rent("ceiling: 900", "ceiling: 600\nminimum: 300")])
-      == with_gap("1,200.00", "300.00")
+    expect run_round(1, [
+      oak_costs,
+      alder_for_worker("ceiling: 900"),
+      birch_for_rent("ceiling: 600\nminimum: 300"),
+    ]) == with_gap("1,200.00", "300.00")
     expect run_round(2, [
-      worker_and_rent("ceiling: 1,200\nminimum: 1,200", "ceiling: 600\nminimum: 0"),
+      oak_costs,
+      alder_for_worker("ceiling: 1,200\nminimum: 1,200"),
+      birch_for_rent("ceiling: 600\nminimum: 0"),
     ]) == printed("Of 1,500.00 in costs, 1,500.00 is requested and 0.00 is uncovered.")
   })
 }
@@ -517,48 +528,57 @@ test "overhead that's over the limit doesn't count toward the minimum" with scen
 
 test "the private sheet gives a minimum as the reason for a gap" with scenarios {
   with_tool(() => {
-    write_file("budget.txt", worker_and_rent("ceiling: 1,200", "ceiling: 600\nminimum: 500"))
-    expect run_command("budget.txt") == printed("""
-      Oak: remaining gaps (private, not for funders)
-      ----------------------------------------------
-      Of 1,500.00 in costs, 1,200.00 is requested and 300.00 is uncovered. No other division
-      covers more.
+    expect print_sheet([
+      oak_costs,
+      alder_for_worker("ceiling: 1,200"),
+      birch_for_rent("ceiling: 600\nminimum: 500"),
+    ])
+      == printed("""
+        Oak: remaining gaps (private, not for funders)
+        ----------------------------------------------
+        Of 1,500.00 in costs, 1,200.00 is requested and 300.00 is uncovered. No other division
+        covers more.
 
-      Funder  Status    Ceiling  Requested  Of which overhead  Unused
-      Alder   Planned  1,200.00   1,200.00               0.00    0.00
-      Birch   Planned    600.00       0.00               0.00  600.00
-      Total            1,800.00   1,200.00               0.00  600.00
+        Funder  Status    Ceiling  Requested  Of which overhead  Unused
+        Alder   Planned  1,200.00   1,200.00               0.00    0.00
+        Birch   Planned    600.00       0.00               0.00  600.00
+        Total            1,800.00   1,200.00               0.00  600.00
 
-      Birch is asked for nothing. Check its terms, list it earlier, or remove it.
+        Birch is asked for nothing. Check its terms, list it earlier, or remove it.
 
-      By cost
-      -------
-      Cost           Full cost  Requested     Gap
-      Rent (Club)       300.00       0.00  300.00
-      Worker (Club)   1,200.00   1,200.00    0.00
-      Total           1,500.00   1,200.00  300.00
+        By cost
+        -------
+        Cost           Full cost  Requested     Gap
+        Rent (Club)       300.00       0.00  300.00
+        Worker (Club)   1,200.00   1,200.00    0.00
+        Total           1,500.00   1,200.00  300.00
 
-      By month
-      --------
-      Month     Full cost  Requested     Gap
-      Apr 2027     900.00     600.00  300.00
-      May 2027     600.00     600.00    0.00
-      Total      1,500.00   1,200.00  300.00
+        By month
+        --------
+        Month     Full cost  Requested     Gap
+        Apr 2027     900.00     600.00  300.00
+        May 2027     600.00     600.00    0.00
+        Total      1,500.00   1,200.00  300.00
 
-      Why each gap remains
-      --------------------
-      - Rent (Club): 300.00 in Apr 2027. Alder has no heading for it. Birch has a minimum of
-        500.00.
-      """)
+        Why each gap remains
+        --------------------
+        - Rent (Club): 300.00 in Apr 2027. Alder has no heading for it. Birch has a minimum of
+          500.00.
+        """)
   })
 }
 
 test "a minimum above the ceiling, or a second one, writes nothing" with scenarios {
   with_tool(() => {
-    expect run_round(1, [worker_and_rent("ceiling: 900", "minimum: 600.01\nceiling: 600")])
-      == refusal("line 14: the minimum of 600.01 is above the ceiling of 600.00")
     expect run_round(1, [
-      worker_and_rent("ceiling: 900", "ceiling: 600\nminimum: 100\nminimum: 200"),
+      oak_costs,
+      alder_for_worker("ceiling: 900"),
+      birch_for_rent("minimum: 600.01\nceiling: 600"),
+    ]) == refusal("line 14: the minimum of 600.01 is above the ceiling of 600.00")
+    expect run_round(1, [
+      oak_costs,
+      alder_for_worker("ceiling: 900"),
+      birch_for_rent("ceiling: 600\nminimum: 100\nminimum: 200"),
     ]) == refusal(`line 16: "minimum" was already given on line 15`)
     expect read_file("round-1/private/gaps.txt") is none
   })
@@ -567,7 +587,7 @@ test "a minimum above the ceiling, or a second one, writes nothing" with scenari
 test "a pending request has to meet the minimum and says so, but an award does neither"
     with scenarios {
   after_first_round(() => {
-    birch = "{birch_terms}minimum: 500\n{from_first}"
+    birch = "{birch_terms}\nminimum: 500\n{from_first}"
     expect run_round(2, [oak_costs, birch]).exit_code == 0
     expect saved_text("round-2/sent/birch.txt")
       .contains("The request meets your minimum of 500.00.")
@@ -580,35 +600,19 @@ test "a pending request has to meet the minimum and says so, but an award does n
   })
 }
 
-// Cedar can only pay for rent. Alder and Birch can divide the rest in several equally good ways.
-fn rent_and_worker(rent: Int, worker: Int) -> Text {
-  """
-    charity: Oak
-    cost: Rent
-      project: Core
-      2027-01: {rent}
-    cost: Worker
-      project: Core
-      2027-01: {worker}
-    funder: Alder
-      period: 2027-01
-      ceiling: 100
-      heading: Costs = Rent, Worker
-    funder: Birch
-      period: 2027-01
-      ceiling: 600
-      heading: Costs = Rent, Worker
-    funder: Cedar
-      period: 2027-01
-      ceiling: 600
-      heading: Costs = Rent
+const rent_of_500 = cost("Rent", "Core", "2027-01: 500")
+const worker_of_600 = cost("Worker", "Core", "2027-01: 600")
 
-    """
-}
+// Cedar can only pay for rent. Alder and Birch can divide the rest in several equally good ways.
+const tied_funders = [
+  funder("Alder", "2027-01", ["ceiling: 100", "heading: Costs = Rent, Worker"]),
+  funder("Birch", "2027-01", ["ceiling: 600", "heading: Costs = Rent, Worker"]),
+  funder("Cedar", "2027-01", ["ceiling: 600", "heading: Costs = Rent"]),
+].join("\n")
 
 fn after_cedar_is_sent(scene: fn()) {
   with_tool(() => {
-    expect run_round(1, [rent_and_worker(500, 600)])
+    expect run_round(1, [rent_of_500, worker_of_600, tied_funders])
       == printed("Of 1,100.00 in costs, 1,100.00 is requested and 0.00 is uncovered.")
     scene()
   })
@@ -616,7 +620,7 @@ fn after_cedar_is_sent(scene: fn()) {
 
 test "marking a funder as sent leaves the page that it was sent true" with scenarios {
   after_cedar_is_sent(() => {
-    expect run_round(2, [rent_and_worker(500, 600), from_first]).exit_code == 0
+    expect run_round(2, [rent_of_500, worker_of_600, tied_funders, from_first]).exit_code == 0
     expect saved_text("round-2/sent/cedar.txt") == saved_text("round-1/applications/cedar.txt")
     expect saved_text("round-2/private/shares.jsonl") == saved_text("round-1/private/shares.jsonl")
     expect run_command("budget.txt") == printed("""
@@ -649,26 +653,25 @@ test "marking a funder as sent leaves the page that it was sent true" with scena
 
 test "marking a funder as sent doesn't bring back an earlier round's plan" with scenarios {
   with_tool(() => {
-    oak = rent_and_worker(500, 600)
-    damson =
-      "cost: Van\nproject: Core\n2027-01: 90\nfunder: Damson\nperiod: 2027-01\nheading: Van\n"
-    expect run_round(1, [oak, damson, "ceiling: 50\n"]).exit_code == 0
-    expect run_round(2, [oak, from_first, damson, "ceiling: 60\n"]).exit_code == 0
-    expect run_round(3, [oak, from_first, damson, "ceiling: 60\nsent: round-2\n"]).exit_code == 0
+    oak = [rent_of_500, worker_of_600, tied_funders].join("\n")
+    van = cost("Van", "Core", "2027-01: 90")
+    damson = funder("Damson", "2027-01", ["heading: Van"])
+    expect run_round(1, [oak, van, damson, "ceiling: 50"]).exit_code == 0
+    expect run_round(2, [oak, from_first, van, damson, "ceiling: 60"]).exit_code == 0
+    expect run_round(3, [oak, from_first, van, damson, "ceiling: 60", "sent: round-2"]).exit_code
+      == 0
     expect saved_text("round-3/private/shares.jsonl") == saved_text("round-2/private/shares.jsonl")
   })
 }
 
 // The rent falls to the 400.00 that Cedar was asked for, so no one else has a share of it.
-fn sheet_after_rent_falls(worker: Int) -> CommandResult {
-  write_file("budget.txt", rent_and_worker(400, worker) + from_first)
-  run_command("budget.txt")
-}
+const rent_of_400 = cost("Rent", "Core", "2027-01: 400")
 
 test "a funder is sent its new page when the others' shares change, though their totals don't"
     with scenarios {
   after_cedar_is_sent(() => {
-    expect sheet_after_rent_falls(700) == printed("""
+    worker_of_700 = cost("Worker", "Core", "2027-01: 700")
+    expect print_sheet([rent_of_400, worker_of_700, tied_funders, from_first]) == printed("""
       Oak: remaining gaps (private, not for funders)
       ----------------------------------------------
       Of 1,100.00 in costs, 0.00 is awarded, 400.00 is pending, 700.00 is still to request and
@@ -702,7 +705,7 @@ test "a funder is sent its new page when the others' shares change, though their
 
 test "the line on a funder's new page follows those on the totals" with scenarios {
   after_cedar_is_sent(() => {
-    expect sheet_after_rent_falls(600) == printed("""
+    expect print_sheet([rent_of_400, worker_of_600, tied_funders, from_first]) == printed("""
       Oak: remaining gaps (private, not for funders)
       ----------------------------------------------
       Of 1,000.00 in costs, 0.00 is awarded, 400.00 is pending, 600.00 is still to request and
@@ -735,38 +738,31 @@ test "the line on a funder's new page follows those on the totals" with scenario
   })
 }
 
-// The club's cost is in Travel, and the trustees' is in Governance, which is overhead.
-fn travel_budget(club: Str, trustees: Str) -> Text {
-  """
-    charity: Oak
-    categories: Travel, Governance
-    cost: {club}
-      project: Club
-      category: Travel
-      2027-04: 100
-    cost: {trustees}
-      project: Core
-      category: Governance
-      2027-04: 900
-    funder: Alder
-      period: 2027-04
-      ceiling: 5,000
-      heading: Activities = Travel
-      overhead heading: Running costs = Governance
-      overhead limit: 10% of direct costs
-
-    """
-}
-
 test "a cost that's named like another category can't get round a limit on overhead"
     with scenarios {
+  lists = "categories: Travel, Governance"
+  club = cost("Minibus", "Club", "2027-04: 100", category: "Travel")
+  trustees = cost("Travel", "Core", "2027-04: 900", category: "Governance")
+  alder = funder("Alder", "2027-04", [
+    "ceiling: 5,000",
+    "heading: Activities = Travel",
+    "overhead heading: Running costs = Governance",
+    "overhead limit: 10% of direct costs",
+  ])
+
   with_tool(() => {
-    expect run_round(1, [travel_budget(club: "Minibus", trustees: "Travel")]) == refusal(
+    expect run_round(1, [lists, club, trustees, alder]) == refusal(
       `line 14: "Travel" could mean the cost Travel (Core), or a category that it isn't in, so rename one of them`
     )
     expect read_file("round-1/private/gaps.txt") is none
-    expect run_round(1, [travel_budget(club: "Travel", trustees: "Trustee travel")]) == printed(
-      "Of 1,000.00 in costs, 110.00 is requested and 890.00 is uncovered. No other division covers more."
-    )
+    expect run_round(1, [
+      lists,
+      club.replace("Minibus", "Travel"),
+      trustees.replace("Travel", "Trustee travel"),
+      alder,
+    ])
+      == printed(
+        "Of 1,000.00 in costs, 110.00 is requested and 890.00 is uncovered. No other division covers more."
+      )
   })
 }
