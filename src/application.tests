@@ -1,4 +1,4 @@
-import ./budget { Budget, Cost, Name }
+import ./budget { Budget }
 import ./samples { cost, funder, month }
 
 fn sample_plan() -> Plan {
@@ -34,15 +34,9 @@ test "there's a line for each item that the funder can pay for" {
 }
 
 test "costs of the same name in two projects each have a line" {
-  club = cost("pay", 100)
-  garden = Cost {
-    ..cost("pay", 30),
-    item: Frozen.of(Item { ..club.item, project: Name("Garden") }),
-  }
-
   whole = Budget {
     charity: "Riverside",
-    costs: [club, garden],
+    costs: [cost("pay", 100), cost("pay", 30, project: "Garden")],
     funders: [funder(500, "club", "garden")],
   }
 

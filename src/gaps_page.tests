@@ -63,13 +63,7 @@ test "the sheet accounts for each gap, by cost, by month and by reason" {
 }
 
 test "costs of the same name in two projects each have a gap" {
-  club = cost("pay", 100)
-  garden = Cost {
-    ..cost("pay", 30),
-    item: Frozen.of(Item { ..club.item, project: Name("Garden") }),
-  }
-
-  text = page_text([club, garden], [funder(60, "pay")])
+  text = page_text([cost("pay", 100), cost("pay", 30, project: "Garden")], [funder(60, "pay")])
   expect text.contains("pay (Garden)      30.00       0.00  30.00\n")
   expect text.ends_with("""
     - pay (Club): 40.00 in Jun 2027. Fund is at its ceiling.
@@ -89,16 +83,7 @@ test "a gap of one cent is still a gap" {
 }
 
 test "a search that stopped early isn't called the best, and its gaps still have reasons" {
-  whole = Budget {
-    charity: "Riverside",
-    costs: [cost("pay", 1000.07), cost("rent", 1000)],
-    funders: [
-      funder(333.33, "pay", "rent", :of_direct(1733)),
-      funder(444.44, "pay", "rent", :of_request(1291)),
-      funder(999, "pay", "rent", :of_direct(700)),
-    ],
-  }
-
+  whole = samples.budget_that_needs_cuts()
   hasty = sharing.share_out(whole, max_cuts: 0)
   expect summary(hasty).ends_with("Another division might cover up to {hasty.doubt} more.")
   expect document.as_text(page(whole, hasty, Map())).contains("Why each gap remains")

@@ -1,12 +1,16 @@
-import ./budget { Budget, Cost, Funder, Item, Name }
+import ./budget { Budget, Funder }
 import ./samples { cost, funder }
 
 fn sample() -> Record {
-  club = cost("Pay", 100, "2027-03")
-  garden = Cost { ..club, item: Frozen.of(Item { ..club.item, project: Name("Garden") }) }
   whole = Budget {
     charity: "Riverside",
-    costs: [cost("Rent", 40), club, cost("Pay", 100, "2027-04"), cost("Pay", 100), garden],
+    costs: [
+      cost("Rent", 40),
+      cost("Pay", 100, "2027-03"),
+      cost("Pay", 100, "2027-04"),
+      cost("Pay", 100),
+      cost("Pay", 100, "2027-03", project: "Garden"),
+    ],
     funders: [
       Funder { ..funder(500, "pay", "rent"), name: Name(`Café "Ash"`) },
       Funder { ..funder(500, "pay"), name: Name("Elm") },

@@ -327,16 +327,7 @@ test "redoing an award keeps all of it if that fits, and is otherwise refused" {
 }
 
 test "a search that stops early keeps the rules, and says how close it is" {
-  whole = Budget {
-    charity: "Riverside",
-    costs: [cost("pay", 1000.07), cost("rent", 1000)],
-    funders: [
-      funder(333.33, "pay", "rent", :of_direct(1733)),
-      funder(444.44, "pay", "rent", :of_request(1291)),
-      funder(999, "pay", "rent", :of_direct(700)),
-    ],
-  }
-
+  whole = samples.budget_that_needs_cuts()
   hasty = share_out(whole, max_cuts: 0)
   full = share_out(whole)
   expect full.doubt == 0
