@@ -4,7 +4,7 @@ import server/scenarios {
   CommandResult, check_all_or_nothing, check_concurrent, read_file, run_command, start_command,
   write_file,
 }
-import ./runs/helpers { budget_text, cost, funder, printed, refusal, saved_text }
+import ./runs/helpers { budget_text, cost, funder, print_sheet, printed, refusal, saved_text }
 
 const small = budget_text([
   cost("Rent", "Core", "2027-01 to 2027-03: 100 a month"),
@@ -31,6 +31,60 @@ test "prints the private sheet if there's no folder to write" with scenarios {
     expect result.stdout.starts_with("Oak: remaining gaps (private")
     expect run_command("in --out new") == printed(summary)
     expect read_file("new/private/gaps.txt") == result.stdout
+  })
+}
+
+test "the printed sheet has the currency, every table and each gap's reasons" with scenarios {
+  with_tool(() => {
+    expect print_sheet([
+      "currency: GBP",
+      cost("Worker", "Club", "2027-01 to 2027-03: 1,000 in total"),
+      cost("Rent", "Core", "2027-01: 500"),
+      funder("Alder", "2027-01 to 2027-02", [
+        "ceiling: 5,000",
+        "heading: Staff = Worker",
+        "overhead heading: Premises = Rent",
+        "overhead limit: 10% of the request",
+      ]),
+      funder("Birch", "2027-01 to 2027-03", [
+        "ceiling: 100",
+        "projects: Club",
+        "heading: Costs = Worker, Rent",
+      ]),
+    ])
+      == printed("""
+        Oak: remaining gaps (private, not for funders)
+        ----------------------------------------------
+        Of 1,500.00 in costs, 840.74 is requested and 659.26 is uncovered. No other division
+        covers more. Amounts are in GBP.
+
+        Funder  Status    Ceiling  Requested  Of which overhead    Unused
+        Alder   Planned  5,000.00     740.74              74.07  4,259.26
+        Birch   Planned    100.00     100.00               0.00      0.00
+        Total            5,100.00     840.74              74.07  4,259.26
+
+        By cost
+        -------
+        Cost           Full cost  Requested     Gap
+        Worker (Club)   1,000.00     766.67  233.33
+        Rent (Core)       500.00      74.07  425.93
+        Total           1,500.00     840.74  659.26
+
+        By month
+        --------
+        Month     Full cost  Requested     Gap
+        Jan 2027     833.34     407.41  425.93
+        Feb 2027     333.33     333.33    0.00
+        Mar 2027     333.33     100.00  233.33
+        Total      1,500.00     840.74  659.26
+
+        Why each gap remains
+        --------------------
+        - Worker (Club): 233.33 in Mar 2027. Alder doesn't fund this period. Birch is at its
+          ceiling.
+        - Rent (Core): 425.93 in Jan 2027. Alder is at its limit on overhead. Birch funds other
+          projects.
+        """)
   })
 }
 
@@ -79,6 +133,9 @@ test "a budget that's wrong or missing writes nothing" with scenarios {
     write_file("bad", small + "excludes: rnet")
     expect run_command("bad --out new")
       == refusal(`line 9: no cost, category or project is called "rnet"`)
+    write_file("bad", small.replace("Ash Trust", "Ash Trust # a long shot"))
+    expect run_command("bad --out new")
+      == refusal("line 5: a comment needs a line of its own, so move it or leave out the #")
     expect run_command("x --out new")
       == CommandResult { exit_code: 2, stderr: "recast: \"x\": no such file or folder\n" }
     expect read_file("new/private/gaps.txt") is none

@@ -1,7 +1,9 @@
 // Whole runs in which a funder has a minimum.
-import server/scenarios { CommandResult, read_file }
+import server/scenarios { CommandResult, read_file, run_command, write_file }
 import /src/main { with_tool }
-import ./helpers { from_first, funder, print_sheet, printed, refusal, run_round, saved_text }
+import ./helpers {
+  budget_text, cost, from_first, funder, print_sheet, printed, refusal, run_round, saved_text,
+}
 import ./rounds { after_first_round, alder_terms, birch_terms, oak_costs }
 
 fn alder_for_worker(amounts: Str) -> Text {
@@ -123,6 +125,71 @@ test "a pending request has to meet the minimum and says so, but an award does n
     for number, amount in ["", "100"] {
       expect run_round(4 + number, [oak_costs, birch, "decision: awarded {amount}"]).exit_code == 0
       expect not saved_text("round-{4 + number}/sent/birch.txt").contains("minimum")
+    }
+  })
+}
+
+const rent_of_1000 = cost("Rent", "Core", "2027-01: 1,000")
+const birch_from_500 = funder("Birch", "2027-01", ["ceiling: 600", "heading: Rent", "minimum: 500"])
+
+// Alder makes way for Birch's minimum, so each is asked for 500.00.
+fn after_birch_is_sent(scene: fn()) {
+  with_tool(() => {
+    alder = funder("Alder", "2027-01", ["ceiling: 900", "heading: Rent"])
+    expect run_round(1, [rent_of_1000, alder, birch_from_500])
+      == printed("Of 1,000.00 in costs, 1,000.00 is requested and 0.00 is uncovered.")
+    scene()
+  })
+}
+
+test "an award below its minimum stands, while other funders come and go" with scenarios {
+  after_birch_is_sent(() => {
+    cedar = funder("Cedar", "2027-01", ["ceiling: 300", "heading: Rent"])
+    expect print_sheet([rent_of_1000, birch_from_500, from_first, "decision: awarded 200", cedar])
+      == printed("""
+        Oak: remaining gaps (private, not for funders)
+        ----------------------------------------------
+        Of 1,000.00 in costs, 200.00 is awarded, 0.00 is pending, 300.00 is still to request and
+        500.00 is uncovered. No other division covers more.
+
+        Funder  Status   Ceiling  Requested  Of which overhead  Unused
+        Birch   Awarded   600.00     200.00               0.00  400.00
+        Cedar   Planned   300.00     300.00               0.00    0.00
+        Total             900.00     500.00               0.00  400.00
+
+        Funders to update
+        -----------------
+        - Tell Birch that Cedar has gone from 0.00 to 300.00.
+        - Tell Birch that Alder has gone from 500.00 to 0.00.
+        - Send Birch its new page. Other funding has changed for Rent (Core).
+
+        By cost
+        -------
+        Cost         Full cost  Requested     Gap
+        Rent (Core)   1,000.00     500.00  500.00
+        Total         1,000.00     500.00  500.00
+
+        By month
+        --------
+        Month     Full cost  Requested     Gap
+        Jan 2027   1,000.00     500.00  500.00
+        Total      1,000.00     500.00  500.00
+
+        Why each gap remains
+        --------------------
+        - Rent (Core): 500.00 in Jan 2027. Birch has made its award. Cedar is at its ceiling.
+        """)
+  })
+}
+
+test "a request that meets its minimum can't then be excluded, or saved over" with scenarios {
+  after_birch_is_sent(() => {
+    expect run_round(2, [rent_of_1000, birch_from_500, from_first, "excludes: Core"])
+      == refusal("line 10: Birch has a fixed share of Rent (Core) in 2027-01, but now excludes it")
+    write_file("budget.txt", budget_text([rent_of_1000, birch_from_500, from_first]))
+    expect run_command("budget.txt --out round-1/next") == CommandResult {
+      exit_code: 3,
+      stderr: "recast: an application was sent from \"round-1\", so name a new folder outside it.\n",
     }
   })
 }

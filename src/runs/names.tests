@@ -130,3 +130,22 @@ test "a cost that's named like another category can't get round a limit on overh
       )
   })
 }
+
+test "a heading takes a cost that's named like a listed category with no costs" with scenarios {
+  with_tool(() => {
+    expect run_round(1, [
+      "categories: Travel, Governance",
+      cost("Travel", "Core", "2027-04: 900", category: "Governance"),
+      cost("Audit", "Core", "2027-04: 300", category: "Governance"),
+      funder("Alder", "2027-04", [
+        "ceiling: 5,000",
+        "heading: Activities = Travel",
+        "overhead heading: Running costs = Governance",
+        "overhead limit: 75.50",
+      ]),
+    ])
+      == printed(
+        "Of 1,200.00 in costs, 975.50 is requested and 224.50 is uncovered. No other division covers more."
+      )
+  })
+}
