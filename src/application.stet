@@ -2,7 +2,7 @@
 part proofs/application
 
 import time { YearMonth }
-import ./budget { Funder, Item, Money }
+import ./budget { Funder, Item, ItemKey, Money }
 import ./plan { Plan, Request, Split }
 
 // An item's cost in the months that this funder can pay for, and each funder's share of that.
@@ -209,7 +209,7 @@ pub fn itemize(whole: Plan, funder_at: Size) -> List<Line> {
   }
 
   funder = whole.funders[funder_at]
-  var lines = Map<(Text, Text), Line>()
+  var lines = Map<ItemKey, Line>()
   for done, split in whole.splits {
     invariant every key, line in lines {
       key == line.item.key() and line.shares.size == whole.funders.size

@@ -60,8 +60,11 @@ pub fn Period.has(self, month: YearMonth) -> Bool { @first <= month and month <=
 // Something that the charity pays for.
 pub data Item { name: Name, project: Name, category: Name, note: Text = "" }
 
-// Two projects may each have a cost of the same name, so it takes both names to tell items apart.
-pub fn Item.key(self) -> (Text, Text) { (@name.key, @project.key) }
+// Two projects may each have a cost of the same name, so it takes the keys of both names to tell
+// items apart.
+pub data ItemKey { name: Text, project: Text }
+
+pub fn Item.key(self) -> ItemKey { ItemKey { name: @name.key, project: @project.key } }
 
 pub spec fn is_same_item(one: Item, other: Item) -> Bool {
   one.name.key == other.name.key and one.project.key == other.project.key

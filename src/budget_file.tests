@@ -1,5 +1,5 @@
 import unicode
-import ./budget { Amount, Award, Funder, Heading, Name, Sent, Status }
+import ./budget { Amount, Award, Funder, Heading, ItemKey, Name, Sent, Status }
 import ./samples { month }
 
 const sample = """
@@ -171,8 +171,8 @@ test "a cost of any size is kept, even nothing" {
 test "two projects may each have a cost of the same name" {
   costs = read(sample.replace("Worker", "Rent")).costs
   expect costs.map(cost => cost.item.key())
-    == List.filled<(Text, Text)>(3, ("rent", "core"))
-      + List.filled<(Text, Text)>(3, ("rent", "youth club"))
+    == List.filled(3, ItemKey { name: "rent", project: "core" })
+      + List.filled(3, ItemKey { name: "rent", project: "youth club" })
 }
 
 test "a pasted name can't slip past an exclusion, or repeat a cost" {

@@ -2,7 +2,7 @@
 // were sent from. One that doesn't fit today's budget is refused, and never trimmed.
 import time { YearMonth }
 import ./award
-import ./budget { Budget, Cost, Funder, Money, Name, Status }
+import ./budget { Budget, Cost, Funder, ItemKey, Money, Name, Status }
 import ./document { money }
 import ./mistake { Mistake }
 import ./record { Records, Share }
@@ -77,14 +77,12 @@ pub fn line_up(shares: [Share], costs: [Cost]) -> List<Money> {
   claim result.size == costs.size
   claim every at, cost in costs { result[at] == record.share_of(shares, cost) }
 
-  var by_item = Map<(Text, Text), Map<YearMonth, Money>>()
+  var by_item = Map<ItemKey, Map<YearMonth, Money>>()
   for done, share in shares {
-    invariant every name: Text {
-      every project: Text {
-        every month: YearMonth {
-          (by_item.get((name, project))?.get(month) else Money(0))
-            == record.sum_for(shares[..done], name, project, month)
-        }
+    invariant every key: ItemKey {
+      every month: YearMonth {
+        (by_item.get(key)?.get(month) else Money(0))
+          == record.sum_for(shares[..done], key.name, key.project, month)
       }
     }
 
@@ -113,7 +111,7 @@ fn Excess.mistake(self, funders: [Funder], records: Records) -> Mistake {
 }
 
 fn first_removed(shares: [Share], costs: [Cost]) -> Excess {
-  var months = Map<(Text, Text), Set<YearMonth>>()
+  var months = Map<ItemKey, Set<YearMonth>>()
   for cost in costs { months.get_or_insert(cost.item.key(), Set()).add(cost.month) }
   lost = shares.first_where(share => {
     share.amount > 0 and not (months.get(share.item.key()) is some(kept) and kept.has(share.month))

@@ -1,6 +1,6 @@
 // The charity's private sheet: what's still uncovered, when, and why no funder is asked for it.
 import time { YearMonth }
-import ./budget { Budget, Cost, Funder, Item, Money, Status }
+import ./budget { Budget, Cost, Funder, Item, ItemKey, Money, Status }
 import ./document { Block, Row, Table, money }
 import ./plan { Plan, Request, Split }
 import ./record { Records, Total }
@@ -112,7 +112,7 @@ fn find_gaps(shared: Plan, requests: [Request]) -> List<Gap> {
     }
   }
 
-  var gaps = Map<((Text, Text), List<Obstacle>), Gap>()
+  var gaps = Map<(ItemKey, List<Obstacle>), Gap>()
   for done, split in shared.splits {
     invariant gaps.values().sum(gap => gap.amount) == plan.gap_of(shared.splits[..done])
     invariant every key, gap in gaps { key == (gap.item.key(), gap.obstacles) }
@@ -216,10 +216,10 @@ spec fn accounts_for(grid: Table, shared: Plan) -> Bool {
 fn by_item(shared: Plan) -> Table {
   claim accounts_for(result, shared)
 
-  groups = shared.splits.group_by(split => (split.cost.item.name.key, split.cost.item.project.key))
+  groups = shared.splits.group_by(split => split.cost.item.key())
   proof sum_by_groups(
     shared.splits,
-    split => (split.cost.item.name.key, split.cost.item.project.key),
+    split => split.cost.item.key(),
     groups,
     split => (split.cost.amount - split.shares.sum()).units,
   )

@@ -3,7 +3,7 @@ import codec
 import json { Json }
 import sha256
 import time { YearMonth }
-import ./budget { Amount, Cost, Money, Name, Period }
+import ./budget { Amount, Cost, ItemKey, Money, Name, Period }
 import ./plan { Plan }
 
 pub const path = "private/shares.jsonl"
@@ -78,7 +78,7 @@ pub fn of_folder(records: Records, folder: Str) -> read Record {
 // An item as it was when a share of it was recorded.
 pub data SentItem { name: Name, project: Name, is_overhead: Bool }
 
-pub fn SentItem.key(self) -> (Text, Text) { (@name.key, @project.key) }
+pub fn SentItem.key(self) -> ItemKey { ItemKey { name: @name.key, project: @project.key } }
 
 pub data Share { item: Frozen<SentItem>, month: YearMonth, amount: Amount }
 
@@ -132,7 +132,7 @@ pub fn Record.totals(self) -> List<Total> {
 }
 
 // For each item, by its key, the total of each funder that has a share of it.
-pub type ItemTotals = Map<(Text, Text), List<Total>>
+pub type ItemTotals = Map<ItemKey, List<Total>>
 
 // Counts only the months of this period.
 pub fn Record.totals_by_item(self, period: Period) -> ItemTotals {
@@ -141,8 +141,10 @@ pub fn Record.totals_by_item(self, period: Period) -> ItemTotals {
     funder = Name(entry.name)
     for item in entry.items {
       amount = item.months.sum(((month, share)) => if period.has(month) { Money(share) } else { 0 })
-      by_item.get_or_insert((Name(item.name).key, Name(item.project).key), [])
-        .push(Total { funder, amount })
+      by_item.get_or_insert(
+        ItemKey { name: Name(item.name).key, project: Name(item.project).key },
+        [],
+      ).push(Total { funder, amount })
     }
   }
 

@@ -1,6 +1,6 @@
 // Reads the "cost:" sections of a budget file.
 import time { YearMonth }
-import /src/budget { Amount, Cost, Item, Money }
+import /src/budget { Amount, Cost, Item, ItemKey, Money }
 import /src/values
 import ./layout { Entry, Section, find_once, refuse_other_labels }
 
@@ -103,7 +103,7 @@ pub fn read_costs(sections: [Section]) -> CostSections {
   }
 
   var items = List<TypedItem>(), costs = List<Cost>()
-  var seen = Set<(Text, Text)>(), total: Money = 0
+  var seen = Set<ItemKey>(), total: Money = 0
   for at, section in sections {
     invariant are_items_of(items, sections[..at])
     invariant every cost in costs { seen.has(cost.item.key()) }
