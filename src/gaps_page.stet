@@ -3,7 +3,7 @@ import time { YearMonth }
 import ./budget { Budget, Cost, Funder, Item, ItemKey, Money, Status }
 import ./document { Block, Row, Table, money }
 import ./plan { Plan, Request, Split }
-import ./record { Records, Total }
+import ./record { Records }
 import ./sharing { Outcome }
 import ./updates
 
@@ -246,36 +246,6 @@ fn by_month(shared: Plan) -> Table {
   )
 }
 
-fn funders_to_update(shared: Plan, requests: [Request], records: Records) -> List<Block> {
-  today = List.filled_by(shared.funders.size, at => Total {
-    funder: shared.funders[at].name,
-    amount: requests[at].total,
-  })
-
-  var bullets = List<Block>()
-  for at, funder in shared.funders {
-    sent = funder.status.sent() else continue
-    saved = record.of_folder(records, sent.folder)
-    for change in updates.changes(funder.name, saved.totals(), today) {
-      bullets.push(
-        :bullet(
-          "Tell {funder.name.text} that {change.funder.text} has gone from {money(change.was)} to {money(change.now)}."
-        )
-      )
-    }
-
-    changed = updates.changed_items(shared, at, saved.totals_by_item(funder.period))
-    if changed.is_empty() { continue }
-    names = changed.map(item => document.item_name(item)).join(", ")
-    bullets.push(
-      :bullet("Send {funder.name.text} its new page. Other funding has changed for {names}.")
-    )
-  }
-
-  if not bullets.is_empty() { bullets.insert(0, :title("Funders to update")) }
-  bullets
-}
-
 pub fn page(whole: Budget, outcome: Outcome, records: Records) -> List<Block> {
   shared = outcome.plan
   requests = List.filled_by(shared.funders.size, at => shared.request(at))
@@ -295,7 +265,7 @@ pub fn page(whole: Budget, outcome: Outcome, records: Records) -> List<Block> {
     )
   }
 
-  blocks += funders_to_update(shared, requests, records)
+  blocks += updates.section(shared, requests, records)
   blocks += [:title("By cost"), :grid(by_item(shared)), :title("By month"), :grid(by_month(shared))]
   gaps = find_gaps(shared, requests)
   if not gaps.is_empty() { blocks.push(:title("Why each gap remains")) }

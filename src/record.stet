@@ -3,7 +3,7 @@ import codec
 import json { Json }
 import sha256
 import time { YearMonth }
-import ./budget { Amount, Cost, ItemKey, Money, Name, Period }
+import ./budget { Amount, Cost, ItemKey, Money, Name }
 import ./plan { Plan }
 
 pub const path = "private/shares.jsonl"
@@ -107,46 +107,32 @@ pub fn total(shares: [Share]) -> Money {
   shares.sum(share => Money(share.amount))
 }
 
-// Returns a funder's shares in the order of the costs, or no shares if it isn't in the record.
-pub fn Record.shares_of(self, funder: Name) -> List<Share> {
-  entry = @funders.first_where(each => Name(each.name).key == funder.key) else return []
-  entry.items.flat_map(saved => {
-    item = Frozen.of(SentItem {
+// One funder's shares of one item, by month.
+pub data Holding { item: Frozen<SentItem>, months: [(YearMonth, Amount)] }
+
+// Every use of a record's shares goes through this. They're in the order of the costs.
+pub fn Entry.holdings(self) -> List<Holding> {
+  @items.map(saved => {
+    item = SentItem {
       name: Name(saved.name),
       project: Name(saved.project),
       is_overhead: saved.is_overhead,
-    })
-
-    saved.months.map(((month, amount)) => Share { item, month, amount })
-  })
-}
-
-// What a funder was asked for, or had awarded.
-pub data Total { funder: Name, amount: Money }
-
-pub fn Record.totals(self) -> List<Total> {
-  @funders.map(entry => Total {
-    funder: Name(entry.name),
-    amount: entry.items.sum(item => item.months.sum(((_, amount)) => Money(amount))),
-  })
-}
-
-// For each item, by its key, the total of each funder that has a share of it.
-pub type ItemTotals = Map<ItemKey, List<Total>>
-
-// Counts only the months of this period.
-pub fn Record.totals_by_item(self, period: Period) -> ItemTotals {
-  var by_item = ItemTotals()
-  for entry in @funders {
-    funder = Name(entry.name)
-    for item in entry.items {
-      amount = item.months.sum(((month, share)) => if period.has(month) { Money(share) } else { 0 })
-      by_item.get_or_insert(
-        ItemKey { name: Name(item.name).key, project: Name(item.project).key },
-        [],
-      ).push(Total { funder, amount })
     }
-  }
 
-  by_item
+    Holding { item: Frozen.of(item), months: saved.months }
+  })
+}
+
+fn Holding.shares(self) -> List<Share> {
+  @months.map(((month, amount)) => Share { item: @item, month, amount })
+}
+
+pub fn Holding.total_where(self, counts: fn(YearMonth) -> Bool) -> Money {
+  @months.sum(((month, amount)) => if counts(month) { Money(amount) } else { 0 })
+}
+
+// Returns a funder's shares in the order of the costs, or no shares if it isn't in the record.
+pub fn Record.shares_of(self, funder: Name) -> List<Share> {
+  entry = @funders.first_where(each => Name(each.name).key == funder.key) else return []
+  entry.holdings().flat_map(holding => holding.shares())
 }

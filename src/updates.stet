@@ -1,10 +1,44 @@
-// What a funder was told about the others, and is no longer true.
+// The private sheet's "Funders to update": what each funder was told about the others, and is no
+// longer true.
 import ./application { Line }
-import ./budget { Funder, Item, Money, Name }
-import ./plan { Plan }
-import ./record { ItemTotals, Total }
+import ./budget { Funder, Item, ItemKey, Money, Name, Period }
+import ./document { Block, money }
+import ./plan { Plan, Request }
+import ./record { Record, Records }
 
-pub data Change { funder: Name, was: Money, now: Money }
+// What a funder is asked for or has awarded, either in all or toward one item.
+type Total { funder: Name, amount: Money }
+
+// For each item, the total of each funder that has a share of it.
+type ItemTotals = Map<ItemKey, List<Total>>
+
+// The figures of an earlier round. `by_item` counts only the months of one funder's grant.
+type Earlier { totals: List<Total> = [], by_item: ItemTotals = Map() }
+
+fn Earlier.new(saved: Record, grant: Period) -> Earlier {
+  var earlier = Earlier {}
+  for entry in saved.funders {
+    funder = Name(entry.name)
+    holdings = entry.holdings()
+    earlier.totals.push(Total { funder, amount: holdings.sum(each => each.total_where(_ => true)) })
+    for holding in holdings {
+      amount = holding.total_where(month => grant.has(month))
+      earlier.by_item.get_or_insert(holding.item.key(), []).push(Total { funder, amount })
+    }
+  }
+
+  earlier
+}
+
+// Takes an amount for each of the plan's funders.
+fn totals_today(shared: Plan, amounts: [Money]) -> List<Total> {
+  List.filled_by(shared.funders.size, at => Total {
+    funder: shared.funders[at].name,
+    amount: amounts[at],
+  })
+}
+
+type Change { funder: Name, was: Money, now: Money }
 
 // A funder that's absent counts as nothing.
 fn amount_for(totals: [Total], key: Str) -> Money {
@@ -12,7 +46,7 @@ fn amount_for(totals: [Total], key: Str) -> Money {
 }
 
 // Returns what the funder called `told` hasn't heard.
-pub fn changes(told: Name, before: [Total], today: [Total]) -> List<Change> {
+fn changes(told: Name, before: [Total], today: [Total]) -> List<Change> {
   // Every other funder whose total differs is there, with both totals, and no one else is.
   claim every change in result {
     change.funder.key != told.key
@@ -63,17 +97,13 @@ fn is_out_of_date(line: Line, told: Funder, before: ItemTotals, shared: Plan) ->
 
   claim result == has_changed(line.item, told, before, shared)
 
-  today = List.filled_by(shared.funders.size, at => Total {
-    funder: shared.funders[at].name,
-    amount: line.shares[at],
-  })
-
+  today = totals_today(shared, line.shares)
   not changes(told.name, before.get(line.item.key()) else [], today).is_empty()
 }
 
 // Returns the items on a funder's page whose other funding isn't what it was told, in the budget's
 // order.
-pub fn changed_items(shared: Plan, told_at: Size, before: ItemTotals) -> List<Frozen<Item>> {
+fn changed_items(shared: Plan, told_at: Size, before: ItemTotals) -> List<Frozen<Item>> {
   require told_at < shared.funders.size
 
   // `itemize` has one line for each item that the funder can pay for, and for no other.
@@ -87,4 +117,36 @@ pub fn changed_items(shared: Plan, told_at: Size, before: ItemTotals) -> List<Fr
   application.itemize(shared, told_at)
     .filter(line => is_out_of_date(line, shared.funders[told_at], before, shared))
     .map(line => line.item)
+}
+
+// Returns the sentences for one funder, given the record of the folder that it was sent from.
+fn updates_for(shared: Plan, told_at: Size, today: [Total], saved: Record) -> List<Text> {
+  told = shared.funders[told_at]
+  earlier = Earlier(saved, told.period)
+  var sentences = changes(told.name, earlier.totals, today).map(change => {
+    "Tell {told.name.text} that {change.funder.text} has gone from {money(change.was)} to {money(change.now)}."
+  })
+
+  names = changed_items(shared, told_at, earlier.by_item).map(item => document.item_name(item))
+  if not names.is_empty() {
+    sentences.push(
+      "Send {told.name.text} its new page. Other funding has changed for {names.join(", ")}."
+    )
+  }
+
+  sentences
+}
+
+// Takes each funder's request, and returns nothing at all if no one needs an update.
+pub fn section(shared: Plan, requests: [Request], records: Records) -> List<Block> {
+  today = totals_today(shared, requests.map(request => request.total))
+  var blocks = List<Block>()
+  for at, funder in shared.funders {
+    sent = funder.status.sent() else continue
+    saved = record.of_folder(records, sent.folder)
+    for sentence in updates_for(shared, at, today, saved) { blocks.push(:bullet(sentence)) }
+  }
+
+  if not blocks.is_empty() { blocks.insert(0, :title("Funders to update")) }
+  blocks
 }
