@@ -64,7 +64,11 @@ pub data Item { name: Name, project: Name, category: Name, note: Text = "" }
 // items apart.
 pub data ItemKey { name: Text, project: Text }
 
-pub fn Item.key(self) -> ItemKey { ItemKey { name: @name.key, project: @project.key } }
+pub fn Item.key(self) -> ItemKey {
+  claim result.name == @name.key and result.project == @project.key
+
+  ItemKey { name: @name.key, project: @project.key }
+}
 
 pub spec fn is_same_item(one: Item, other: Item) -> Bool {
   one.name.key == other.name.key and one.project.key == other.project.key

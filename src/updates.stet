@@ -30,12 +30,11 @@ fn Earlier.new(saved: Record, grant: Period) -> Earlier {
   earlier
 }
 
-// Takes an amount for each of the plan's funders.
-fn totals_today(shared: Plan, amounts: [Money]) -> List<Total> {
-  List.filled_by(shared.funders.size, at => Total {
-    funder: shared.funders[at].name,
-    amount: amounts[at],
-  })
+// Takes an amount for each of the funders.
+fn totals_today(funders: [Funder], amounts: [Money]) -> List<Total> {
+  require amounts.size == funders.size
+
+  List.filled_by(funders.size, at => Total { funder: funders[at].name, amount: amounts[at] })
 }
 
 type Change { funder: Name, was: Money, now: Money }
@@ -97,7 +96,7 @@ fn is_out_of_date(line: Line, told: Funder, before: ItemTotals, shared: Plan) ->
 
   claim result == has_changed(line.item, told, before, shared)
 
-  today = totals_today(shared, line.shares)
+  today = totals_today(shared.funders, line.shares)
   not changes(told.name, before.get(line.item.key()) else [], today).is_empty()
 }
 
@@ -114,9 +113,19 @@ fn changed_items(shared: Plan, told_at: Size, before: ItemTotals) -> List<Frozen
         .map(line => line.item)
   }
 
-  application.itemize(shared, told_at)
-    .filter(line => is_out_of_date(line, shared.funders[told_at], before, shared))
-    .map(line => line.item)
+  told = shared.funders[told_at]
+  all = application.itemize(shared, told_at)
+  var changed = List<Frozen<Item>>()
+  for done, line in all {
+    invariant changed
+      == all[..done]
+        .filter(each => has_changed(each.item, told, before, shared))
+        .map(each => each.item)
+
+    if is_out_of_date(line, told, before, shared) { changed.push(line.item) }
+  }
+
+  changed
 }
 
 // Returns the sentences for one funder, given the record of the folder that it was sent from.
@@ -139,7 +148,7 @@ fn updates_for(shared: Plan, told_at: Size, today: [Total], saved: Record) -> Li
 
 // Takes each funder's request, and returns nothing at all if no one needs an update.
 pub fn section(shared: Plan, requests: [Request], records: Records) -> List<Block> {
-  today = totals_today(shared, requests.map(request => request.total))
+  today = totals_today(shared.funders, requests.map(request => request.total))
   var blocks = List<Block>()
   for at, funder in shared.funders {
     sent = funder.status.sent() else continue

@@ -98,7 +98,7 @@ pub fn KnownNames.has(self, kind: Kind, key: Text) -> Bool {
 }
 
 pub spec fn KnownNames.has_all(self, keys: [Text]) -> Bool {
-  every key in keys { @has(:anything, key) }
+  every key in keys { @spellings.has(key) }
 }
 
 // An unknown name is a mistake, because a misspelled one would match nothing.
@@ -108,7 +108,12 @@ pub fn KnownNames.keys_in(self, entry: Entry, list: Str, kind: Kind) -> List<Tex
   }
 
   claim if succeeds {
-    every key in result { @has(kind, key) }
+    every key in result {
+      match kind {
+        :anything => @spellings.has(key)
+        :project => @projects.has(key)
+      }
+    }
   }
 
   names = entry.read(_ => values.names(list))
