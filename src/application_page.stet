@@ -120,31 +120,45 @@ spec fn has_awarded(funders: [Funder], other: OtherFunding) -> Bool {
   funders.get(other.funder_at) is some(funder) and funder.status is :awarded(_, _)
 }
 
-fn share_of(funder: Funder, share: Money) -> Text {
-  verb = if funder.status.is_awarded() { "has awarded" } else { "for" }
-  "{funder.name.text} {verb} {money(share)}"
+fn award_phrase(funder: Funder, share: Money) -> Text {
+  "{funder.name.text} has awarded {money(share)}"
 }
 
-// Names each other funder that has a share of this line, with that share, and no one else. It takes
-// either those that have made an award, or the rest.
-fn others_sharing(line: Line, form: Application, funders: [Funder], awarded: Bool) -> List<Text> {
-  claim result.size == form.other_funding.count(other => {
-    (line.shares.get(other.funder_at) else 0) > 0 and has_awarded(funders, other) == awarded
-  })
+fn request_phrase(funder: Funder, share: Money) -> Text { "{funder.name.text} for {money(share)}" }
 
+// A phrase for each of the other funders that have a share of a line.
+type OtherShares { awards: List<Text>, requests: List<Text> }
+
+spec fn has_share(line: Line, other: OtherFunding) -> Bool {
+  (line.shares.get(other.funder_at) else 0) > 0
+}
+
+// Names each other funder that has a share of this line, with that share, and no one else.
+fn others_sharing(line: Line, form: Application, funders: [Funder]) -> OtherShares {
+  claim result.awards.size
+    == form.other_funding.count(other => has_share(line, other) and has_awarded(funders, other))
+  claim result.requests.size
+    == form.other_funding.count(other => has_share(line, other) and not has_awarded(funders, other))
   claim every other in form.other_funding {
     share = line.shares.get(other.funder_at) else 0
-    if share > 0 and has_awarded(funders, other) == awarded {
-      result.has(share_of(funders[other.funder_at], share))
+    if share > 0 {
+      if has_awarded(funders, other) {
+        result.awards.has(award_phrase(funders[other.funder_at], share))
+      } else {
+        result.requests.has(request_phrase(funders[other.funder_at], share))
+      }
     }
   }
 
-  in_name_order(form, funders)
-    .filter(
-      other => line.shares[other.funder_at] > 0
-        and funders[other.funder_at].status.is_awarded() == awarded
-    )
-    .map(other => share_of(funders[other.funder_at], line.shares[other.funder_at]))
+  holders = in_name_order(form, funders).filter(other => line.shares[other.funder_at] > 0)
+  OtherShares {
+    awards: holders
+      .filter(other => funders[other.funder_at].status.is_awarded())
+      .map(other => award_phrase(funders[other.funder_at], line.shares[other.funder_at])),
+    requests: holders
+      .filter(other => not funders[other.funder_at].status.is_awarded())
+      .map(other => request_phrase(funders[other.funder_at], line.shares[other.funder_at])),
+  }
 }
 
 fn line_note(line: Line, form: Application, funders: [Funder]) -> Text {
@@ -152,9 +166,9 @@ fn line_note(line: Line, form: Application, funders: [Funder]) -> Text {
     "{document.item_name(line.item)}: {money(line.cost)} for {document.month_runs(line.months)}."
   own = own_share(line, line.shares[form.funder_at])
   note.add(" {voice(funders[form.funder_at]).of_share} {own}.")
-  for award in others_sharing(line, form, funders, awarded: true) { note.add(" {award}.") }
-  asked = others_sharing(line, form, funders, awarded: false)
-  if not asked.is_empty() { note.add(" We're asking {asked.join(" and ")}.") }
+  others = others_sharing(line, form, funders)
+  for award in others.awards { note.add(" {award}.") }
+  if not others.requests.is_empty() { note.add(" We're asking {others.requests.join(" and ")}.") }
   if not line.item.note.is_empty() { note.add(" {line.item.note}") }
   note
 }
@@ -179,8 +193,8 @@ fn exclusion_note(funder: Funder) -> Text? {
   "As your terms require, {voice(funder).of_exclusions} toward: {excluded.join(", ")}."
 }
 
-fn notes(form: Application, whole: Budget) -> List<Block> {
-  funder = whole.funders[form.funder_at]
+fn notes(form: Application, funders: [Funder]) -> List<Block> {
+  funder = funders[form.funder_at]
   var blocks: List<Block> = [
     :title("Notes"),
     :bullet(
@@ -199,7 +213,7 @@ fn notes(form: Application, whole: Budget) -> List<Block> {
     lines = form.lines.filter(line => line.heading_at == at)
     if lines.is_empty() { continue }
     blocks.push(:paragraph("{heading.title}:"))
-    for line in lines { blocks.push(:bullet(line_note(line, form, whole.funders))) }
+    for line in lines { blocks.push(:bullet(line_note(line, form, funders))) }
   }
 
   blocks
@@ -224,5 +238,5 @@ pub fn page(whole: Budget, shared: Plan, funder_at: Size) -> List<Block> {
     other_funding(form, shared.funders),
   ]
 
-  figures + notes(form, whole)
+  figures + notes(form, shared.funders)
 }

@@ -8,17 +8,32 @@ import ./sharing { Outcome }
 import ./updates
 
 // Why a funder isn't asked for any more of a cost that has a gap.
-table Obstacle  | wording: Str {
-  excluded      | "excludes it"
-  other_project | "funds other projects"
-  no_heading    | "has no heading for it"
-  outside_grant | "doesn't fund this period"
-  at_ceiling    | "is at its ceiling"
-  has_minimum   | "has a minimum of"
-  at_limit      | "is at its limit on overhead"
-  sent          | "has been sent its application"
-  awarded       | "has made its award"
-  declined      | "declined"
+type Obstacle =
+  | excluded
+  | other_project
+  | no_heading
+  | outside_grant
+  | at_ceiling
+  | has_minimum
+  | at_limit
+  | sent
+  | awarded
+  | declined
+
+fn Obstacle.sentence(self, funder: Funder) -> Text {
+  name = funder.name.text
+  match self {
+    :excluded => "{name} excludes it."
+    :other_project => "{name} funds other projects."
+    :no_heading => "{name} has no heading for it."
+    :outside_grant => "{name} doesn't fund this period."
+    :at_ceiling => "{name} is at its ceiling."
+    :has_minimum => "{name} has a minimum of {money(funder.minimum)}."
+    :at_limit => "{name} is at its limit on overhead."
+    :sent => "{name} has been sent its application."
+    :awarded => "{name} has made its award."
+    :declined => "{name} declined."
+  }
 }
 
 // Each of these means that one more cent of this cost would break the funder's terms, or else that
@@ -132,11 +147,6 @@ fn find_gaps(shared: Plan, requests: [Request]) -> List<Gap> {
   }
 
   gaps.values()
-}
-
-fn Obstacle.sentence(self, funder: Funder) -> Text {
-  amount = if self is :has_minimum { " {money(funder.minimum)}" } else { "" }
-  "{funder.name.text} {@wording}{amount}."
 }
 
 fn Gap.describe(self, funders: [Funder]) -> Text {
