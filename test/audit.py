@@ -64,47 +64,77 @@ def invent_item(rng, n, month_count):
 
 
 def invent_funder(rng, n, items, fair_share, month_count):
+    """A funder's terms are its fields. `layout` and `cuts` only say how `funder_lines` writes them."""
     item_names = sorted({item.name for item in items})
     funder = SimpleNamespace(name=f"fund{n}", months=invent_period(rng, 6, month_count),
-                             ceiling=int(fair_share * rng.uniform(0.3, 3)), minimum=0, status="Planned", progress=[])
-    funder.lines = [f"period: {month(funder.months[0])} to {month(funder.months[-1])}",
-                    f"ceiling: {money(funder.ceiling)}"]
-    funder.year_start = funder.months[0] % 12
-    if rng.random() < 0.8:
-        funder.year_start = rng.randrange(12)
-        funder.lines.append(f"year starts: {MONTHS[funder.year_start]}")
+                             ceiling=int(fair_share * rng.uniform(0.3, 3)), minimum=0,
+                             status="Planned", folder=None, award=None)
+    states_year = rng.random() < 0.8
+    funder.year_start = rng.randrange(12) if states_year else funder.months[0] % 12
 
     order = rng.sample(CATEGORIES, 8)
     funder.headings = {"Staff": order[:2], "Other": order[2:4], "Overhead": order[4:6], "Admin": order[6:7]}
     for name in rng.sample(item_names, rng.randrange(4)) + rng.sample(PROJECTS, rng.randrange(3)):
         rng.choice(list(funder.headings.values())).append(name)
-    for title, names in funder.headings.items():
-        label = "overhead heading" if title in OVERHEAD else "heading"
-        funder.lines.append(f"{label}: {title} = {', '.join(names)}")
 
     funder.base = rng.choice(["direct costs", "the request"] * 2 + ["an amount", None])
     if funder.base == "an amount":
         funder.most = rng.randrange(funder.ceiling // 5)
-        funder.lines.append(f"overhead limit: {money(funder.most)}")
     elif funder.base:
         funder.rate = rng.choice([500, 750, 1000, 1500, 2000, rng.randrange(4000)])
-        funder.lines.append(f"overhead limit: {funder.rate / 100}% of {funder.base}")
 
     funder.projects = rng.sample(PROJECTS, rng.choice([0, 2, 4]))
     funder.excludes = [rng.choice(names) for names, chance in
                        [(CATEGORIES, 0.8), (item_names, 0.8), (PROJECTS, 0.3)] if rng.random() < chance]
-    for label, names in [("projects", funder.projects), ("excludes", funder.excludes)]:
-        cut = rng.randrange(3)
-        funder.lines += [f"{label}: {', '.join(part).upper()}" for part in [names[:cut], names[cut:]] if part]
+    funder.cuts = {label: rng.randrange(3) for label in ["projects", "excludes"]}
+    funder.layout = [term for term in term_lines(funder)
+                     if term != "minimum" and (term != "year starts" or states_year)]
     return funder
+
+
+def name_lines(label, names, cut):
+    """Spreads a list of names over one or two lines, in another case."""
+    return [f"{label}: {', '.join(part).upper()}" for part in [names[:cut], names[cut:]] if part]
+
+
+def term_lines(funder):
+    """Returns a line for each of a funder's terms, under the key that `layout` knows it by."""
+    lines = {"period": f"period: {month(funder.months[0])} to {month(funder.months[-1])}",
+             "ceiling": f"ceiling: {money(funder.ceiling)}",
+             "minimum": f"minimum: {money(funder.minimum)}",
+             "year starts": f"year starts: {MONTHS[funder.year_start]}"}
+    for title, names in funder.headings.items():
+        label = "overhead heading" if title in OVERHEAD else "heading"
+        lines[title] = f"{label}: {title} = {', '.join(names)}"
+    if funder.base:
+        limit = money(funder.most) if funder.base == "an amount" else f"{funder.rate / 100}% of {funder.base}"
+        lines["overhead limit"] = f"overhead limit: {limit}"
+    for label, names in [("projects", funder.projects), ("excludes", funder.excludes)]:
+        for at, line in enumerate(name_lines(label, names, funder.cuts[label])):
+            lines[label, at] = line
+    return lines
+
+
+def funder_lines(funder):
+    terms = term_lines(funder)
+    lines = [f"funder: {funder.name}"] + [terms[term] for term in funder.layout]
+    if funder.folder:
+        lines.append(f"sent: {funder.folder}")
+    if funder.status == "Declined":
+        lines.append("decision: declined")
+    if funder.status == "Awarded":
+        lines.append(f"decision: awarded {money(funder.award)}" if funder.award else "decision: awarded")
+    return lines
 
 
 def invent(rng, item_count, funder_count, month_count):
     items = [invent_item(rng, n, month_count) for n in range(item_count)]
     fair_share = sum(sum(item.cents.values()) for item in items) // funder_count
     funders = [invent_funder(rng, n, items, fair_share, month_count) for n in range(funder_count)]
-    for each in items + funders:
-        rng.shuffle(each.lines)
+    for item in items:
+        rng.shuffle(item.lines)
+    for funder in funders:
+        rng.shuffle(funder.layout)
     return items, funders
 
 
@@ -112,16 +142,15 @@ def with_minimums(rng, items, funders):
     """Gives up to three funders a minimum, which may be as much as the ceiling."""
     for funder in rng.sample(funders, min(3, len(funders))):
         funder.minimum = rng.choice([funder.ceiling, rng.randrange(funder.ceiling), rng.randrange(funder.ceiling // 3)])
-        funder.lines.insert(rng.randrange(len(funder.lines)), f"minimum: {money(funder.minimum)}")
+        funder.layout.insert(rng.randrange(len(funder.layout)), "minimum")
     return items, funders
 
 
 def list_lines(rng, lists):
-    """Spreads each list over one or two lines, in another case and order."""
+    """Writes each list's names in another order, and mixes the lists' lines."""
     lines = []
     for label, names in lists.items():
-        names, cut = rng.sample(sorted(names), len(names)), rng.randrange(len(names))
-        lines += [f"{label}: {', '.join(part).upper()}" for part in [names[:cut], names[cut:]] if part]
+        lines += name_lines(label, rng.sample(sorted(names), len(names)), rng.randrange(len(names)))
     return rng.sample(lines, len(lines))
 
 
@@ -130,7 +159,7 @@ def budget_file(items, funders, opening=()):
     for item in items:
         lines += [f"cost: {item.name}"] + item.lines
     for funder in funders:
-        lines += [f"funder: {funder.name}"] + funder.lines + funder.progress
+        lines += funder_lines(funder)
     return "\n".join(lines)
 
 
@@ -490,13 +519,11 @@ def move_on(rng, funder, items, folder):
         order = [(heading(funder, item, when) in OVERHEAD, at, when, item.label)
                  for at, item in enumerate(items) for when in item.cents if (item.label, when) in shares]
         funder.sent = funder.fixed = {(label, when): shares[label, when] for *_, when, label in sorted(order)}
-        funder.status, funder.folder, funder.progress = "Pending", folder, [f"sent: {folder}"]
+        funder.status, funder.folder = "Pending", folder
     if funder.status == "Pending" and rng.random() < 0.6:
         award = rng.randint(1, sum(funder.sent.values()))
-        funder.status, decision, funder.fixed = rng.choice([
-            ("Declined", "declined", {}), ("Awarded", "awarded", funder.sent),
-            ("Awarded", f"awarded {money(award)}", part_award(funder, award))])
-        funder.progress.append(f"decision: {decision}")
+        funder.status, funder.award, funder.fixed = rng.choice([
+            ("Declined", None, {}), ("Awarded", None, funder.sent), ("Awarded", award, part_award(funder, award))])
 
 
 def audit_updates(folder, items, funders):
@@ -524,7 +551,7 @@ def audit_marking(rng, folder, items, funders):
     record, funders = read_record(folder), copy.deepcopy(funders)
     for funder in rng.sample(funders, len(funders)):
         if record[funder.name]:
-            funder.progress[:1] = [f"sent: {folder}"]
+            funder.folder = folder
             marked = f"{folder}-{funder.name}-marked"
             assert run(marked, budget_file(items, funders)).returncode == 0
             assert read_record(marked) == record, f"shares moved in {marked}"
@@ -539,8 +566,6 @@ def audit_rounds(rng, name, items, funders):
         for funder in funders:
             move_on(rng, funder, items, folder)
             funder.ceiling += rng.choice([0, funder.ceiling // 3])
-            funder.lines = [f"ceiling: {money(funder.ceiling)}" if line.startswith("ceiling") else line
-                            for line in funder.lines]
         rng.shuffle(items)
         rng.shuffle(funders)
         if number == 2:
