@@ -23,7 +23,14 @@ OVERHEAD = ["Overhead", "Admin"]
 NOTE = (r"(.*): (\S+) for (.*?)\. {} (all of it|none of it|\S+\d)(?:, toward (.*?))?\."
         r"((?: \w+ has awarded \S+\.)*)(?: We're asking (.*)\.)?")
 CLOSED = {"Pending": "has been sent its application", "Awarded": "has made its award", "Declined": "declined"}
-reasons_seen, other_funding_seen = set(), set()
+
+# The audits return which of these they saw, so that a batch of budgets can't pass by missing one.
+TERM_REASONS = {"excludes it", "funds other projects", "has no heading for it", "doesn't fund this period",
+                "is at its ceiling", "is at its limit on overhead"}
+STATUS_REASONS = set(CLOSED.values())
+MINIMUM_REASON = "has a minimum"
+OTHER_FUNDING = {"no other is asked", "another is asked for nothing", "another is asked only for other costs",
+                 "another is asked for these costs"}
 
 
 def month(number):
@@ -138,12 +145,11 @@ def invent(rng, item_count, funder_count, month_count):
     return items, funders
 
 
-def with_minimums(rng, items, funders):
+def add_minimums(rng, funders):
     """Gives up to three funders a minimum, which may be as much as the ceiling."""
     for funder in rng.sample(funders, min(3, len(funders))):
         funder.minimum = rng.choice([funder.ceiling, rng.randrange(funder.ceiling), rng.randrange(funder.ceiling // 3)])
         funder.layout.insert(rng.randrange(len(funder.layout)), "minimum")
-    return items, funders
 
 
 def list_lines(rng, lists):
@@ -319,9 +325,17 @@ def audit_application(funder, items, sheet):
     return SimpleNamespace(sheet=sheet, notes=notes, total=total[2], overhead=overhead, status=funder.status)
 
 
+def other_funding_kind(is_any_asked, total, toward):
+    if not is_any_asked:
+        return "no other is asked"
+    if not total:
+        return "another is asked for nothing"
+    return "another is asked for these costs" if toward else "another is asked only for other costs"
+
+
 def audit_other_funding(form, others, items):
     """Compares all that one application says of the others with their own applications."""
-    asked = {name for name, other in others.items() if other.total}
+    asked, seen = {name for name, other in others.items() if other.total}, set()
     named = {name for row in form.sheet[1:] for cell in row for name in re.findall(r"fund\d+", cell)}
     assert named == asked, "a page names exactly the others that are asked for something"
     assert (["We aren't applying to any other funder."] in form.sheet) == (not asked)
@@ -334,7 +348,7 @@ def audit_other_funding(form, others, items):
         toward = sum(note.others.get(name, 0) for note in form.notes.values())
         if name in asked:
             assert listed[name] == [other.total, toward] and rows[name][1] == other.status
-        other_funding_seen.add((bool(asked), bool(other.total), bool(toward)))
+        seen.add(other_funding_kind(bool(asked), other.total, toward))
 
     for item in (item for item in items if item.label in form.notes):
         note = form.notes[item.label]
@@ -347,6 +361,7 @@ def audit_other_funding(form, others, items):
             stated = note.others.get(name, 0)
             assert len(inside) <= stated <= cost_in(item, inside)
             assert len(outside) <= theirs.share - stated <= cost_in(item, outside)
+    return seen
 
 
 def reason(funder, form, item, when):
@@ -365,7 +380,7 @@ def reason(funder, form, item, when):
     if form.total == funder.ceiling:
         return "is at its ceiling"
     if funder.minimum and not form.total:
-        return f"has a minimum of {money(funder.minimum)}"
+        return f"{MINIMUM_REASON} of {money(funder.minimum)}"
     if heading(funder, item, when) in OVERHEAD and not allows(funder, form.overhead + 1, form.total - form.overhead):
         return "is at its limit on overhead"
 
@@ -381,20 +396,20 @@ def read_reasons(sheet):
 
 
 def audit_item_gaps(item, explained, funders, forms):
-    """Checks the reasons for one item's gaps. Returns the least and most that each month's can be."""
+    """Checks one item's gaps. Returns the least and most that each month's can be, and the reasons seen."""
     notes = [form.notes[item.label] for form in forms.values() if item.label in form.notes]
     assert sum(note.share for note in notes) + sum(gap[0] for gap in explained) == sum(item.cents.values())
-    charged, bounds = Counter(when for note in notes for when in note.charged), {}
+    charged, bounds, seen = Counter(when for note in notes for when in note.charged), {}, set()
     for amount, months, reasons in explained:
         for when in months:
             assert when not in bounds
             bounds[when] = (1, item.cents[when] - charged[when]) if charged[when] else (item.cents[when],) * 2
             expected = [reason(funder, forms[funder.name], item, when) for funder in funders]
             assert reasons == " ".join(f"{funder.name} {why}." for funder, why in zip(funders, expected))
-            reasons_seen.update(expected)
+            seen.update(MINIMUM_REASON if why.startswith(MINIMUM_REASON) else why for why in expected)
         assert sum(bounds[when][0] for when in months) <= amount <= sum(bounds[when][1] for when in months)
     assert all(when in bounds or charged[when] for when in item.cents)
-    return bounds
+    return bounds, seen
 
 
 def audit_gaps(sheet, items, funders, forms):
@@ -417,18 +432,21 @@ def audit_gaps(sheet, items, funders, forms):
         assert read_table(sheet, "Funder")[funder.name][0] == funder.status
         assert by_funder[funder.name] == [funder.ceiling, form.total, form.overhead, funder.ceiling - form.total]
 
-    explained, monthly, least, most = read_reasons(sheet), Counter(), Counter(), Counter()
+    explained, monthly, least, most, seen = read_reasons(sheet), Counter(), Counter(), Counter(), set()
     for item in items:
         cost, gap = sum(item.cents.values()), sum(gap[0] for gap in explained[item.label])
         assert by_cost[item.label] == [cost, cost - gap, gap]
         monthly.update(item.cents)
-        for when, (low, high) in audit_item_gaps(item, explained[item.label], funders, forms).items():
+        bounds, reasons = audit_item_gaps(item, explained[item.label], funders, forms)
+        seen |= reasons
+        for when, (low, high) in bounds.items():
             least[when] += low
             most[when] += high
     assert len(explained) == len(items)
     assert [read_months(label)[0] for label in by_month] == sorted(monthly)
     for when, (cost, asked, gap) in zip(sorted(monthly), by_month.values()):
         assert cost == monthly[when] == asked + gap and least[when] <= gap <= most[when]
+    return seen
 
 
 def run(folder, text):
@@ -487,6 +505,7 @@ def audit_record(record, items, funders, forms):
 
 
 def audit(folder, items, funders):
+    """Runs one budget, and checks every file that it writes."""
     result = run(folder, budget_file(items, funders))
     assert result.returncode == 0, result.stderr
     pages = {f.name: f"{folder}/{'applications' if f.status == 'Planned' else 'sent'}/{f.name}"
@@ -495,12 +514,26 @@ def audit(folder, items, funders):
     no_form = SimpleNamespace(sheet=None, notes={}, total=0, overhead=0, status="Declined")
     forms = {f.name: audit_application(f, items, read_sheet(pages[f.name])) if f.name in pages else no_form
              for f in funders}
+    seen = set()
     for name in pages:
-        audit_other_funding(forms[name], {other: forms[other] for other in forms if other != name}, items)
+        seen |= audit_other_funding(forms[name], {other: forms[other] for other in forms if other != name}, items)
     audit_record(read_record(folder), items, funders, forms)
-    audit_gaps(read_sheet(f"{folder}/private/gaps"), items, funders, forms)
+    seen |= audit_gaps(read_sheet(f"{folder}/private/gaps"), items, funders, forms)
     audit_lists(random.Random(folder), folder, items, funders)
-    return sum(form.total for form in forms.values())
+    return seen
+
+
+def audit_coverage(folder, items, funders):
+    """Checks that the fixed shares are kept, and that the planned funders cover all that they can."""
+    record, left = read_record(folder), copy.deepcopy(items)
+    for funder in (funder for funder in funders if funder.status != "Planned"):
+        assert record[funder.name] == funder.fixed
+        for item in left:
+            item.cents = {when: cost - funder.fixed.get((item.label, when), 0) for when, cost in item.cents.items()}
+    planned = [funder for funder in funders if funder.status == "Planned"]
+    covered = sum(sum(record[funder.name].values()) for funder in planned)
+    # Rounding a funder's direct costs and overhead down to whole cents loses less than three cents.
+    assert 0 <= most_coverable(left, planned) - covered < max(3 * len(planned), 1)
 
 
 def part_award(funder, award):
@@ -557,10 +590,22 @@ def audit_marking(rng, folder, items, funders):
             assert read_record(marked) == record, f"shares moved in {marked}"
 
 
+def audit_once(_rng, name, items, funders):
+    return audit(name, items, funders)
+
+
+def audit_best(_rng, name, items, funders):
+    """Also checks that no plan covers more, and that the search knew it."""
+    seen = audit(name, items, funders)
+    audit_coverage(name, items, funders)
+    assert "might cover" not in read_sheet(f"{name}/private/gaps")[1][0], "the search was cut short"
+    return seen
+
+
 def audit_rounds(rng, name, items, funders):
     """Between rounds, funders move on, come and go, ceilings rise, and everything is reordered."""
     folder, spare = f"{name}-0", funders.pop()
-    audit(folder, items, funders)
+    seen = audit(folder, items, funders)
     audit_marking(random.Random(folder), folder, items, funders)
     for number in range(1, 4):
         for funder in funders:
@@ -571,54 +616,43 @@ def audit_rounds(rng, name, items, funders):
         if number == 2:
             funders[0] = spare
         folder = f"{name}-{number}"
-        covered, record, left = audit(folder, items, funders), read_record(folder), copy.deepcopy(items)
-        for funder in (funder for funder in funders if funder.status != "Planned"):
-            assert record[funder.name] == funder.fixed
-            covered -= sum(funder.fixed.values())
-            for item in left:
-                item.cents = {when: cost - funder.fixed.get((item.label, when), 0) for when, cost in item.cents.items()}
-        planned = [funder for funder in funders if funder.status == "Planned"]
-        assert 0 <= most_coverable(left, planned) - covered < max(3 * len(planned), 1)
+        seen |= audit(folder, items, funders)
+        audit_coverage(folder, items, funders)
         audit_updates(folder, items, funders)
         audit_marking(random.Random(folder), folder, items, funders)
+    return seen
 
 
-for seed in range(30):
-    items, funders = invent(random.Random(seed), item_count=20, funder_count=5, month_count=30)
-    # Rounding a funder's direct costs and overhead down to whole cents loses less than three cents.
-    assert 0 <= most_coverable(items, funders) - audit(f"usual-{seed}", items, funders) < 3 * len(funders)
-    assert "might cover" not in read_sheet(f"usual-{seed}/private/gaps")[1][0], "the search was cut short"
-assert len(reasons_seen) == 6, "the budgets have to meet every kind of reason"
+def audit_two_rounds(_rng, name, items, funders):
+    """This is for a budget that's too large for the simplex here."""
+    seen = audit(name, items, funders)
+    for funder in funders:
+        move_on(random.Random(funder.name), funder, items, name)
+    assert any(funder.status in ["Pending", "Awarded"] for funder in funders)
+    seen |= audit(f"{name}-later", items, funders)
+    audit_updates(f"{name}-later", items, funders)
+    return seen
 
+
+def audit_batch(name, check, *, budgets=1, item_count=20, funder_counts=(5,), month_count=30, minimums=False,
+                must_see=frozenset()):
+    """Draws budgets and gives each to `check`. Between them, they have to show all of `must_see`."""
+    seen = set()
+    for seed, funder_count in zip(range(budgets), itertools.cycle(funder_counts)):
+        rng = random.Random(seed)
+        items, funders = invent(rng, item_count, funder_count, month_count)
+        if minimums:
+            add_minimums(rng, funders)
+        seen |= check(rng, name if budgets == 1 else f"{name}-{seed}", items, funders)
+    assert must_see <= seen, f"no budget in {name} showed these: {sorted(must_see - seen)}"
+
+
+audit_batch("usual", audit_best, budgets=30, must_see=TERM_REASONS)
 # With few costs, funders are often asked for nothing, or for nothing that another can pay for.
-for seed in range(60):
-    audit(f"few-{seed}", *invent(random.Random(seed), item_count=8, funder_count=2 + seed % 3, month_count=30))
-assert len(other_funding_seen) == 4, "the budgets have to meet every kind of other funding"
-
-for seed in range(20):
-    rng = random.Random(seed)
-    audit_rounds(rng, f"rounds-{seed}", *invent(rng, item_count=20, funder_count=6, month_count=30))
-assert len(reasons_seen) == 9, "the rounds have to meet every reason that a status gives"
-
-for seed in range(40):
-    rng = random.Random(seed)
-    items, funders = with_minimums(rng, *invent(rng, item_count=20, funder_count=5, month_count=30))
-    assert 0 <= most_coverable(items, funders) - audit(f"minimums-{seed}", items, funders) < 3 * len(funders)
-    assert "might cover" not in read_sheet(f"minimums-{seed}/private/gaps")[1][0], "the search was cut short"
-assert any(why.startswith("has a minimum") for why in reasons_seen), "some minimum has to be out of reach"
-
-for seed in range(10):
-    rng = random.Random(seed)
-    audit_rounds(rng, f"minimum-rounds-{seed}",
-                 *with_minimums(rng, *invent(rng, item_count=20, funder_count=6, month_count=30)))
-
-items, funders = invent(random.Random(0), item_count=3000, funder_count=5, month_count=72)
-audit("many-costs", items, funders)
-for funder in funders:
-    move_on(random.Random(funder.name), funder, items, "many-costs")
-assert any(funder.status in ["Pending", "Awarded"] for funder in funders)
-audit("many-costs-later", items, funders)
-audit_updates("many-costs-later", items, funders)
-audit("many-funders", *invent(random.Random(0), item_count=200, funder_count=15, month_count=36))
-rng = random.Random(0)
-audit("many-minimums", *with_minimums(rng, *invent(rng, item_count=200, funder_count=15, month_count=36)))
+audit_batch("few", audit_once, budgets=60, item_count=8, funder_counts=(2, 3, 4), must_see=OTHER_FUNDING)
+audit_batch("rounds", audit_rounds, budgets=20, funder_counts=(6,), must_see=STATUS_REASONS)
+audit_batch("minimums", audit_best, budgets=40, minimums=True, must_see={MINIMUM_REASON})
+audit_batch("minimum-rounds", audit_rounds, budgets=10, funder_counts=(6,), minimums=True)
+audit_batch("many-costs", audit_two_rounds, item_count=3000, month_count=72)
+audit_batch("many-funders", audit_once, item_count=200, funder_counts=(15,), month_count=36)
+audit_batch("many-minimums", audit_once, item_count=200, funder_counts=(15,), month_count=36, minimums=True)
