@@ -67,12 +67,16 @@ pub fn Flows.share(self, cost_at: Size, funder_at: Size) -> Int {
 // What all of the funders together have of one cost.
 pub fn Flows.covered(self, cost_at: Size) -> Int { @by_cost[cost_at].sum() }
 
-// What one funder has of all of the costs together.
-pub fn Flows.asked_of(self, funder_at: Size) -> Ask {
-  Ask {
-    direct: @through(Outlet { funder_at, kind: :direct }),
-    overhead: @through(Outlet { funder_at, kind: :overhead }),
+// What each funder has of all of the costs together. The rows are read once, as a large budget has
+// millions of them.
+pub fn Flows.asks(self, funder_count: Size) -> List<Ask> {
+  var asks = List.filled(funder_count, Ask {})
+  for row in @by_cost {
+    for funder_at in 0..funder_count {
+      asks[funder_at].direct += row[Outlet { funder_at, kind: :direct }.number()]
+      asks[funder_at].overhead += row[Outlet { funder_at, kind: :overhead }.number()]
+    }
   }
-}
 
-fn Flows.through(self, outlet: Outlet) -> Int { @by_cost.sum(row => row[outlet.number()]) }
+  asks
+}

@@ -27,10 +27,7 @@ fn saved_flows(saved: Record, whole: Budget, supplies: [Supply], fixed: FixedSha
 
 // Whether both ask each funder for as much, with as much overhead, and cover as much of each cost.
 fn are_equally_good(one: Flows, other: Flows, whole: Budget) -> Bool {
-  for at in 0..whole.funders.size {
-    if one.asked_of(at) != other.asked_of(at) { return false }
-  }
-
+  if one.asks(whole.funders.size) != other.asks(whole.funders.size) { return false }
   for at in 0..whole.costs.size {
     if one.covered(at) != other.covered(at) { return false }
   }
