@@ -28,7 +28,7 @@
 - Grant periods are whole months, and include the first and the last.
 - An amount has at most two decimal places, and commas only between thousands. It can't be negative.
   An amount, and the sum of all costs, can be at most 999,999,999,999.99.
-- An amount "in total" has its odd cents in the earliest months.
+- An amount "in total" is spread evenly, with the odd cents in the earliest months.
 - `awarded` and `declined` may be in any case. `declined` doesn't need `sent`, and that funder's terms
   still have to be valid.
 - A funder may have several `excludes:` lines, and several `projects:` lines. They all count.
