@@ -105,6 +105,7 @@ pub fn read_costs(sections: [Section]) -> CostSections {
   var items = List<TypedItem>(), costs = List<Cost>()
   var seen = Set<ItemKey>(), total: Money = 0
   for at, section in sections {
+    // Each earlier section has given its item, and `seen` has the items of all of the costs.
     invariant are_items_of(items, sections[..at])
     invariant every cost in costs { seen.has(cost.item.key()) }
 
